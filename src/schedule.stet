@@ -1,0 +1,68 @@
+// Decides when a spot has to be measured next.
+import time { Date, DayNumber }
+import ./season { Season }
+import ./thickness { Mils }
+import ./thinning { Point, Trend }
+
+// Until a rate is known, a spot is measured again within this many months.
+const months_to_first_rate = 12
+
+const last_day: DayNumber = 2_932_896  // This is 9999-12-31.
+
+pub type Months = Int where it >= 1
+
+// What the engineers have set for a spot.
+pub data Limits { minimum: Mils, margin: Mils, longest_interval: Months, season: Season }
+
+// What sets a deadline.
+pub type Basis = margin_reached | long_term_rate | recent_rate | longest_interval | no_rate_yet
+
+pub data Deadline { day: DayNumber, basis: Basis }
+
+// Why a spot needs attention now. The most urgent comes first.
+pub type Alert = at_minimum | inside_margin | overdue | no_access | never_measured
+
+pub type Action = visit(DayNumber) | attend(Alert)
+
+// An interval that outlasts the calendar ends with it, which is only ever earlier.
+fn months_after(day: DayNumber, months: Months) -> DayNumber {
+  claim result >= day
+
+  later = Date.from_day_number(day).plus_months(months) else return last_day
+  later.day_number()
+}
+
+// Returns the last day on which the spot may be measured, whether or not it can be reached then.
+pub fn deadline(limits: Limits, trend: Trend) -> Deadline {
+  measured = trend.latest.day
+  spare = trend.latest.mils - limits.minimum - limits.margin
+  if spare <= 0 { return Deadline { day: measured, basis: :margin_reached } }
+
+  routine = Deadline {
+    day: months_after(measured, limits.longest_interval),
+    basis: :longest_interval,
+  }
+
+  rates = trend.rates else {
+    day = months_after(measured, months_to_first_rate)
+    return if day < routine.day { Deadline { day, basis: :no_rate_yet } } else { routine }
+  }
+
+  rate = rates.governing()
+  if rate.loss == 0 { return routine }
+
+  day = measured + spare * rate.days / rate.loss  // This rounds down, to the safe side.
+  if day >= routine.day { return routine }
+  Deadline { day, basis: if rates.is_speeding_up() { :recent_rate } else { :long_term_rate } }
+}
+
+// `earliest` is the first day on which a visit could be made.
+pub fn next_action(limits: Limits, trend: Trend, earliest: DayNumber) -> Action {
+  if trend.latest.mils <= limits.minimum { return :attend(:at_minimum) }
+  if trend.latest.mils <= limits.minimum + limits.margin { return :attend(:inside_margin) }
+
+  due = deadline(limits, trend).day
+  if due < earliest { return :attend(:overdue) }
+  day = limits.season.last_open_day(earliest, due) else return :attend(:no_access)
+  :visit(day)
+}

@@ -1,0 +1,59 @@
+// The part of each year in which a spot can be reached.
+import time { Date, DayNumber }
+
+// A day of any year, written as MM-DD.
+pub data MonthDay { month: time.Month, day: time.Day }
+
+pub MonthDay is Shown {
+  fn text(self) -> Text { "{@month.zero_pad(2)}-{@day.zero_pad(2)}" }
+}
+
+pub MonthDay is FromText {
+  misfit = "a month and day, such as 12-01"
+
+  fn read(text: Str) -> MonthDay? {
+    date = try Date.parse("2000-{text}")  // That was a leap year, so 02-29 is allowed.
+    MonthDay { month: date.month, day: date.day }
+  }
+}
+
+// Both ends are included. A season that closes before it opens runs over the new year.
+pub data Season { opens: MonthDay, closes: MonthDay }
+
+pub Season is Shown {
+  fn text(self) -> Text {
+    if self == all_year { "all year" } else { "{@opens} to {@closes}" }
+  }
+}
+
+pub const all_year = Season {
+  opens: MonthDay { month: 1, day: 1 },
+  closes: MonthDay { month: 12, day: 31 },
+}
+
+pub fn Season.is_open(self, day: DayNumber) -> Bool {
+  date = Date.from_day_number(day)
+  has_opened = (date.month, date.day) >= (@opens.month, @opens.day)
+  has_closed = (date.month, date.day) > (@closes.month, @closes.day)
+  if (@opens.month, @opens.day) <= (@closes.month, @closes.day) {
+    has_opened and not has_closed
+  } else {
+    has_opened or not has_closed
+  }
+}
+
+// Returns the last day from `first` to `last` on which the spot can be reached.
+pub fn Season.last_open_day(self, first: DayNumber, last: DayNumber) -> DayNumber? {
+  claim match result {
+    some(found) => first <= found <= last
+      and @is_open(found)
+      and every day in found + 1..last + 1 { not @is_open(day) }
+    none => every day in first..last + 1 { not @is_open(day) }
+  }
+
+  for day in reverse first..last + 1 {
+    if @is_open(day) { return day }
+  }
+
+  none
+}
