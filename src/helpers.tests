@@ -1,6 +1,12 @@
 // Shorthand that the tests share.
 import time { Date, DayNumber }
-import ./season { MonthDay, Season }
+import ./schedule { Limits }
+import ./season { MonthDay, Season, all_year }
+import ./spot { Reading, Spot }
+import ./thickness { Mils }
+
+// The margin is reached at 0.300 in.
+pub const roadside = Limits { minimum: 250, margin: 50, longest_interval: 60, season: all_year }
 
 pub fn date(text: Str) -> Date { Date.parse(text) else panic("a test's date is valid") }
 
@@ -11,4 +17,16 @@ pub fn between(opens: Str, closes: Str) -> Season {
     opens: MonthDay.read(opens) else panic("a test's season is valid"),
     closes: MonthDay.read(closes) else panic("a test's season is valid"),
   }
+}
+
+pub fn reading(on: Str, thousandths: Mils) -> Reading { Reading { date: date(on), thousandths } }
+
+pub fn new_pipe(on: Str, thousandths: Mils) -> Reading {
+  Reading { date: date(on), thousandths, replaced: true }
+}
+
+pub fn spot_with(readings: [Reading], limits: Limits = roadside) -> Spot {
+  var made = Spot.new(limits)
+  for each_reading in readings { _ = made.add(each_reading) }
+  made
 }

@@ -57,7 +57,7 @@ pub fn deadline(limits: Limits, trend: Trend) -> Deadline {
 }
 
 // `earliest` is the first day on which a visit could be made.
-pub fn next_action(limits: Limits, trend: Trend, earliest: DayNumber) -> Action {
+pub fn next_action(limits: Limits, trend: Trend, earliest: Int) -> Action {
   if trend.latest.mils <= limits.minimum { return :attend(:at_minimum) }
   if trend.latest.mils <= limits.minimum + limits.margin { return :attend(:inside_margin) }
 

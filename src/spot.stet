@@ -1,0 +1,60 @@
+// One fixed spot on the pipeline, and all that has been measured there.
+import time { Date, DayNumber }
+import ./schedule { Action, Deadline, Limits }
+import ./thickness { Mils }
+import ./thinning { Point, Trend }
+
+// `replaced` marks a reading of new pipe, which starts the spot afresh from that date.
+pub data Reading { date: Date, thousandths: Mils, replaced: Bool = false }
+
+pub fn Reading.point(self) -> Point { Point { day: @date.day_number(), mils: @thousandths } }
+
+// The readings are in the order that they were added.
+pub type Spot { pub limits: Limits, pub readonly readings: List<Reading> = [] }
+
+// A spot that has never been measured has no trend and no deadline.
+pub data Plan { trend: Trend?, deadline: Deadline?, action: Action }
+
+pub fn Spot.new(limits: Limits) -> Spot { Spot { limits } }
+
+// Returns false if the reading was already there, so that a file can safely be added twice.
+pub fn Spot.add(edit self, reading: Reading) -> Bool {
+  claim result == not (old @readings).has(reading)
+  claim @readings == if result { old @readings + [reading] } else { old @readings }
+
+  if @readings.has(reading) { return false }
+  @readings.push(reading)
+  true
+}
+
+pub fn Spot.replaced_on(self) -> Date? {
+  @readings.filter(reading => reading.replaced).map(reading => reading.date).max()
+}
+
+// On the day of a replacement, only the marked readings are of the new pipe.
+pub fn Reading.is_of_pipe_laid(self, replaced_on: Date?) -> Bool {
+  laid = replaced_on else return true
+  @date > laid or (@date == laid and @replaced)
+}
+
+// Returns the readings of the pipe that's there now, by date, with each day's thinnest first.
+pub fn Spot.current_pipe(self) -> List<Reading> {
+  replaced_on = @replaced_on()
+  @readings
+    .filter(reading => reading.is_of_pipe_laid(replaced_on))
+    .sorted_by(reading => (reading.date, reading.thousandths))
+}
+
+pub fn Spot.plan(self, today: DayNumber) -> Plan {
+  points = @current_pipe().map(reading => reading.point())
+  trend = thinning.trend_of(points)
+    else return Plan { trend: none, deadline: none, action: :attend(:never_measured) }
+
+  // Going back on the day of the last reading would show nothing new.
+  earliest = max(today, points[points.size - 1].day + 1)
+  Plan {
+    trend,
+    deadline: schedule.deadline(@limits, trend),
+    action: schedule.next_action(@limits, trend, earliest),
+  }
+}
