@@ -1,8 +1,9 @@
 // The part of each year in which a spot can be reached.
+import json { Json }
 import time { Date, DayNumber }
 
 // A day of any year, written as MM-DD.
-pub data MonthDay { month: time.Month, day: time.Day }
+pub data MonthDay { month: time.Month, day: time.Day } where day <= time.days_in_month(2000, month)
 
 pub MonthDay is Shown {
   fn text(self) -> Text { "{@month.zero_pad(2)}-{@day.zero_pad(2)}" }
@@ -19,6 +20,8 @@ pub MonthDay is FromText {
 
 // Both ends are included. A season that closes before it opens runs over the new year.
 pub data Season { opens: MonthDay, closes: MonthDay }
+
+pub Season is Json
 
 pub Season is Shown {
   fn text(self) -> Text {

@@ -1,4 +1,5 @@
 // One fixed spot on the pipeline, and all that has been measured there.
+import json { Json }
 import time { Date, DayNumber }
 import ./schedule { Action, Deadline, Limits }
 import ./thickness { Mils }
@@ -10,12 +11,14 @@ pub data Reading { date: Date, thousandths: Mils, replaced: Bool = false }
 pub fn Reading.point(self) -> Point { Point { day: @date.day_number(), mils: @thousandths } }
 
 // The readings are in the order that they were added.
-pub type Spot { pub limits: Limits, pub readonly readings: List<Reading> = [] }
+pub type Spot { pub limits: Limits, pub readonly readings: List<Reading> }
+
+pub Spot is Json
 
 // A spot that has never been measured has no trend and no deadline.
 pub data Plan { trend: Trend?, deadline: Deadline?, action: Action }
 
-pub fn Spot.new(limits: Limits) -> Spot { Spot { limits } }
+pub fn Spot.new(limits: Limits) -> Spot { Spot { limits, readings: [] } }
 
 // Returns false if the reading was already there, so that a file can safely be added twice.
 pub fn Spot.add(edit self, reading: Reading) -> Bool {

@@ -6,6 +6,9 @@ pub type Mils = Int where 0 <= it <= 9_999
 
 type Inches = Decimal(3)
 
+// What a message says that a thickness must be.
+pub const expected = "inches, under 10 and in whole thousandths, such as 0.375"
+
 // Reads a number of inches, such as 0.375. Returns none if it would have to be rounded.
 pub fn parse_inches(text: Str) -> Mils? {
   number = try Inches.read(text)

@@ -1,0 +1,31 @@
+// A pipeline's spots and their readings, as they're saved in a history file.
+import json { Json }
+import ./schedule { Limits }
+import ./spot { Reading, Spot }
+
+pub type History { pub readonly spots: Map<Text, Spot> }
+
+History is Json { is_saved = true }
+
+pub data UnknownSpot { name: Text }
+
+pub UnknownSpot is Shown {
+  fn text(self) -> Text { "there's no spot named {@name} in the history" }
+}
+
+pub fn History.new() -> History { History { spots: Map() } }
+
+pub fn History.decode(saved: [u8]) -> History { json.decode_saved<History>(saved) }
+
+pub fn History.encode(self) -> Text { json.pretty(json.encode(self)) + "\n" }
+
+// Adds a spot, or changes its limits and keeps its readings.
+pub fn History.set_limits(edit self, name: Str, limits: Limits) {
+  @spots.get_or_insert(name, Spot.new(limits)).limits = limits
+}
+
+// Returns false if the reading was already there.
+pub fn History.add(edit self, name: Str, reading: Reading) -> Bool {
+  edit found = @spots.get(name) else fail UnknownSpot { name }
+  found.add(reading)
+}

@@ -1,0 +1,115 @@
+// Reads the engineers' CSV files into a history.
+import csv
+import time { Date }
+import unicode
+import ./history { History }
+import ./schedule { Limits, Months }
+import ./season { MonthDay, Season, all_year }
+import ./spot { Reading }
+import ./thickness { Mils }
+
+// Every mistake in a file, so that they can all be mended at once. The history may hold some of the
+// file's other rows by then, and mustn't be saved.
+pub data Refused { problems: List<Text> }
+
+pub data Added { new: Int = 0, repeated: Int = 0 }
+
+data BadRow { why: Text }
+
+// Adds the spots that are new, and updates the limits of the others. Returns how many are listed.
+pub fn set_spots(edit pipeline: History, text: Str) -> Int {
+  columns: [Str] = ["spot", "minimum", "margin", "interval_months", "opens", "closes"]
+  var listed = Set<Text>()
+  each_row(text, columns, row => {
+    name = spot_name(row)
+    if listed.has(name) { fail BadRow { why: "{name} is listed twice" } }
+    listed.add(name)
+    pipeline.set_limits(name, limits_in(row))
+  })
+
+  listed.size
+}
+
+pub fn add_readings(edit pipeline: History, text: Str, today: Date) -> Added {
+  var added = Added {}
+  each_row(text, ["spot", "date", "thickness"], row => {
+    name = spot_name(row)
+    reading = reading_in(row, today)
+    is_new = pipeline.add(name, reading) catch e { fail BadRow { why: "{e}" } }
+    if is_new { added.new += 1 } else { added.repeated += 1 }
+  })
+
+  added
+}
+
+fn each_row(text: Str, columns: [Str], handle: fn(csv.Reader) fails BadRow) {
+  var problems = List<Text>()
+  {
+    var row = csv.named_reader(text, ',')
+    row.rename_columns(name => name.trim().lower_ascii())
+    missing = columns.filter(column => not row.names.any(name => name == column))
+    if not missing.is_empty() {
+      fail Refused { problems: ["the header lacks these columns: {missing.join(", ")}"] }
+    }
+
+    while row.next() {
+      if row.row.all(each_cell => each_cell.is_blank()) { continue }  // Spreadsheets leave these.
+      handle(row) catch e { problems.push("line {row.line}: {e.why}") }
+    }
+  } catch csv.ParseError(e) {
+    problems.push("line {e.line}: {e.kind.message()}")
+  }
+
+  if not problems.is_empty() { fail Refused { problems } }
+}
+
+// A column that may be left out reads as blank.
+fn cell(row: csv.Reader, column: Str) -> Str { unicode.trim(row.get(column) else "") }
+
+fn bad_cell(row: csv.Reader, column: Str, expected: Str) -> BadRow {
+  BadRow { why: "{column} is \"{cell(row, column)}\", but must be {expected}" }
+}
+
+fn spot_name(row: csv.Reader) -> Text {
+  name = cell(row, "spot")
+  if name.is_empty() or name.chars.any(char => char.is_unsafe_to_print() or char is '\n' | '\t') {
+    fail bad_cell(row, "spot", "a name, on one line")
+  }
+
+  name
+}
+
+fn mils_in(row: csv.Reader, column: Str) -> Mils {
+  thickness.parse_inches(cell(row, column)) else fail bad_cell(row, column, thickness.expected)
+}
+
+fn limits_in(row: csv.Reader) -> Limits {
+  minimum = mils_in(row, "minimum")
+  margin = mils_in(row, "margin")
+  longest_interval = parse_months(cell(row, "interval_months"))
+    else fail bad_cell(row, "interval_months", "a whole number, 1 or more")
+  Limits { minimum, margin, longest_interval, season: season_in(row) }
+}
+
+fn parse_months(text: Str) -> Months? { Months.of(try text.to_int()) }
+
+fn season_in(row: csv.Reader) -> Season {
+  if cell(row, "opens").is_empty() and cell(row, "closes").is_empty() { return all_year }
+  Season { opens: month_day_in(row, "opens"), closes: month_day_in(row, "closes") }
+}
+
+fn month_day_in(row: csv.Reader, column: Str) -> MonthDay {
+  MonthDay.read(cell(row, column)) else fail bad_cell(row, column, "a month and day, such as 12-01")
+}
+
+fn reading_in(row: csv.Reader, today: Date) -> Reading {
+  date = Date.parse(cell(row, "date")) else fail bad_cell(row, "date", "a date, such as 2027-01-31")
+  if date > today { fail bad_cell(row, "date", "no later than today, {today}") }
+  replaced = match cell(row, "replaced").lower_ascii() {
+    "yes" => true
+    "no" | "" => false
+    else => fail bad_cell(row, "replaced", "yes, no or blank")
+  }
+
+  Reading { date, thousandths: mils_in(row, "thickness"), replaced }
+}

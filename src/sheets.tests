@@ -1,0 +1,88 @@
+import ./helpers { between, date, new_pipe, reading, roadside }
+
+const spots_header = "spot,minimum,margin,interval_months,opens,closes\n"
+
+fn with_spots(rows: Str) -> History {
+  var pipeline = History.new()
+  _ = set_spots(edit pipeline, spots_header + rows)
+  pipeline
+}
+
+fn readings_from(text: Str) -> List<Reading> {
+  var pipeline = with_spots("A,0.250,0.050,60,,\n")
+  _ = add_readings(edit pipeline, text, date("2027-01-07"))
+  pipeline.spots.get("A")?.readings else []
+}
+
+test "spots are read with their limits, and no season means all year" {
+  pipeline = with_spots("A,0.250,0.050,60,,\nB,.25,.05,60,12-01,03-31\n")
+  expect pipeline.spots.get("A")?.limits == roadside
+  expect pipeline.spots.get("B")?.limits == Limits { ..roadside, season: between("12-01", "03-31") }
+}
+
+test "every mistake in a list of spots is reported" {
+  rows = "A,0.25,0.05,0,,\nA,0.25,0.05,6,,\nB,0.25,0.05,6,12-01,\nC,0.25,,6,,\n,0.25,0.05,6,,\n"
+  expect with_spots(rows) fails Refused {
+    problems: [
+      `line 2: interval_months is "0", but must be a whole number, 1 or more`,
+      `line 3: A is listed twice`,
+      `line 4: closes is "", but must be a month and day, such as 12-01`,
+      `line 5: margin is "", but must be inches, under 10 and in whole thousandths, such as 0.375`,
+      `line 6: spot is "", but must be a name, on one line`,
+    ],
+  }
+}
+
+test "a misspelled season column isn't taken to mean all year" {
+  var pipeline = History.new()
+  expect set_spots(
+    edit pipeline,
+    "spot,minimum,margin,interval_months,open,close\n",
+  ) fails Refused { problems: ["the header lacks these columns: opens, closes"] }
+}
+
+test "readings are read as a spreadsheet saves them" {
+  text =
+    "\u{feff}Date, Spot ,Crew,Thickness,Replaced\r\n2026-01-01, A ,\"Lee, J\",.375,\r\n,,,,\r\n"
+  expect readings_from(text + "2027-01-07,A,,0.5,Yes\r\n")
+    == [reading("2026-01-01", 375), new_pipe("2027-01-07", 500)]
+}
+
+test "a repeated reading is counted, and not added" {
+  var pipeline = with_spots("A,0.250,0.050,60,,\n")
+  text = "spot,date,thickness\nA,2026-01-01,0.5\nA,2026-01-01,0.500\nA,2026-01-01,0.499\n"
+  expect add_readings(edit pipeline, text, date("2027-01-07")) == Added { new: 2, repeated: 1 }
+}
+
+test "every mistake in the readings is reported" {
+  text = """
+    spot,date,thickness,replaced
+    a,2026-01-01,0.375,
+    A,2027-01-08,0.375,
+    A,1/2/2026,0.375,
+    A,2026-01-01,375,
+    A,2026-01-01,0.375,maybe
+    A,2026-01-01,0,375,
+    """
+  expect readings_from(text) fails Refused {
+    problems: [
+      `line 2: there's no spot named a in the history`,
+      `line 3: date is "2027-01-08", but must be no later than today, 2027-01-07`,
+      `line 4: date is "1/2/2026", but must be a date, such as 2027-01-31`,
+      `line 5: thickness is "375", but must be inches, under 10 and in whole thousandths, such as 0.375`,
+      `line 6: replaced is "maybe", but must be yes, no or blank`,
+      `line 7: a row has a different number of cells than the header`,
+    ],
+  }
+}
+
+type Ascii = u8 where it < 128
+
+test "a damaged file is read or refused, with no panic" (position: u16, byte: Ascii) {
+  var text = copy "spot,date,thickness,replaced\n\"A\",2026-01-01,0.375,yes\n".bytes
+  text[Int(position) % text.size] = byte
+  _ = readings_from(text.utf8() else panic("it's ASCII")) catch Refused(e) {
+    expect not e.problems.is_empty()
+    return
+  }
+}
