@@ -1,0 +1,62 @@
+// Puts a spot's plan into the engineers' words.
+import time { Date, DayNumber }
+import ./schedule { Action, Alert, Basis }
+import ./spot { Plan, Spot }
+import ./thickness { inches }
+import ./thinning { Rate }
+
+type Tenths = Decimal(1)
+
+pub fn date(day: DayNumber) -> Text { "{Date.from_day_number(day)}" }
+
+// This is rounded for show, with 365.25 days to the year. Deadlines use the exact fraction.
+pub fn mils_per_year(rate: Rate) -> Text {
+  Tenths.units((rate.loss * 7305 + rate.days) / (rate.days * 2)).text()
+}
+
+table alert_label(alert: Alert) -> Str {
+  :at_minimum     => "AT MINIMUM"
+  :inside_margin  => "INSIDE MARGIN"
+  :overdue        => "OVERDUE"
+  :no_access      => "NO ACCESS"
+  :never_measured => "NEVER MEASURED"
+}
+
+pub table basis_label(basis: Basis) -> Str {
+  :margin_reached   => "margin reached"
+  :long_term_rate   => "long-term rate"
+  :recent_rate      => "recent rate"
+  :longest_interval => "longest interval"
+  :no_rate_yet      => "no rate yet"
+}
+
+pub fn action_label(action: Action) -> Text {
+  match action {
+    :visit(day) => date(day)
+    :attend(alert) => alert_label(alert)
+  }
+}
+
+// Says what sets the spot's next visit, or what's wrong if it has none.
+pub fn reason(place: Spot, plan: Plan) -> Text {
+  (some(trend), some(deadline)) = (plan.trend, plan.deadline) else return "it has no readings"
+  limits = place.limits
+  wall = "{inches(trend.latest.mils)} in on {date(trend.latest.day)}"
+  minimum = "the minimum of {inches(limits.minimum)} in"
+  cause = match (deadline.basis, trend.rates) {
+    (:recent_rate, some(rates)) => "thinning has sped up to {mils_per_year(rates.recent)} mils/yr"
+    (:long_term_rate, some(rates)) => "thinning at {mils_per_year(rates.long_term)} mils/yr"
+    else => basis_label(deadline.basis)
+  }
+
+  due = "due by {date(deadline.day)} ({cause})"
+  match plan.action {
+    :attend(:at_minimum) => "{wall} is at or below {minimum}"
+    :attend(:inside_margin) => "{wall} is within {inches(limits.margin)} in of {minimum}"
+    :attend(:overdue) => "was {due}"
+    :attend(:no_access) => "{due}, and its season ({limits.season}) has no day left before then"
+    :attend(:never_measured) => panic("a spot with a trend has been measured")
+    :visit(day) if day < deadline.day => "{due}, but its season closes on {limits.season.closes}"
+    :visit(_) => cause
+  }
+}
