@@ -51,9 +51,10 @@ fn update<E>(
   var outcome: Report? = none
   io.update(file.path(), saved => {
     if saved is none and not may_create { fail io.error(file.path(), :missing) }
-    var now = if saved is some(bytes) { decode(file, bytes) } else { History.new() }
+    was = if saved is some(bytes) { decode(file, bytes) } else { History.new() }
+    var now = copy was
     summary = change(edit now)
-    outcome = report.after_change(summary, now, today.day_number())
+    outcome = report.after_change(summary, was, now, today.day_number())
     now.encode().into_bytes()
   })
 

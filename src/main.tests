@@ -40,6 +40,65 @@ fn with_history(scene: fn()) {
   })
 }
 
+test "faster thinning brings a visit forward, into its season" with scenarios {
+  with_history(() => {
+    expect pipewall("add h season.csv") == CommandResult {
+      stdout: """
+        Added 1 reading.
+
+        Changed dates
+          Spot    Was         Now         Moved    Why
+          tundra  2031-01-01  2027-03-31  EARLIER  due by 2027-09-01 (thinning has sped up to 30.0 mils/yr), but its season closes on 03-31
+
+        """,
+    }
+  })
+}
+
+test "a late visit is reported against the date that was missed" with scenarios {
+  with_history(() => {
+    write_file("late.csv", "spot,date,thickness\nroad,2031-02-01,0.490\n")
+    expect pipewall("add h late.csv", "2031-02-02") == CommandResult {
+      exit_code: 3,
+      stdout: """
+        Added 1 reading.
+
+        Needs attention now
+          tundra  OVERDUE  was due by 2031-01-01 (longest interval)
+
+        Changed dates
+          Spot  Was         Now         Moved  Why
+          road  2031-01-01  2036-02-01  later  longest interval
+
+        """,
+    }
+  })
+}
+
+test "a thin wall is flagged until it's replaced" with scenarios {
+  with_history(() => {
+    write_file("thin.csv", "spot,date,thickness\nroad,2027-01-02,0.290\n")
+    thin = pipewall("add h thin.csv")
+    expect thin.exit_code == 3
+    expect thin.stdout.contains(
+      "road  INSIDE MARGIN  0.290 in on 2027-01-02 is within 0.050 in of the minimum of 0.250 in"
+    )
+
+    write_file("new.csv", "spot,date,thickness,replaced\nroad,2027-01-02,0.500,yes\n")
+    renewed = pipewall("add h new.csv")
+    expect renewed.exit_code == 0
+    expect renewed.stdout.contains("road  INSIDE MARGIN  2028-01-02         new pipe; no rate yet")
+  })
+}
+
+test "new limits change dates too" with scenarios {
+  with_history(() => {
+    write_file("sooner.csv", spots_csv.replace("60,,", "24,,"))
+    expect pipewall("spots h sooner.csv").stdout
+      .ends_with("Why\n  road  2031-01-01  2028-01-01  EARLIER  longest interval\n")
+  })
+}
+
 test "status lists the next visits by date" with scenarios {
   with_history(() => {
     expect pipewall("add h season.csv").exit_code == 0
@@ -72,8 +131,10 @@ test "a spot is flagged once its season has closed" with scenarios {
 test "adding a file again changes nothing" with scenarios {
   with_history(() => {
     saved = read_file("h")
-    expect pipewall("add h earlier.csv")
-      == CommandResult { stdout: "Added 0 readings, and skipped 4 already there.\n" }
+    expect pipewall("add h earlier.csv") == CommandResult {
+      stdout: "Added 0 readings, and skipped 4 already there.\n\nNo dates changed.\n",
+    }
+
     expect read_file("h") == saved
   })
 }

@@ -2,9 +2,12 @@
 import time { DayNumber }
 import unicode
 import ./history { History }
+import ./schedule { Action }
 import ./spot { Plan, Spot }
 import ./thickness { inches }
 import ./wording
+
+const first_day: DayNumber = -719_528  // This is 0000-01-01.
 
 pub data Report { text: Text, needs_attention: Bool }
 
@@ -73,6 +76,34 @@ pub fn status(pipeline: History, today: DayNumber) -> Report {
   with_attention(summary, all, section("Schedule (rates are in mils/yr)", schedule_rows(all)))
 }
 
-pub fn after_change(summary: Str, now: History, today: DayNumber) -> Report {
-  with_attention(summary, entries(now, today), "")
+// Returns what was set for the spot when it was last measured. Comparing these, and not today's
+// plans, keeps the passing of time from counting as a change, and shows a date that has gone by.
+fn first_planned(place: Spot) -> Action { place.plan(first_day).action }
+
+fn change_row(was: read Spot?, entry: Entry) -> List<Text>? {
+  before = if was is some(known) { first_planned(known) } else { Action.attend(:never_measured) }
+  if before == first_planned(entry.place) { return none }
+
+  movement = match (before, entry.plan.action) {
+    (:visit(from), :visit(to)) => if to < from { "EARLIER" } else { "later" }
+    else => ""
+  }
+
+  is_new_pipe =
+    was?.replaced_on() != entry.place.replaced_on() and entry.place.replaced_on() is not none
+  why = (if is_new_pipe { "new pipe; " } else { "" }) + wording.reason(entry.place, entry.plan)
+  from = if before == :attend(:never_measured) { "none" } else { wording.action_label(before) }
+  [entry.name, from, wording.action_label(entry.plan.action), movement, why]
+}
+
+fn changed_dates(was: History, all: [Entry]) -> Text {
+  rows = all.filter_map(entry => change_row(was.spots.get(entry.name), entry))
+  if rows.is_empty() { return "\nNo dates changed.\n" }
+  header: List<Text> = ["Spot", "Was", "Now", "Moved", "Why"]
+  section("Changed dates", [header] + rows)
+}
+
+pub fn after_change(summary: Str, was: History, now: History, today: DayNumber) -> Report {
+  all = entries(now, today)
+  with_attention(summary, all, changed_dates(was, all))
 }
