@@ -46,6 +46,9 @@ test "faster thinning brings a visit forward, into its season" with scenarios {
       stdout: """
         Added 1 reading.
 
+        Suspicious readings
+          tundra  2027-01-01  0.320  a sudden loss from 0.350 in on 2026-01-01, which is believed
+
         Changed dates
           Spot    Was         Now         Moved    Why
           tundra  2031-01-01  2027-03-31  EARLIER  due by 2027-09-01 (thinning has sped up to 30.0 mils/yr), but its season closes on 03-31
@@ -91,6 +94,21 @@ test "a thin wall is flagged until it's replaced" with scenarios {
   })
 }
 
+test "thickening moves no date, and is reported until the spot is measured again" with scenarios {
+  with_history(() => {
+    warning = "Suspicious readings\n"
+      + "  road  2027-01-02  0.499  thicker than 0.495 in on 2026-01-01, so it gains no time\n"
+    write_file("thick.csv", "spot,date,thickness\nroad,2027-01-02,0.499\n")
+    expect pipewall("add h thick.csv")
+      == CommandResult { stdout: "Added 1 reading.\n\n{warning}\nNo dates changed.\n" }
+    expect pipewall("status h").stdout.contains(warning)
+
+    write_file("again.csv", "spot,date,thickness\nroad,2027-01-05,0.494\n")
+    expect not pipewall("add h again.csv").stdout.contains("Suspicious")
+    expect not pipewall("status h").stdout.contains("Suspicious")
+  })
+}
+
 test "new limits change dates too" with scenarios {
   with_history(() => {
     write_file("sooner.csv", spots_csv.replace("60,,", "24,,"))
@@ -105,6 +123,9 @@ test "status lists the next visits by date" with scenarios {
     expect pipewall("status h") == CommandResult {
       stdout: """
         2 spots, as of 2027-01-07.
+
+        Suspicious readings
+          tundra  2027-01-01  0.320  a sudden loss from 0.350 in on 2026-01-01, which is believed
 
         Schedule (rates are in mils/yr)
           Spot    Next visit  Deadline    Set by            Inches  Measured    Long-term  Recent

@@ -4,6 +4,7 @@ import unicode
 import ./history { History }
 import ./schedule { Action }
 import ./spot { Plan, Spot }
+import ./suspicion { Suspicion }
 import ./thickness { inches }
 import ./wording
 
@@ -70,10 +71,29 @@ fn schedule_rows(all: [Entry]) -> List<List<Text>> {
   rows
 }
 
+// `choose` picks which of a spot's suspicious readings to list.
+fn suspicious(all: [Entry], choose: fn(Entry, List<Suspicion>) -> List<Suspicion>) -> Text {
+  var rows = List<List<Text>>()
+  for entry in all {
+    for found in choose(entry, suspicion.find(entry.place)) {
+      reading = found.reading
+      rows.push([entry.name, "{reading.date}", inches(reading.thousandths), wording.doubt(found)])
+    }
+  }
+
+  section("Suspicious readings", rows)
+}
+
 pub fn status(pipeline: History, today: DayNumber) -> Report {
   all = entries(pipeline, today)
   summary = "{all.size.with_noun("spot", "spots")}, as of {wording.date(today)}."
-  with_attention(summary, all, section("Schedule (rates are in mils/yr)", schedule_rows(all)))
+  from_last_visit = suspicious(all, (entry, found) => {
+    last_visit = entry.place.current_pipe().last()?.date
+    found.filter(one => one.reading.date == last_visit)
+  })
+
+  schedule = section("Schedule (rates are in mils/yr)", schedule_rows(all))
+  with_attention(summary, all, from_last_visit + schedule)
 }
 
 // Returns what was set for the spot when it was last measured. Comparing these, and not today's
@@ -105,5 +125,10 @@ fn changed_dates(was: History, all: [Entry]) -> Text {
 
 pub fn after_change(summary: Str, was: History, now: History, today: DayNumber) -> Report {
   all = entries(now, today)
-  with_attention(summary, all, changed_dates(was, all))
+  newly_suspicious = suspicious(all, (entry, found) => {
+    known = Set.of(was.spots.get(entry.name).map(place => suspicion.find(place)) else [])
+    found.filter(one => not known.has(one))
+  })
+
+  with_attention(summary, all, newly_suspicious + changed_dates(was, all))
 }

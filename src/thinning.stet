@@ -32,7 +32,7 @@ pub fn Rates.governing(self) -> Rate {
 }
 
 // Returns none if the two points are too close together to tell thinning from noise.
-fn credible_rate(from: Point, to: Point) -> Rate? {
+pub fn credible_rate(from: Point, to: Point) -> Rate? {
   loss = from.mils - to.mils
   days = to.day - from.day
   if loss < 0 or days < 1 { return none }

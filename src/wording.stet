@@ -2,6 +2,7 @@
 import time { Date, DayNumber }
 import ./schedule { Action, Alert, Basis }
 import ./spot { Plan, Spot }
+import ./suspicion { Suspicion }
 import ./thickness { inches }
 import ./thinning { Rate }
 
@@ -58,5 +59,15 @@ pub fn reason(place: Spot, plan: Plan) -> Text {
     :attend(:never_measured) => panic("a spot with a trend has been measured")
     :visit(day) if day < deadline.day => "{due}, but its season closes on {limits.season.closes}"
     :visit(_) => cause
+  }
+}
+
+pub fn doubt(found: Suspicion) -> Text {
+  other = "{inches(found.against.thousandths)} in on {found.against.date}"
+  match found.doubt {
+    :thickening => "thicker than {other}, so it gains no time"
+    :same_day_mismatch => "disagrees with {other}, which is thinner and counts"
+    :sudden_loss => "a sudden loss from {other}, which is believed"
+    :no_thicker_than_old_pipe => "marked as new pipe, but hardly thicker than the old, at {other}"
   }
 }

@@ -1,0 +1,60 @@
+// Finds the readings that an engineer should look at again. This only reports: a reading counts for
+// the schedule in the same way whether or not it's suspicious.
+import ./spot { Reading, Spot }
+import ./thinning { gauge_noise }
+
+pub type Doubt = thickening | same_day_mismatch | sudden_loss | no_thicker_than_old_pipe
+
+// `against` is the reading that this one doesn't fit with.
+pub data Suspicion { reading: Reading, doubt: Doubt, against: Reading }
+
+// Returns the suspicious readings of the pipe that's there now, by date.
+pub fn find(place: Spot) -> List<Suspicion> {
+  var found = List<Suspicion>()
+  readings = place.current_pipe()
+  first = readings.first() else return found
+  if last_of_old_pipe(place) is some(worn) and first.thousandths <= worn.thousandths + gauge_noise {
+    found.push(Suspicion { reading: first, doubt: :no_thicker_than_old_pipe, against: worn })
+  }
+
+  var thinnest = first, days_thinnest = first
+  for reading in readings[1..] {
+    if reading.date == days_thinnest.date {
+      if reading.thousandths > days_thinnest.thousandths + gauge_noise {
+        found.push(Suspicion { reading, doubt: :same_day_mismatch, against: days_thinnest })
+      }
+
+      continue
+    }
+
+    days_thinnest = reading
+    if reading.thousandths > thinnest.thousandths {
+      found.push(Suspicion { reading, doubt: :thickening, against: thinnest })
+      continue
+    }
+
+    if is_sudden_loss(first, thinnest, reading) {
+      found.push(Suspicion { reading, doubt: :sudden_loss, against: thinnest })
+    }
+
+    thinnest = reading
+  }
+
+  found
+}
+
+fn last_of_old_pipe(place: Spot) -> Reading? {
+  replaced_on = place.replaced_on()
+  older = place.readings.filter(reading => not reading.is_of_pipe_laid(replaced_on))
+  older.max_by(reading => (reading.date, -reading.thousandths))
+}
+
+// A loss is sudden if, beyond the gauge's noise, it's over twice what the long-term rate foretold.
+// With no rate to go by, it's sudden if it takes over a tenth of the wall.
+fn is_sudden_loss(first: Reading, previous: Reading, reading: Reading) -> Bool {
+  loss = previous.thousandths - reading.thousandths
+  rate = thinning.credible_rate(first.point(), previous.point())
+    else return loss * 10 > previous.thousandths
+  days = reading.point().day - previous.point().day
+  (loss - gauge_noise) * rate.days > 2 * rate.loss * days
+}

@@ -1,0 +1,45 @@
+import ./helpers { new_pipe, reading, spot_with }
+
+fn doubts(readings: [Reading]) -> List<Doubt> {
+  find(spot_with(readings)).map(found => found.doubt)
+}
+
+test "steady thinning isn't suspicious" {
+  expect doubts([]) == []
+  expect doubts([
+    reading("2025-01-01", 500),
+    reading("2026-01-01", 490),
+    reading("2027-01-01", 490),
+  ]) == []
+}
+
+test "thickening is judged against the thinnest reading, and not the previous one" {
+  (thin, thick) = (reading("2025-01-01", 490), reading("2026-01-01", 499))
+  less_thick = reading("2027-01-01", 491)
+  expect find(spot_with([thin, thick, less_thick])) == [
+    Suspicion { reading: thick, doubt: :thickening, against: thin },
+    Suspicion { reading: less_thick, doubt: :thickening, against: thin },
+  ]
+}
+
+test "a day's readings may differ by the gauge's noise" {
+  expect doubts([reading("2027-01-01", 495), reading("2027-01-01", 490)]) == []
+  expect doubts([reading("2027-01-01", 496), reading("2027-01-01", 490)]) == [:same_day_mismatch]
+}
+
+test "a loss is sudden beyond twice the long-term rate, plus the noise" {
+  ten_a_year = [reading("2025-01-01", 500), reading("2026-01-01", 490)]
+  expect doubts(ten_a_year + [reading("2027-01-01", 465)]) == []
+  expect doubts(ten_a_year + [reading("2027-01-01", 464)]) == [:sudden_loss]
+}
+
+test "with no rate, a loss is sudden beyond a tenth of the wall" {
+  expect doubts([reading("2026-01-01", 500), reading("2027-01-01", 450)]) == []
+  expect doubts([reading("2026-01-01", 500), reading("2027-01-01", 449)]) == [:sudden_loss]
+}
+
+test "new pipe should be thicker than the old" {
+  expect doubts([reading("2026-01-01", 400), new_pipe("2027-01-01", 406)]) == []
+  expect doubts([reading("2026-01-01", 400), new_pipe("2027-01-01", 405)])
+    == [:no_thicker_than_old_pipe]
+}
