@@ -29,3 +29,13 @@ pub fn History.add(edit self, name: Str, reading: Reading) -> Bool {
   edit found = @spots.get(name) else fail UnknownSpot { name }
   found.add(reading)
 }
+
+pub fn History.void(edit self, name: Str, reading: Reading, reason: Str) {
+  edit found = @spots.get(name) else fail UnknownSpot { name }
+  found.void(reading, reason)
+}
+
+pub fn History.restore(edit self, name: Str, reading: Reading) {
+  edit found = @spots.get(name) else fail UnknownSpot { name }
+  found.restore(reading)
+}

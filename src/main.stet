@@ -7,6 +7,8 @@ import zone
 import ./history { History }
 import ./report { Report }
 import ./sheets
+import ./spot { Reading }
+import ./thickness
 
 // Keeps a pipeline's wall thickness readings, and sets each spot's next inspection.
 data Options {
@@ -16,10 +18,25 @@ data Options {
 
 type Command =
   | spots(history: cli.File, csv: cli.File)  // add spots or change their limits; starts a history
-  | add(history: cli.File, csv: cli.File)    // add readings, and report what they change
-  | status(history: cli.File)                // list every spot's next visit
+  | add(history: cli.File, csv: cli.File)  // add readings, and report what they change
+  | status(history: cli.File)  // list every spot's next visit
+  | void(history: cli.File, spot: Text, date: Date, inches: Text, Voiding)  // set a reading aside
+  | restore(history: cli.File, spot: Text, date: Date, inches: Text, Restoring)  // undo a void
+
+data Voiding {
+  reason: Reason,  // why it's a mistake
+  replaced: Bool,  // the reading is marked as new pipe
+}
+
+data Restoring {
+  replaced: Bool,  // the reading is marked as new pipe
+}
+
+type Reason = Text where not it.is_blank(), "can't be blank"
 
 Options is cli.Cli { today as "--today DATE", command as "COMMAND" }
+Voiding is cli.Cli { reason as "--reason TEXT" }
+Restoring is cli.Cli
 
 // Each line is a message for the user.
 data Failure { lines: List<Text> }
@@ -83,12 +100,26 @@ fn add_readings(file: cli.File, sheet: cli.File, today: Date) -> Report {
   })
 }
 
+fn named_reading(date: Date, inches: Str, replaced: Bool) -> Reading {
+  thousandths = thickness.parse_inches(inches)
+    else fail Failure { lines: ["the thickness must be {thickness.expected}"] }
+  Reading { date, thousandths, replaced }
+}
+
 fn run(options: Options) -> Report {
   today = options.today else local_date()
   match options.command {
     :spots(file, sheet) => set_spots(file, sheet, today)
     :add(file, sheet) => add_readings(file, sheet, today)
     :status(file) => report.status(load(file), today.day_number())
+    :void(file, name, date, inches, voiding) => update(file, today, false, (edit pipeline) => {
+      pipeline.void(name, named_reading(date, inches, voiding.replaced), voiding.reason)
+      "Voided 1 reading."
+    })
+    :restore(file, name, date, inches, restoring) => update(file, today, false, (edit pipeline) => {
+      pipeline.restore(name, named_reading(date, inches, restoring.replaced))
+      "Restored 1 reading."
+    })
   }
 }
 
@@ -102,6 +133,8 @@ fn main() -> u8 {
   outcome = run(options) catch e {
     return match e {
       Failure(failure) => complain(failure.lines)
+      history.UnknownSpot(unknown) => complain(["{unknown}"])
+      spot.VoidError(problem) => complain([problem.message])
       io.Error(problem) => complain([problem.unquoted()])
     }
   }

@@ -10,8 +10,15 @@ pub data Reading { date: Date, thousandths: Mils, replaced: Bool = false }
 
 pub fn Reading.point(self) -> Point { Point { day: @date.day_number(), mils: @thousandths } }
 
-// The readings are in the order that they were added.
-pub type Spot { pub limits: Limits, pub readonly readings: List<Reading> }
+// An engineer's decision that a reading was a mistake.
+pub data Void { reading: Reading, reason: Text }
+
+// The readings are in the order that they were added. A voided one stays among them.
+pub type Spot {
+  pub limits: Limits,
+  pub readonly readings: List<Reading>,
+  pub readonly voids: List<Void> = [],
+}
 
 pub Spot is Json
 
@@ -30,8 +37,31 @@ pub fn Spot.add(edit self, reading: Reading) -> Bool {
   true
 }
 
+pub table VoidError | message: Str {
+  no_such_reading   | "there's no such reading"
+  already_void      | "that reading is already void"
+  not_void          | "that reading isn't void"
+}
+
+pub fn Spot.is_void(self, reading: Reading) -> Bool { @voids.any(void => void.reading == reading) }
+
+pub fn Spot.void(edit self, reading: Reading, reason: Str) {
+  if not @readings.has(reading) { fail VoidError.no_such_reading }
+  if @is_void(reading) { fail VoidError.already_void }
+  @voids.push(Void { reading, reason })
+}
+
+pub fn Spot.restore(edit self, reading: Reading) {
+  if not @readings.has(reading) { fail VoidError.no_such_reading }
+  if not @is_void(reading) { fail VoidError.not_void }
+  @voids.retain(void => void.reading != reading)
+}
+
+// Returns the readings that aren't void.
+pub fn Spot.counted(self) -> List<Reading> { @readings.filter(reading => not @is_void(reading)) }
+
 pub fn Spot.replaced_on(self) -> Date? {
-  @readings.filter(reading => reading.replaced).map(reading => reading.date).max()
+  @counted().filter(reading => reading.replaced).map(reading => reading.date).max()
 }
 
 // On the day of a replacement, only the marked readings are of the new pipe.
@@ -43,7 +73,7 @@ pub fn Reading.is_of_pipe_laid(self, replaced_on: Date?) -> Bool {
 // Returns the readings of the pipe that's there now, by date, with each day's thinnest first.
 pub fn Spot.current_pipe(self) -> List<Reading> {
   replaced_on = @replaced_on()
-  @readings
+  @counted()
     .filter(reading => reading.is_of_pipe_laid(replaced_on))
     .sorted_by(reading => (reading.date, reading.thousandths))
 }

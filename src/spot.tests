@@ -39,3 +39,24 @@ test "a reading on the season's last day can't be its own next visit" {
 test "a reading on the calendar's last day leaves no day for a visit" {
   expect spot_with([reading("9999-12-31", 500)]).plan(day("9999-12-31")).action == :attend(:overdue)
 }
+
+test "a voided reading doesn't count, even if it's added again, until it's restored" {
+  (sound, typo) = (reading("2026-06-01", 500), reading("2027-01-01", 49))
+  var place = spot_with([sound, typo])
+  place.void(typo, "a digit was dropped")
+  expect not place.add(typo)
+  expect place.plan(day("2027-01-07")) == plan_of([sound])
+  expect place.void(typo, "again") fails :already_void
+
+  place.restore(typo)
+  expect place == spot_with([sound, typo])
+  expect place.restore(typo) fails :not_void
+}
+
+test "voiding a mistaken replacement brings back the old pipe's readings" {
+  (worn, mistake) = (reading("2026-06-01", 290), new_pipe("2027-01-01", 500))
+  var place = spot_with([worn, mistake])
+  expect place.void(reading("2027-01-01", 500), "not marked") fails :no_such_reading
+  place.void(mistake, "that was the next spot")
+  expect place.plan(day("2027-01-07")).action == :attend(:inside_margin)
+}

@@ -45,7 +45,7 @@ pub fn find(place: Spot) -> List<Suspicion> {
 
 fn last_of_old_pipe(place: Spot) -> Reading? {
   replaced_on = place.replaced_on()
-  older = place.readings.filter(reading => not reading.is_of_pipe_laid(replaced_on))
+  older = place.counted().filter(reading => not reading.is_of_pipe_laid(replaced_on))
   older.max_by(reading => (reading.date, -reading.thousandths))
 }
 
