@@ -20,6 +20,7 @@ type Command =
   | spots(history: cli.File, csv: cli.File)  // add spots or change their limits; starts a history
   | add(history: cli.File, csv: cli.File)  // add readings, and report what they change
   | status(history: cli.File)  // list every spot's next visit
+  | show(history: cli.File, spot: Text)  // list one spot's limits and readings
   | void(history: cli.File, spot: Text, date: Date, inches: Text, Voiding)  // set a reading aside
   | restore(history: cli.File, spot: Text, date: Date, inches: Text, Restoring)  // undo a void
 
@@ -112,6 +113,7 @@ fn run(options: Options) -> Report {
     :spots(file, sheet) => set_spots(file, sheet, today)
     :add(file, sheet) => add_readings(file, sheet, today)
     :status(file) => report.status(load(file), today.day_number())
+    :show(file, name) => report.show(load(file), name, today.day_number())
     :void(file, name, date, inches, voiding) => update(file, today, false, (edit pipeline) => {
       pipeline.void(name, named_reading(date, inches, voiding.replaced), voiding.reason)
       "Voided 1 reading."

@@ -109,6 +109,34 @@ test "thickening moves no date, and is reported until the spot is measured again
   })
 }
 
+test "show lists every reading, and says how each counts" with scenarios {
+  with_history(() => {
+    rows = "road,2026-06-01,0.520,yes\nroad,2027-01-02,0.052,\nroad,2027-01-03,0.521,\n"
+    write_file("more.csv", "spot,date,thickness,replaced\n{rows}")
+    expect pipewall("add h more.csv").exit_code == 3
+    expect pipewall("void h road 2027-01-02 0.052 --reason typo").exit_code == 0
+    expect pipewall("show h road") == CommandResult {
+      stdout: """
+        road: minimum 0.250 in, margin 0.050 in, at least every 60 months, open all year.
+
+        Schedule (rates are in mils/yr)
+          Spot  Next visit  Deadline    Set by       Inches  Measured    Long-term  Recent
+          road  2027-06-01  2027-06-01  no rate yet  0.520   2026-06-01
+
+        Readings
+          2021-01-01  0.500  old pipe
+          2026-01-01  0.495  old pipe
+          2026-06-01  0.520  replaced
+          2027-01-02  0.052  void: typo
+          2027-01-03  0.521  suspicious: thicker than 0.520 in on 2026-06-01, so it gains no time
+
+        """,
+    }
+
+    expect pipewall("show h river").exit_code == 1
+  })
+}
+
 test "new limits change dates too" with scenarios {
   with_history(() => {
     write_file("sooner.csv", spots_csv.replace("60,,", "24,,"))

@@ -48,7 +48,7 @@ fn with_attention(summary: Str, all: [Entry], details: Str) -> Report {
   }
 }
 
-fn schedule_rows(all: [Entry]) -> List<List<Text>> {
+fn schedule_section(all: [Entry]) -> Text {
   var rows: List<List<Text>> = [
     ["Spot", "Next visit", "Deadline", "Set by", "Inches", "Measured", "Long-term", "Recent"],
   ]
@@ -68,7 +68,7 @@ fn schedule_rows(all: [Entry]) -> List<List<Text>> {
     ])
   }
 
-  rows
+  section("Schedule (rates are in mils/yr)", rows)
 }
 
 // `choose` picks which of a spot's suspicious readings to list.
@@ -92,8 +92,7 @@ pub fn status(pipeline: History, today: DayNumber) -> Report {
     found.filter(one => one.reading.date == last_visit)
   })
 
-  schedule = section("Schedule (rates are in mils/yr)", schedule_rows(all))
-  with_attention(summary, all, from_last_visit + schedule)
+  with_attention(summary, all, from_last_visit + schedule_section(all))
 }
 
 // Returns what was set for the spot when it was last measured. Comparing these, and not today's
@@ -131,4 +130,29 @@ pub fn after_change(summary: Str, was: History, now: History, today: DayNumber) 
   })
 
   with_attention(summary, all, newly_suspicious + changed_dates(was, all))
+}
+
+fn reading_rows(place: Spot) -> List<List<Text>> {
+  replaced_on = place.replaced_on()
+  doubts = Map.of(suspicion.find(place), found => (found.reading, wording.doubt(found)))
+  reasons = Map.of(place.voids, void => (void.reading, void.reason))
+  in_order = place.readings.sorted_by(one => (one.date, one.replaced, one.thousandths))
+  in_order.map(reading => {
+    var notes = List<Text>()
+    if reading.replaced { notes.push("replaced") }
+    if not reading.is_of_pipe_laid(replaced_on) { notes.push("old pipe") }
+    if doubts.get(reading) is some(doubt) { notes.push("suspicious: {doubt}") }
+    if reasons.get(reading) is some(reason) { notes.push("void: {reason}") }
+    ["{reading.date}", inches(reading.thousandths), notes.join("; ")]
+  })
+}
+
+// Shows one spot's limits, its plan and every reading that it has had.
+pub fn show(pipeline: History, name: Str, today: DayNumber) -> Report {
+  place = pipeline.spots.get(name) else fail history.UnknownSpot { name }
+  limits = place.limits
+  summary = "{name}: minimum {inches(limits.minimum)} in, margin {inches(limits.margin)} in, "
+    + "at least every {limits.longest_interval.with_noun("month", "months")}, open {limits.season}."
+  all = [Entry { name, place, plan: place.plan(today) }]
+  with_attention(summary, all, schedule_section(all) + section("Readings", reading_rows(place)))
 }
