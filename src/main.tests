@@ -137,6 +137,27 @@ test "show lists every reading, and says how each counts" with scenarios {
   })
 }
 
+test "voiding a reading puts its spot's date back, and can be undone" with scenarios {
+  with_history(() => {
+    expect pipewall("add h season.csv").exit_code == 0
+    saved = read_file("h")
+    expect pipewall("void h tundra 2027-01-01 .32 --reason ice").stdout
+      .ends_with("tundra  2027-03-31  2031-01-01  later  longest interval\n")
+    expect pipewall("restore h tundra 2027-01-01 0.320").stdout.contains("2027-03-31  EARLIER")
+    expect read_file("h") == saved
+  })
+}
+
+test "a void needs a reason, and a reading that's there" with scenarios {
+  with_history(() => {
+    expect pipewall("void h road 2026-01-01 0.495").exit_code == 2
+    expect pipewall("void h road 2026-01-01 0.495 --replaced --reason x")
+      == CommandResult { exit_code: 1, stderr: "pipewall: there's no such reading\n" }
+    expect pipewall("void h river 2026-01-01 0.495 --reason x").exit_code == 1
+    expect pipewall("void h road 2026-01-01 495 --reason x").exit_code == 1
+  })
+}
+
 test "new limits change dates too" with scenarios {
   with_history(() => {
     write_file("sooner.csv", spots_csv.replace("60,,", "24,,"))
@@ -223,6 +244,7 @@ table Concurrent | arguments: Str {
   add_season     | "add h season.csv"
   add_other      | "add h other.csv"
   set_limits     | "spots h stricter.csv"
+  void           | "void h road 2026-01-01 0.495 --reason ice"
   status         | "status h"
 }
 
