@@ -10,8 +10,8 @@
 3. **Which rates are credible?** Those that span 180 days or more, or show a loss of more than
    0.005 in, which is taken as the gauge's noise. A sudden loss is reported as suspicious, but is
    believed until it's voided. The engineers should confirm both numbers.
-4. **When is a spot due if it isn't thinning, or has no rate yet?** The engineers give each spot a
-   longest interval. With no rate yet, it's also due within 12 months.
+4. **When is a spot due if it isn't thinning, or is new?** The engineers give each spot a
+   longest interval. Until its readings span 180 days, it's also due within 12 months.
 
 ## Rules that must always hold
 1. No visit is planned for after the day when the faster credible rate, long-term or recent, would

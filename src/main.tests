@@ -90,7 +90,9 @@ test "a thin wall is flagged until it's replaced" with scenarios {
     write_file("new.csv", "spot,date,thickness,replaced\nroad,2027-01-02,0.500,yes\n")
     renewed = pipewall("add h new.csv")
     expect renewed.exit_code == 0
-    expect renewed.stdout.contains("road  INSIDE MARGIN  2028-01-02         new pipe; no rate yet")
+    expect renewed.stdout.contains(
+      "road  INSIDE MARGIN  2028-01-02         new pipe; short history"
+    )
   })
 }
 
@@ -120,8 +122,8 @@ test "show lists every reading, and says how each counts" with scenarios {
         road: minimum 0.250 in, margin 0.050 in, at least every 60 months, open all year.
 
         Schedule (rates are in mils/yr)
-          Spot  Next visit  Deadline    Set by       Inches  Measured    Long-term  Recent
-          road  2027-06-01  2027-06-01  no rate yet  0.520   2026-06-01
+          Spot  Next visit  Deadline    Set by         Inches  Measured    Long-term  Recent
+          road  2027-06-01  2027-06-01  short history  0.520   2026-06-01
 
         Readings
           2021-01-01  0.500  old pipe

@@ -4,8 +4,8 @@ import ./season { Season }
 import ./thickness { Mils }
 import ./thinning { Point, Trend }
 
-// Until a rate is known, a spot is measured again within this many months.
-const months_to_first_rate = 12
+// Until its readings span `credible_days`, a spot is measured again within this many months.
+const short_history_months = 12
 
 const last_day: DayNumber = 2_932_896  // This is 9999-12-31.
 
@@ -15,7 +15,7 @@ pub type Months = Int where it >= 1
 pub data Limits { minimum: Mils, margin: Mils, longest_interval: Months, season: Season }
 
 // What sets a deadline.
-pub type Basis = margin_reached | long_term_rate | recent_rate | longest_interval | no_rate_yet
+pub type Basis = margin_reached | long_term_rate | recent_rate | longest_interval | short_history
 
 pub data Deadline { day: DayNumber, basis: Basis }
 
@@ -32,22 +32,25 @@ fn months_after(day: DayNumber, months: Months) -> DayNumber {
   later.day_number()
 }
 
+// Returns the deadline that holds however slowly the wall is thinning.
+fn routine_deadline(limits: Limits, trend: Trend) -> Deadline {
+  is_established = trend.rates is some(rates) and rates.long_term.days >= thinning.credible_days
+  if is_established or limits.longest_interval <= short_history_months {
+    day = months_after(trend.latest.day, limits.longest_interval)
+    return Deadline { day, basis: :longest_interval }
+  }
+
+  Deadline { day: months_after(trend.latest.day, short_history_months), basis: :short_history }
+}
+
 // Returns the last day on which the spot may be measured, whether or not it can be reached then.
 pub fn deadline(limits: Limits, trend: Trend) -> Deadline {
   measured = trend.latest.day
   spare = trend.latest.mils - limits.minimum - limits.margin
   if spare <= 0 { return Deadline { day: measured, basis: :margin_reached } }
 
-  routine = Deadline {
-    day: months_after(measured, limits.longest_interval),
-    basis: :longest_interval,
-  }
-
-  rates = trend.rates else {
-    day = months_after(measured, months_to_first_rate)
-    return if day < routine.day { Deadline { day, basis: :no_rate_yet } } else { routine }
-  }
-
+  routine = routine_deadline(limits, trend)
+  rates = trend.rates else return routine
   rate = rates.governing()
   if rate.loss == 0 { return routine }
 

@@ -32,9 +32,14 @@ test "slow thinning, or none, is due after the longest interval" {
 
 test "with no rate, a spot is due in a year, or sooner if its interval says so" {
   first = trend([("2027-08-31", 500)])
-  expect deadline(roadside, first) == due("2028-08-31", :no_rate_yet)
+  expect deadline(roadside, first) == due("2028-08-31", :short_history)
   expect deadline(Limits { ..roadside, longest_interval: 6 }, first)
     == due("2028-02-29", :longest_interval)
+}
+
+test "a rate from a few weeks doesn't put off the first year's visit" {
+  expect deadline(roadside, trend([("2026-11-01", 500), ("2027-01-01", 494)]))
+    == due("2028-01-01", :short_history)
 }
 
 test "an interval may outlast the calendar" {

@@ -6,7 +6,7 @@ import ./thickness { Mils }
 pub const gauge_noise = 5
 
 // Readings that are this many days apart give a credible rate, however little was lost.
-const credible_days = 180
+pub const credible_days = 180
 
 pub data Point { day: DayNumber, mils: Mils }
 
@@ -40,43 +40,39 @@ pub fn credible_rate(from: Point, to: Point) -> Rate? {
   Rate { loss, days }
 }
 
-// The readings of one piece of pipe, taken in order of date.
-//
-// Steel doesn't grow back, so a thicker reading is kept as the thinnest so far. It can't slow a
-// rate, but it does show that a later loss came after its date, which makes the recent rate faster.
-pub type Wall { points: List<Point> = [], pub readonly trend: Trend? = none }
-
-pub fn Wall.new() -> Wall { Wall {} }
-
-pub fn Wall.observe(edit self, point: Point) {
-  // Apparent thickening changes nothing that a deadline is worked out from.
-  claim if old @trend is some(was) and point.mils > was.latest.mils {
-    @trend == old @trend
-  } else {
-    @trend is some(now) and now.latest == point
-  }
-
-  if @trend is some(trend) and point.mils > trend.latest.mils {
-    @points.push(Point { day: point.day, mils: trend.latest.mils })
-    return
-  }
-
-  @trend = Trend { latest: point, rates: rates_up_to(@points, point) }
-  @points.push(point)
-}
-
-// The recent rate starts at the last point that gives a credible one, so that measuring again a few
-// days later doesn't wipe out a season's loss.
-fn rates_up_to(earlier: [Point], latest: Point) -> Rates? {
-  long_term = try credible_rate(try earlier.first(), latest)
-  previous = earlier.last_where(point => credible_rate(point, latest) is not none)
-    else panic("the first point gives a credible rate")
-  Rates { long_term, recent: try credible_rate(previous, latest) }
-}
-
 // Takes the readings of one piece of pipe in order of date. Returns none if there are none.
 pub fn trend_of(points: [Point]) -> Trend? {
-  var wall = Wall.new()
-  for point in points { wall.observe(point) }
-  wall.trend
+  thinnest = try points.map(point => point.mils).min()
+  at = points.find_last_where(point => point.mils == thinnest) else panic("one is the thinnest")
+
+  // Any later readings show thickening, so they're left out.
+  Trend { latest: points[at], rates: rates_over(points[..at + 1]) }
+}
+
+fn rates_over(points: [Point]) -> Rates? {
+  require points.size > 0
+
+  long_term = try credible_rate(points[0], points[points.size - 1])
+  recent = recent_rate(points) else panic("a recent rate is credible if the long-term one is")
+  Rates { long_term, recent }
+}
+
+// Returns the fastest credible rate that ends at the last point, and starts at the last one that's
+// `credible_days` before it or at any since. So measuring again can't wipe out a season's loss.
+//
+// Steel doesn't grow back, so a rate starts from the thinnest reading up to its first day. A
+// thicker one adds nothing to a later loss, but it does show that the loss came after its date.
+fn recent_rate(points: [Point]) -> Rate? {
+  require points.size > 0
+
+  latest = points[points.size - 1]
+  var thinnest = points[0].mils, fastest: Rate? = none
+  for at in 0..points.size - 1 {
+    thinnest = min(thinnest, points[at].mils)
+    if latest.day - points[at + 1].day >= credible_days { continue }
+    rate = credible_rate(Point { day: points[at].day, mils: thinnest }, latest) else continue
+    fastest = if fastest is some(best) and not rate.is_faster_than(best) { best } else { rate }
+  }
+
+  fastest
 }

@@ -43,3 +43,8 @@ test "a thicker reading dates a later loss, but doesn't add to it" {
   expect trend([(0, 500), (1000, 490), (2000, 940), (2400, 480)]).rates
     == rates((20, 2400), (10, 400))
 }
+
+test "a small step a few months on doesn't hide the loss before it" {
+  expect trend([(0, 500), (1000, 500), (1365, 450), (1485, 444)]).rates
+    == rates((56, 1485), (56, 485))
+}

@@ -28,7 +28,7 @@ pub table basis_label(basis: Basis) -> Str {
   :long_term_rate   => "long-term rate"
   :recent_rate      => "recent rate"
   :longest_interval => "longest interval"
-  :no_rate_yet      => "no rate yet"
+  :short_history    => "short history"
 }
 
 pub fn action_label(action: Action) -> Text {

@@ -34,7 +34,7 @@ expect_exit 1 add line/history.json future.csv
 expect_text err 'no later than today'
 
 expect_exit 0 status line/history.json
-expect_text out 'no rate yet'
+expect_text out 'short history'
 
 expect_exit 2 status
 expect_exit 0 --help

@@ -1,0 +1,176 @@
+// Compares plans with a slow model that's written from README.md, and tries them for harm.
+import time { Date }
+import ./helpers { between, day }
+import ./schedule { Action, Limits }
+import ./spot { Reading, Spot }
+
+// These few values make ties, and land on both sides of the 180 days and the 5 mils of noise.
+table Gap         | days: Int {
+  same_day        | 0
+  week            | 7
+  month           | 30
+  under_half_year | 179
+  half_year       | 180
+  year            | 365
+  years           | 1100
+}
+
+table Change  | mils: Int {
+  level       | 0
+  slight_loss | -1
+  noisy_loss  | -5
+  real_loss   | -6
+  large_loss  | -25
+  slight_gain | 1
+  large_gain  | 20
+}
+
+table Access | opens: Str | closes: Str {
+  always     | "01-01"    | "12-31"
+  winter     | "12-01"    | "03-31"
+  summer     | "06-15"    | "08-31"
+  leap_day   | "02-29"    | "02-29"
+}
+
+type Kind = plain | usual | ordinary | routine | replaced | voided
+data Step { gap: Gap, change: Change, kind: Kind }
+type Steps = List<Step> where it.size <= 12
+type Interval = Int where 1 <= it <= 120
+type Wait = Int where 0 <= it <= 800
+type Small = Int where 1 <= it <= 30
+data Case { steps: Steps, access: Access, interval: Interval, wait: Wait }
+
+fn on(number: Int) -> Date { Date.from_day_number(number) }
+
+// Returns the spot, with its readings added newest first, and the day of its last one.
+fn build(case: Case) -> (Spot, Int) {
+  season = between(case.access.opens, case.access.closes)
+  var place = Spot.new(Limits { minimum: 320, margin: 30, longest_interval: case.interval, season })
+  var at: Int = day("2020-01-15"), mils = 400, made = List<(Reading, Kind)>()
+  for step in case.steps {
+    at += step.gap.days
+    mils = if step.kind == :replaced { 400 } else { mils + step.change.mils }
+    made.push(
+      (Reading { date: on(at), thousandths: mils, replaced: step.kind == :replaced }, step.kind)
+    )
+  }
+
+  for (reading, kind) in made.reversed() {
+    if place.add(reading) and kind == :voided { place.void(reading, "a mistake") }
+  }
+
+  (place, at)
+}
+
+// Returns the (day, mils) of the readings that count, in order.
+fn model_readings(place: Spot) -> List<(Int, Int)> {
+  live = place.readings.filter(one => not place.voids.map(void => void.reading).has(one))
+  live
+    .filter(
+      one => not live.any(other => other.replaced and (other.date, true) > (one.date, one.replaced))
+    )
+    .map(one => (Int(one.date.day_number()), Int(one.thousandths)))
+    .sorted()
+}
+
+// Walks forward a day at a time, for as long as no credible rate has used up the spare metal.
+fn model_deadline(limits: Limits, readings: [(Int, Int)]) -> Int {
+  mils = readings.map(one => one.1).min() else panic("there are readings")
+  last = readings.find_last_where(one => one.1 == mils) else panic("one is the thinnest")
+  measured = readings[last].0
+  spare = mils - limits.minimum - limits.margin
+  if spare <= 0 { return measured }
+
+  recent_start = readings.find_last_where(one => one.0 <= measured - 180)
+  var rates = List<(Int, Int)>()
+  for from in 0..last {
+    loss = (readings[..from + 1].map(one => one.1).min() else panic("there's one")) - mils
+    days = measured - readings[from].0
+    if (from == 0 or from >= (recent_start else 0)) and (days >= 180 or loss > 5) {
+      rates.push((loss, days))
+    }
+  }
+
+  months = if recent_start is none {
+    min(limits.longest_interval, 12)
+  } else {
+    limits.longest_interval
+  }
+
+  routine = on(measured).plus_months(months) else panic("it's within the calendar")
+  var wait = 0
+  while on(measured + wait) < routine
+      and rates.all(((loss, days)) => (wait + 1) * loss <= spare * days) {
+    wait += 1
+  }
+
+  measured + wait
+}
+
+fn model_is_open(access: Access, date: Date) -> Bool {
+  match access {
+    :always => true
+    :winter => date.month is 12 | 1 | 2 | 3
+    :summer => (date.month == 6 and date.day >= 15) or date.month is 7 | 8
+    :leap_day => date.month == 2 and date.day == 29
+  }
+}
+
+fn model_action(place: Spot, access: Access, today: Int) -> Action {
+  readings = model_readings(place)
+  if readings.is_empty() { return :attend(:never_measured) }
+  if readings.any(one => one.1 <= 320) { return :attend(:at_minimum) }
+  if readings.any(one => one.1 <= 350) { return :attend(:inside_margin) }
+
+  var action = Action.attend(:overdue)
+  for at in today..model_deadline(place.limits, readings) + 1 {
+    if readings.any(one => one.0 >= at) { continue }
+    if model_is_open(access, on(at)) {
+      action = :visit(at)
+    } else if action == :attend(:overdue) {
+      action = :attend(:no_access)
+    }
+  }
+
+  action
+}
+
+fn deadline_of(place: Spot) -> Int {
+  place.plan(day("2020-01-01")).deadline?.day else panic("it has been measured")
+}
+
+test "plans match the model" (case: Case) {
+  (place, last) = build(case)
+  plan = place.plan(last + case.wait)
+  expect plan.action == model_action(place, case.access, last + case.wait)
+  if plan.deadline is some(deadline) {
+    expect deadline.day == model_deadline(place.limits, model_readings(place))
+  }
+}
+
+test "a thicker reading gains no time, even if it arrives late" (
+  case: Case,
+  pick: u8,
+  gain: Small,
+) {
+  (place, _) = build(case)
+  readings = place.current_pipe()
+  if readings.is_empty() { return }
+  base = readings[Int(pick) % readings.size]
+  var thickened = copy place
+  date = on(base.date.day_number() + case.wait)
+  _ = thickened.add(Reading { date, thousandths: base.thousandths + gain })
+  expect deadline_of(thickened) <= deadline_of(place)
+}
+
+test "finding less metal never gives a later deadline" (case: Case, gap: Gap, loss: Small) {
+  (place, last) = build(case)
+  thinnest = place.plan(last).trend?.latest.mils else return
+  var previous = Int.max_value()
+  for lost in 0..=loss {
+    var measured = copy place
+    _ = measured.add(Reading { date: on(last + 1 + gap.days), thousandths: thinnest - lost })
+    expect deadline_of(measured) <= previous
+    previous = deadline_of(measured)
+  }
+}
