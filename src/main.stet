@@ -96,7 +96,12 @@ fn add_readings(file: cli.File, sheet: cli.File, today: Date) -> Report {
   text = io.read_text(sheet.path())
   update(file, today, false, (edit pipeline) => {
     added = sheets.add_readings(edit pipeline, text, today) catch e { fail refusal(sheet, e) }
-    skipped = if added.repeated == 0 { "" } else { ", and skipped {added.repeated} already there" }
+    skipped = if added.repeated == 0 {
+      ""
+    } else {
+      ", and skipped {added.repeated.with_commas()} already there"
+    }
+
     "Added {added.new.with_noun("reading", "readings")}{skipped}."
   })
 }
