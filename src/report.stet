@@ -8,8 +8,6 @@ import ./suspicion { Suspicion }
 import ./thickness { inches }
 import ./wording
 
-const first_day: DayNumber = -719_528  // This is 0000-01-01.
-
 pub data Report { text: Text, needs_attention: Bool }
 
 data Entry { name: Str, place: read Spot, plan: Plan }
@@ -97,7 +95,7 @@ pub fn status(pipeline: History, today: DayNumber) -> Report {
 
 // Returns what was set for the spot when it was last measured. Comparing these, and not today's
 // plans, keeps the passing of time from counting as a change, and shows a date that has gone by.
-fn first_planned(place: Spot) -> Action { place.plan(first_day).action }
+fn first_planned(place: Spot) -> Action { place.plan(schedule.first_day).action }
 
 fn change_row(was: read Spot?, entry: Entry) -> List<Text>? {
   before = if was is some(known) { first_planned(known) } else { Action.attend(:never_measured) }

@@ -2,12 +2,13 @@
 import time { Date, DayNumber }
 import ./season { Season }
 import ./thickness { Mils }
-import ./thinning { Point, Trend }
+import ./thinning { Point, Rate, Trend }
 
 // Until its readings span `credible_days`, a spot is measured again within this many months.
 const short_history_months = 12
 
-const last_day: DayNumber = 2_932_896  // This is 9999-12-31.
+pub const first_day: DayNumber = -719_528  // This is 0000-01-01.
+const last_day: DayNumber = 2_932_896      // This is 9999-12-31.
 
 pub type Months = Int where it >= 1
 
@@ -23,6 +24,17 @@ pub data Deadline { day: DayNumber, basis: Basis }
 pub type Alert = at_minimum | inside_margin | overdue | no_access | never_measured
 
 pub type Action = visit(DayNumber) | attend(Alert)
+
+// Says that a wall which goes on thinning at this rate still has its whole margin on this day.
+spec fn keeps_margin_at(limits: Limits, latest: Point, rate: Rate, day: Int) -> Bool {
+  (day - latest.day) * rate.loss <= (latest.mils - limits.minimum - limits.margin) * rate.days
+}
+
+pub spec fn keeps_margin(limits: Limits, trend: Trend, day: Int) -> Bool {
+  rates = trend.rates else return true
+  keeps_margin_at(limits, trend.latest, rates.long_term, day)
+    and keeps_margin_at(limits, trend.latest, rates.recent, day)
+}
 
 // An interval that outlasts the calendar ends with it, which is only ever earlier.
 fn months_after(day: DayNumber, months: Months) -> DayNumber {
@@ -45,6 +57,14 @@ fn routine_deadline(limits: Limits, trend: Trend) -> Deadline {
 
 // Returns the last day on which the spot may be measured, whether or not it can be reached then.
 pub fn deadline(limits: Limits, trend: Trend) -> Deadline {
+  // It's the last day that both rates and the routine deadline allow.
+  claim result.day <= routine_deadline(limits, trend).day
+  claim if trend.latest.mils > limits.minimum + limits.margin {
+    keeps_margin(limits, trend, result.day)
+      and (result.day == routine_deadline(limits, trend).day
+        or not keeps_margin(limits, trend, result.day + 1))
+  }
+
   measured = trend.latest.day
   spare = trend.latest.mils - limits.minimum - limits.margin
   if spare <= 0 { return Deadline { day: measured, basis: :margin_reached } }
@@ -61,6 +81,30 @@ pub fn deadline(limits: Limits, trend: Trend) -> Deadline {
 
 // `earliest` is the first day on which a visit could be made.
 pub fn next_action(limits: Limits, trend: Trend, earliest: Int) -> Action {
+  require earliest >= first_day
+
+  spec mils = trend.latest.mils
+  spec last = deadline(limits, trend).day
+  claim match result {
+    :attend(:at_minimum) => mils <= limits.minimum
+    :attend(:inside_margin) => limits.minimum < mils <= limits.minimum + limits.margin
+    else => mils > limits.minimum + limits.margin
+  }
+
+  claim match result {
+    :visit(day) => earliest <= day <= last
+      and limits.season.is_open(day)
+      and every later in day + 1..last + 1 { not limits.season.is_open(later) }
+    :attend(:overdue) => last < earliest
+    :attend(:no_access) => earliest <= last
+      and every day in earliest..last + 1 { not limits.season.is_open(day) }
+    :attend(:never_measured) => false
+    else => true
+  }
+
+  // Nobody is sent after the wall has run into its margin.
+  claim if result is :visit(day) { keeps_margin(limits, trend, day) }
+
   if trend.latest.mils <= limits.minimum { return :attend(:at_minimum) }
   if trend.latest.mils <= limits.minimum + limits.margin { return :attend(:inside_margin) }
 
@@ -68,4 +112,16 @@ pub fn next_action(limits: Limits, trend: Trend, earliest: Int) -> Action {
   if due < earliest { return :attend(:overdue) }
   day = limits.season.last_open_day(earliest, due) else return :attend(:no_access)
   :visit(day)
+}
+
+// A season never puts a visit after the deadline that the spot would have with any other access.
+pub proof fn season_gains_no_time(
+  limits: Limits,
+  other: Season,
+  trend: Trend,
+  earliest: DayNumber,
+) {
+  claim if next_action(limits, trend, earliest) is :visit(day) {
+    day <= deadline(Limits { ..limits, season: other }, trend).day
+  }
 }
