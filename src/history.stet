@@ -4,6 +4,14 @@ import ./schedule { Limits }
 import ./spot { Reading, Spot }
 
 pub type History { pub readonly spots: Map<Text, Spot> }
+  // Nothing removes a spot, or removes or alters a reading.
+  claim every method {
+    every name, was in old @spots {
+      @spots.get(name) is some(now)
+        and now.readings.size >= was.readings.size
+        and now.readings[..was.readings.size] == was.readings
+    }
+  }
 
 History is Json { is_saved = true }
 
@@ -26,6 +34,9 @@ pub fn History.set_limits(edit self, name: Str, limits: Limits) {
 
 // Returns false if the reading was already there.
 pub fn History.add(edit self, name: Str, reading: Reading) -> Bool {
+  claim succeeds == (old @spots).has(name)
+  claim if succeeds { @spots.get(name) is some(now) and now.readings.has(reading) }
+
   edit found = @spots.get(name) else fail UnknownSpot { name }
   found.add(reading)
 }

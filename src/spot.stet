@@ -61,6 +61,16 @@ pub fn Spot.restore(edit self, reading: Reading) {
 pub fn Spot.counted(self) -> List<Reading> { @readings.filter(reading => not @is_void(reading)) }
 
 pub fn Spot.replaced_on(self) -> Date? {
+  claim every reading in @readings {
+    if reading.replaced and not @is_void(reading) { result is some(laid) and reading.date <= laid }
+  }
+
+  claim if result is some(laid) {
+    any reading in @readings {
+      reading.replaced and not @is_void(reading) and reading.date == laid
+    }
+  }
+
   @counted().filter(reading => reading.replaced).map(reading => reading.date).max()
 }
 
@@ -70,8 +80,24 @@ pub fn Reading.is_of_pipe_laid(self, replaced_on: Date?) -> Bool {
   @date > laid or (@date == laid and @replaced)
 }
 
+// Says that a reading isn't void, and that the pipe hasn't been replaced since it was taken.
+spec fn Spot.is_current(self, reading: Reading) -> Bool {
+  not @is_void(reading) and every other in @readings {
+    if other.replaced and not @is_void(other) {
+      other.date < reading.date or (other.date == reading.date and reading.replaced)
+    }
+  }
+}
+
 // Returns the readings of the pipe that's there now, by date, with each day's thinnest first.
 pub fn Spot.current_pipe(self) -> List<Reading> {
+  claim every reading in result { @readings.has(reading) and @is_current(reading) }
+  claim every reading in @readings {
+    if @is_current(reading) { result.has(reading) }
+  }
+
+  claim every at in 1..result.size { result[at - 1].date <= result[at].date }
+
   replaced_on = @replaced_on()
   @counted()
     .filter(reading => reading.is_of_pipe_laid(replaced_on))
@@ -79,6 +105,25 @@ pub fn Spot.current_pipe(self) -> List<Reading> {
 }
 
 pub fn Spot.plan(self, today: DayNumber) -> Plan {
+  claim result.trend == thinning.trend_of(@current_pipe().map(reading => reading.point()))
+
+  // No later reading can hide one that was too thin.
+  claim every reading in @readings {
+    if @is_current(reading) and reading.thousandths <= @limits.minimum + @limits.margin {
+      result.action is :attend(:at_minimum) | :attend(:inside_margin)
+    }
+  }
+
+  claim if result.action is :visit(day) {
+    day >= today
+      and @limits.season.is_open(day)
+      and result.trend is some(trend)
+      and schedule.keeps_margin(@limits, trend, day)
+  }
+
+  claim result.deadline == result.trend.map(trend => schedule.deadline(@limits, trend))
+  claim if result.action is :visit(day) { result.deadline is some(last) and day <= last.day }
+
   points = @current_pipe().map(reading => reading.point())
   trend = thinning.trend_of(points)
     else return Plan { trend: none, deadline: none, action: :attend(:never_measured) }

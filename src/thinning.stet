@@ -31,8 +31,17 @@ pub fn Rates.governing(self) -> Rate {
   if @is_speeding_up() { @recent } else { @long_term }
 }
 
+spec fn is_credible(loss: Int, days: Int) -> Bool {
+  loss >= 0 and (days >= 180 or (days >= 1 and loss > 5))
+}
+
 // Returns none if the two points are too close together to tell thinning from noise.
 pub fn credible_rate(from: Point, to: Point) -> Rate? {
+  claim (result is not none) == is_credible(from.mils - to.mils, to.day - from.day)
+  claim if result is some(rate) {
+    rate.loss == from.mils - to.mils and rate.days == to.day - from.day
+  }
+
   loss = from.mils - to.mils
   days = to.day - from.day
   if loss < 0 or days < 1 { return none }
@@ -40,8 +49,28 @@ pub fn credible_rate(from: Point, to: Point) -> Rate? {
   Rate { loss, days }
 }
 
+// Says that the point at `at` is the thinnest, and the last of any that tie.
+spec fn is_last_thinnest(points: [Point], at: Int) -> Bool {
+  0 <= at < points.size
+    and every i in 0..points.size { points[i].mils >= points[at].mils }
+    and every i in at + 1..points.size { points[i].mils > points[at].mils }
+}
+
 // Takes the readings of one piece of pipe in order of date. Returns none if there are none.
 pub fn trend_of(points: [Point]) -> Trend? {
+  claim (result is none) == points.is_empty()
+  claim if result is some(trend) {
+    points.has(trend.latest) and every point in points { point.mils >= trend.latest.mils }
+  }
+
+  claim every at in 0..points.size {
+    if is_last_thinnest(points, at) {
+      result is some(trend)
+        and trend.latest == points[at]
+        and trend.rates == rates_over(points[..at + 1])
+    }
+  }
+
   thinnest = try points.map(point => point.mils).min()
   at = points.find_last_where(point => point.mils == thinnest) else panic("one is the thinnest")
 
@@ -49,12 +78,57 @@ pub fn trend_of(points: [Point]) -> Trend? {
   Trend { latest: points[at], rates: rates_over(points[..at + 1]) }
 }
 
+// Adding a reading that's thicker than any one before it leaves the trend, and so the deadline, as
+// it was.
+pub proof fn thickening_is_ignored(points: [Point], earlier: Int) {
+  require 0 <= earlier < points.size - 1
+  require points[points.size - 1].mils > points[earlier].mils
+
+  claim trend_of(points) == trend_of(points[..points.size - 1])
+}
+
 fn rates_over(points: [Point]) -> Rates? {
   require points.size > 0
+
+  spec loss = points[0].mils - points[points.size - 1].mils
+  spec days = points[points.size - 1].day - points[0].day
+  claim (result is not none) == is_credible(loss, days)
+  claim if result is some(rates) {
+    rates.long_term.loss == loss
+      and rates.long_term.days == days
+      and recent_rate(points) == rates.recent
+  }
 
   long_term = try credible_rate(points[0], points[points.size - 1])
   recent = recent_rate(points) else panic("a recent rate is credible if the long-term one is")
   Rates { long_term, recent }
+}
+
+spec fn thinnest_up_to(points: [Point], at: Int) -> Int {
+  require points.size > 0 and at < points.size
+
+  if at <= 0 { points[0].mils } else { min(thinnest_up_to(points, at - 1), points[at].mils) }
+}
+
+spec fn loss_since(points: [Point], from: Int) -> Int {
+  thinnest_up_to(points, from) - points[points.size - 1].mils
+}
+
+spec fn days_since(points: [Point], from: Int) -> Int {
+  points[points.size - 1].day - points[from].day
+}
+
+spec fn starts_recent_rate(points: [Point], from: Int) -> Bool {
+  days_since(points, from + 1) < 180
+    and is_credible(loss_since(points, from), days_since(points, from))
+}
+
+// Says that `rate` is at least as fast as any recent rate that starts at `from`.
+spec fn covers(rate: Rate?, points: [Point], from: Int) -> Bool {
+  if starts_recent_rate(points, from) {
+    rate is some(known)
+      and known.loss * days_since(points, from) >= loss_since(points, from) * known.days
+  }
 }
 
 // Returns the fastest credible rate that ends at the last point, and starts at the last one that's
@@ -65,9 +139,28 @@ fn rates_over(points: [Point]) -> Rates? {
 fn recent_rate(points: [Point]) -> Rate? {
   require points.size > 0
 
+  claim every from in 0..points.size - 1 { covers(result, points, from) }
+  claim if result is some(rate) {
+    any from in 0..points.size - 1 {
+      starts_recent_rate(points, from)
+        and rate.loss == loss_since(points, from)
+        and rate.days == days_since(points, from)
+    }
+  }
+
   latest = points[points.size - 1]
   var thinnest = points[0].mils, fastest: Rate? = none
   for at in 0..points.size - 1 {
+    invariant thinnest == thinnest_up_to(points, at - 1)
+    invariant every from in 0..at { covers(fastest, points, from) }
+    invariant if fastest is some(rate) {
+      any from in 0..at {
+        starts_recent_rate(points, from)
+          and rate.loss == loss_since(points, from)
+          and rate.days == days_since(points, from)
+      }
+    }
+
     thinnest = min(thinnest, points[at].mils)
     if latest.day - points[at + 1].day >= credible_days { continue }
     rate = credible_rate(Point { day: points[at].day, mils: thinnest }, latest) else continue
