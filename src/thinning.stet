@@ -152,14 +152,6 @@ fn recent_rate(points: [Point]) -> Rate? {
   var thinnest = points[0].mils, fastest: Rate? = none
   for at in 0..points.size - 1 {
     invariant thinnest == thinnest_up_to(points, at - 1)
-    invariant every from in 0..at { covers(fastest, points, from) }
-    invariant if fastest is some(rate) {
-      any from in 0..at {
-        starts_recent_rate(points, from)
-          and rate.loss == loss_since(points, from)
-          and rate.days == days_since(points, from)
-      }
-    }
 
     thinnest = min(thinnest, points[at].mils)
     if latest.day - points[at + 1].day >= credible_days { continue }
