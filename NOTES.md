@@ -21,3 +21,25 @@
 4. A spot that has measured at or inside its safety margin is always flagged.
 5. Replaced pipe starts afresh: nothing that was measured on the old pipe affects its dates.
 6. No reading is ever lost, rounded or counted twice. A file is added whole or not at all.
+
+## Other rules
+- A thickness of 10 in or more is refused as being in the wrong unit. So are one that would need
+  rounding, a date after today and an unknown spot. One bad row refuses the file.
+- A reading with the same spot, date, thickness and `replaced` mark as a stored one is skipped. If
+  that one is void, it stays void.
+- Of one day's readings at a spot, the thinnest counts.
+- On the day of a replacement, only the readings marked `replaced` are of the new pipe.
+- When a rate starts at a thicker reading, it uses that date and the thinnest reading up to then.
+- A visit is never set for the day of the spot's last reading, or earlier.
+- A reading is suspicious if it's thicker than one from an earlier day, or over 0.005 in thicker than
+  one from the same day. So is new pipe that's no more than 0.005 in thicker than the old.
+- A loss is also suspicious if it's over twice what the long-term rate foretold, plus 0.005 in. With
+  no rate yet, it's suspicious if it's over a tenth of the wall.
+- A command that changes the history lists the readings that have just become suspicious. `status`
+  lists those from each spot's last visit, and `show` lists all of the present pipe's. They don't
+  affect the exit code.
+- A date is reported as changed when the visit or the flag changes, and not when only the deadline
+  does, or when time passes.
+- Spot names are case-sensitive. A spot can't be renamed or removed.
+- Only `spots` starts a new history.
+- `--today` sets the date to plan from. It doesn't hide stored readings that are dated after it.
