@@ -8,7 +8,11 @@ import ./thinning { Point, Trend }
 // `replaced` marks a reading of new pipe, which starts the spot afresh from that date.
 pub data Reading { date: Date, thousandths: Mils, replaced: Bool = false }
 
-pub fn Reading.point(self) -> Point { Point { day: @date.day_number(), mils: @thousandths } }
+pub fn Reading.point(self) -> Point {
+  claim result.day == @date.day_number() and result.mils == @thousandths
+
+  Point { day: @date.day_number(), mils: @thousandths }
+}
 
 // An engineer's decision that a reading was a mistake.
 pub data Void { reading: Reading, reason: Text }
@@ -96,7 +100,9 @@ pub fn Spot.current_pipe(self) -> List<Reading> {
     if @is_current(reading) { result.has(reading) }
   }
 
-  claim every at in 1..result.size { result[at - 1].date <= result[at].date }
+  claim every at in 1..result.size {
+    (result[at - 1].date, result[at - 1].thousandths) <= (result[at].date, result[at].thousandths)
+  }
 
   replaced_on = @replaced_on()
   @counted()
@@ -106,6 +112,10 @@ pub fn Spot.current_pipe(self) -> List<Reading> {
 
 pub fn Spot.plan(self, today: DayNumber) -> Plan {
   claim result.trend == thinning.trend_of(@current_pipe().map(reading => reading.point()))
+  claim if result.trend is some(trend) {
+    @current_pipe().last() is some(last)
+      and result.action == schedule.next_action(@limits, trend, max(today, last.point().day + 1))
+  }
 
   // No later reading can hide one that was too thin.
   claim every reading in @readings {
