@@ -111,6 +111,31 @@ test "thickening moves no date, and is reported until the spot is measured again
   })
 }
 
+test "an old low reading doesn't hide the loss since" with scenarios {
+  with_history(() => {
+    write_file(
+      "low.csv",
+      "spot,minimum,margin,interval_months,opens,closes\nlow,0.250,0.050,60,,\n",
+    )
+    write_file(
+      "loss.csv",
+      """
+        spot,date,thickness
+        low,2015-01-05,0.340
+        low,2020-01-05,0.400
+        low,2025-01-05,0.385
+        low,2026-01-05,0.360
+        low,2027-01-05,0.335
+        """,
+    )
+    expect pipewall("spots h low.csv").exit_code == 3
+    expect pipewall("add h loss.csv").stdout
+      .ends_with("low   none  2028-05-30         thinning has sped up to 25.0 mils/yr\n")
+    expect pipewall("show h low").stdout
+      .contains("low   2028-05-30  2028-05-30  recent rate  0.335   2027-01-05  0.4        25.0\n")
+  })
+}
+
 test "show lists every reading, and says how each counts" with scenarios {
   with_history(() => {
     rows = "road,2026-06-01,0.520,yes\nroad,2027-01-02,0.052,\nroad,2027-01-03,0.521,\n"
