@@ -23,6 +23,7 @@ table Change  | mils: Int {
   large_loss  | -25
   slight_gain | 1
   large_gain  | 20
+  huge_gain   | 60
 }
 
 table Access | opens: Str | closes: Str {
@@ -71,23 +72,52 @@ fn model_readings(place: Spot) -> List<(Int, Int)> {
     )
     .map(one => (Int(one.date.day_number()), Int(one.thousandths)))
     .sorted()
+    .chunks_by(one => one.0)
+    .map(of_one_day => of_one_day[0])
+}
+
+fn model_thinnest(readings: [(Int, Int)]) -> Int {
+  readings.find_last_where(one => readings.all(other => one.1 <= other.1))
+    else panic("there are readings")
+}
+
+// A loss over some days, which uses up the spare metal from the day `from`.
+data ModelRate { from: Int, loss: Int, days: Int }
+
+fn model_rates_as_read(readings: [(Int, Int)], thinnest: Int) -> List<ModelRate> {
+  var start = 0, rates = List<ModelRate>()
+  for at, (taken, mils) in readings {
+    if readings[..at].all(one => mils <= one.1) and taken <= readings[thinnest].0 - 180 {
+      start = at
+    }
+  }
+
+  for first in readings[start..] {
+    for second in readings[thinnest..] {
+      days = second.0 - first.0
+      if days >= 180 {
+        rates.push(ModelRate { from: second.0, loss: first.1 - second.1, days })
+      }
+    }
+  }
+
+  rates
 }
 
 // Walks forward a day at a time, for as long as no credible rate has used up the spare metal.
 fn model_deadline(limits: Limits, readings: [(Int, Int)]) -> Int {
-  mils = readings.map(one => one.1).min() else panic("there are readings")
-  last = readings.find_last_where(one => one.1 == mils) else panic("one is the thinnest")
-  measured = readings[last].0
+  last = model_thinnest(readings)
+  (measured, mils) = readings[last]
   spare = mils - limits.minimum - limits.margin
   if spare <= 0 { return measured }
 
   recent_start = readings.find_last_where(one => one.0 <= measured - 180)
-  var rates = List<(Int, Int)>()
+  var rates = model_rates_as_read(readings, last)
   for from in 0..last {
     loss = (readings[..from + 1].map(one => one.1).min() else panic("there's one")) - mils
     days = measured - readings[from].0
     if (from == 0 or from >= (recent_start else 0)) and (days >= 180 or loss > 5) {
-      rates.push((loss, days))
+      rates.push(ModelRate { from: measured, loss, days })
     }
   }
 
@@ -98,13 +128,14 @@ fn model_deadline(limits: Limits, readings: [(Int, Int)]) -> Int {
   }
 
   routine = on(measured).plus_months(months) else panic("it's within the calendar")
-  var wait = 0
-  while on(measured + wait) < routine
-      and rates.all(((loss, days)) => (wait + 1) * loss <= spare * days) {
-    wait += 1
+  rates.retain(rate => rate.loss > 0)
+  var due = measured
+  while on(due) < routine
+      and rates.all(rate => (due + 1 - rate.from) * rate.loss <= spare * rate.days) {
+    due += 1
   }
 
-  measured + wait
+  due
 }
 
 fn model_is_open(access: Access, date: Date) -> Bool {
@@ -145,6 +176,21 @@ test "plans match the model" (case: Case) {
   expect plan.action == model_action(place, case.access, last + case.wait)
   if plan.deadline is some(deadline) {
     expect deadline.day == model_deadline(place.limits, model_readings(place))
+  }
+}
+
+test "a wall that goes on thinning as it did between two visits is seen in time" (case: Case) {
+  (place, last) = build(case)
+  :visit(visit) = place.plan(last).action else return
+  readings = model_readings(place)
+  thinnest = model_thinnest(readings)
+  spare = readings[thinnest].1 - place.limits.minimum - place.limits.margin
+  for at in max(thinnest, 1)..readings.size {
+    (before, after) = (readings[at - 1], readings[at])
+    days = after.0 - before.0
+    if days >= 180 {
+      expect (visit - after.0) * (before.1 - after.1) <= spare * days
+    }
   }
 }
 
