@@ -14,13 +14,15 @@
    longest interval. Until its readings span 180 days, it's also due within 12 months.
 
 ## Rules that must always hold
-1. No visit is planned for after the day when the faster credible rate, long-term or recent, would
-   take the wall below its minimum plus the safety margin.
+1. No visit is planned for after the day on which any credible rate, whether long-term, recent or a
+   fall, would use up the spare metal.
 2. An access season only ever moves a visit earlier. If no day is left, the spot is flagged.
-3. A reading that shows the wall getting thicker never gains a spot any time.
+3. A thicker reading, on a day that had none, never gains a spot any time, even if it arrives late.
 4. A spot that has measured at or inside its safety margin is always flagged.
 5. Replaced pipe starts afresh: nothing that was measured on the old pipe affects its dates.
 6. No reading is ever lost, rounded or counted twice. A file is added whole or not at all.
+7. Once a new reading is no thicker than the thinnest, finding still less metal never gives a later
+   deadline.
 
 ## Other rules
 - A thickness of 10 in or more is refused as being in the wrong unit. So are one that would need
@@ -29,7 +31,9 @@
   that one is void, it stays void.
 - Of one day's readings at a spot, the thinnest counts.
 - On the day of a replacement, only the readings marked `replaced` are of the new pipe.
-- When a rate starts at a thicker reading, it uses that date and the thinnest reading up to then.
+- When the recent rate starts at a thicker reading, it uses that date and the thinnest reading up to
+  then. A fall uses the thicker reading itself.
+- A spot with no spare metal has no day for a fall to bring forward, so no fall is shown for it.
 - A visit is never set for the day of the spot's last reading, or earlier.
 - A reading is suspicious if it's thicker than one from an earlier day, or over 0.005 in thicker than
   one from the same day. So is new pipe that's no more than 0.005 in thicker than the old.

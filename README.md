@@ -63,9 +63,16 @@ Both are CSV with a header. Thicknesses are in inches, to a thousandth. Other co
 2. The **long-term rate** runs from the pipe's first reading. The **recent rate** is the fastest from
    the last reading that's at least 180 days older, or from any since. A rate is credible if it
    spans 180 days, or shows a loss of over 0.005 in. A mil is 0.001 in.
-3. The **deadline** is the last day on which the faster rate leaves the minimum plus the margin. It's
-   never past the longest interval, nor past 12 months while the readings span under 180 days.
-4. The **visit** is on the last day of the access season that isn't past the deadline.
+3. A **fall** is the loss, as read, between any two readings that are 180 days or more apart, and is
+   a credible rate too. The second is the thinnest reading (the last, in a tie) or a later one. The
+   first is no older than the last record low that's at least 180 days older than the thinnest, if
+   there is one. A record low is no thicker than any reading before it.
+4. The **deadline** is the earliest day on which a rate uses up the thinnest reading's spare metal,
+   which is what it has over the minimum plus the margin. A fall counts from its second reading, and
+   the other rates from the thinnest. If a fall gives an earlier day than they do, it's shown as the
+   recent rate (the fastest, in a tie). The deadline is never past the longest interval, nor past
+   12 months while the readings span under 180 days.
+5. The **visit** is on the last day of the access season that isn't past the deadline.
 
 A spot needs attention if it's AT MINIMUM, INSIDE MARGIN, OVERDUE or NEVER MEASURED, or has NO ACCESS
 before its deadline. NOTES.md has the finer rules, and the choices that the engineers should confirm.

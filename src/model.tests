@@ -203,9 +203,17 @@ test "a thicker reading gains no time, even if it arrives late" (
   readings = place.current_pipe()
   if readings.is_empty() { return }
   base = readings[Int(pick) % readings.size]
+  thicker = Reading {
+    date: on(base.date.day_number() + case.wait),
+    thousandths: base.thousandths + gain,
+  }
+
+  if readings.first_where(one => one.date == thicker.date) is some(counted) {
+    if thicker.thousandths < counted.thousandths { return }  // It would count in that one's place.
+  }
+
   var thickened = copy place
-  date = on(base.date.day_number() + case.wait)
-  _ = thickened.add(Reading { date, thousandths: base.thousandths + gain })
+  _ = thickened.add(thicker)
   expect deadline_of(thickened) <= deadline_of(place)
 }
 

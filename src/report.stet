@@ -53,7 +53,13 @@ fn schedule_section(all: [Entry]) -> Text {
 
   for entry in all {
     plan = entry.plan
-    rates = plan.trend?.rates
+    long_term = plan.trend?.rates?.long_term
+    recent = if plan.trend is some(trend) {
+      schedule.shown_recent_rate(entry.place.limits, trend)
+    } else {
+      none
+    }
+
     rows.push([
       entry.name,
       wording.action_label(plan.action),
@@ -61,8 +67,8 @@ fn schedule_section(all: [Entry]) -> Text {
       plan.deadline.map(deadline => wording.basis_label(deadline.basis)) else "",
       plan.trend.map(trend => inches(trend.latest.mils)) else "",
       plan.trend.map(trend => wording.date(trend.latest.day)) else "",
-      rates.map(known => wording.mils_per_year(known.long_term)) else "",
-      rates.map(known => wording.mils_per_year(known.recent)) else "",
+      long_term.map(rate => wording.mils_per_year(rate)) else "",
+      recent.map(rate => wording.mils_per_year(rate)) else "",
     ])
   }
 

@@ -2,7 +2,7 @@
 import time { Date, DayNumber }
 import ./season { Season }
 import ./thickness { Mils }
-import ./thinning { Point, Rate, Trend }
+import ./thinning { Fall, Rate, Trend }
 
 // Until its readings span `credible_days`, a spot is measured again within this many months.
 const short_history_months = 12
@@ -20,20 +20,70 @@ pub type Basis = margin_reached | long_term_rate | recent_rate | longest_interva
 
 pub data Deadline { day: DayNumber, basis: Basis }
 
+// The last day on which a rate leaves the whole margin. It may be past the end of the calendar.
+data Forecast { day: Int, rate: Rate, basis: Basis }
+
 // Why a spot needs attention now. The most urgent comes first.
 pub type Alert = at_minimum | inside_margin | overdue | no_access | never_measured
 
 pub type Action = visit(DayNumber) | attend(Alert)
 
 // Says that a wall which goes on thinning at this rate still has its whole margin on this day.
-spec fn keeps_margin_at(limits: Limits, latest: Point, rate: Rate, day: Int) -> Bool {
-  (day - latest.day) * rate.loss <= (latest.mils - limits.minimum - limits.margin) * rate.days
+spec fn keeps_margin_at(spare: Int, from: Int, rate: Rate, day: Int) -> Bool {
+  (day - from) * rate.loss <= spare * rate.days
 }
 
 pub spec fn keeps_margin(limits: Limits, trend: Trend, day: Int) -> Bool {
-  rates = trend.rates else return true
-  keeps_margin_at(limits, trend.latest, rates.long_term, day)
-    and keeps_margin_at(limits, trend.latest, rates.recent, day)
+  spare = trend.latest.mils - limits.minimum - limits.margin
+  every fall in trend.falls { keeps_margin_at(spare, fall.day, fall.rate, day) }
+    and if trend.rates is some(rates) {
+      keeps_margin_at(spare, trend.latest.day, rates.long_term, day)
+        and keeps_margin_at(spare, trend.latest.day, rates.recent, day)
+    }
+}
+
+fn spare_metal(limits: Limits, trend: Trend) -> Int {
+  trend.latest.mils - limits.minimum - limits.margin
+}
+
+// Returns none if the rate would never use up the spare metal.
+fn forecast_at(spare: Int, from: DayNumber, rate: Rate, basis: Basis) -> Forecast? {
+  if rate.loss == 0 { return none }
+  Forecast { day: from + spare * rate.days / rate.loss, rate, basis }  // This rounds down.
+}
+
+// Of the falls that give the earliest day, this takes the fastest.
+fn earliest_fall(spare: Int, falls: [Fall]) -> Forecast? {
+  var earliest: Forecast? = none
+  for fall in falls {
+    next = forecast_at(spare, fall.day, fall.rate, :recent_rate) else continue
+    if earliest is some(best) {
+      if next.day > best.day { continue }
+      if next.day == best.day and not next.rate.is_faster_than(best.rate) { continue }
+    }
+
+    earliest = next
+  }
+
+  earliest
+}
+
+// Returns the earliest day that any rate gives, or none if there's no loss or no spare metal.
+fn forecast(limits: Limits, trend: Trend) -> Forecast? {
+  spare = spare_metal(limits, trend)
+  if spare <= 0 { return none }
+
+  by_fall = earliest_fall(spare, trend.falls)
+  rates = trend.rates else return by_fall
+  basis = if rates.is_speeding_up() { Basis.recent_rate } else { Basis.long_term_rate }
+  by_rates = forecast_at(spare, trend.latest.day, rates.governing(), basis) else return by_fall
+  if by_fall is some(fall) and fall.day < by_rates.day { fall } else { by_rates }
+}
+
+// A fall is shown as the recent rate if it gives the earliest day.
+pub fn shown_recent_rate(limits: Limits, trend: Trend) -> Rate? {
+  if forecast(limits, trend) is some(found) and found.basis == :recent_rate { return found.rate }
+  trend.rates?.recent
 }
 
 // An interval that outlasts the calendar ends with it, which is only ever earlier.
@@ -57,7 +107,7 @@ fn routine_deadline(limits: Limits, trend: Trend) -> Deadline {
 
 // Returns the last day on which the spot may be measured, whether or not it can be reached then.
 pub fn deadline(limits: Limits, trend: Trend) -> Deadline {
-  // It's the last day that both rates and the routine deadline allow.
+  // It's the last day that all the rates and the routine deadline allow.
   claim result.day <= routine_deadline(limits, trend).day
   claim if trend.latest.mils > limits.minimum + limits.margin {
     keeps_margin(limits, trend, result.day)
@@ -65,18 +115,14 @@ pub fn deadline(limits: Limits, trend: Trend) -> Deadline {
         or not keeps_margin(limits, trend, result.day + 1))
   }
 
-  measured = trend.latest.day
-  spare = trend.latest.mils - limits.minimum - limits.margin
-  if spare <= 0 { return Deadline { day: measured, basis: :margin_reached } }
+  if spare_metal(limits, trend) <= 0 {
+    return Deadline { day: trend.latest.day, basis: :margin_reached }
+  }
 
   routine = routine_deadline(limits, trend)
-  rates = trend.rates else return routine
-  rate = rates.governing()
-  if rate.loss == 0 { return routine }
-
-  day = measured + spare * rate.days / rate.loss  // This rounds down, to the safe side.
-  if day >= routine.day { return routine }
-  Deadline { day, basis: if rates.is_speeding_up() { :recent_rate } else { :long_term_rate } }
+  found = forecast(limits, trend) else return routine
+  if found.day >= routine.day { return routine }
+  Deadline { day: found.day, basis: found.basis }
 }
 
 // `earliest` is the first day on which a visit could be made.

@@ -1,5 +1,5 @@
 import ./helpers { between, day, roadside }
-import ./thinning { trend_of }
+import ./thinning { Point, trend_of }
 
 fn trend(readings: [(Str, Mils)]) -> Trend {
   trend_of(readings.map(((date, mils)) => Point { day: day(date), mils }))
@@ -23,6 +23,39 @@ test "a faster recent rate brings the deadline forward, and a part day is droppe
 test "a quiet year doesn't hide the long-term rate" {
   expect deadline(roadside, trend([("2025-01-01", 330), ("2026-01-01", 310), ("2027-01-01", 310)]))
     == due("2028-01-01", :long_term_rate)
+}
+
+test "a fall uses up the thinnest reading's spare metal, from the fall's own date" {
+  // 15 mils in 365 days leaves 40 mils for 973.3 more.
+  pitted = trend([("2015-01-05", 340), ("2016-01-05", 360), ("2017-01-04", 345)])
+  expect forecast(roadside, pitted)?.day == day("2019-09-04")
+  expect pitted.rates is none
+  expect shown_recent_rate(roadside, pitted) == Rate { loss: 15, days: 365 }
+}
+
+test "a fall is shown as the recent rate only if it gives an earlier day" {
+  // The 10 spare mils last 365 days from 01-01 at the long-term rate, or 180 from 07-05.
+  readings = [("2025-01-01", Mils(330)), ("2027-01-01", 310), ("2027-01-06", 400)]
+  tied = trend(readings + [("2027-07-05", 390)])
+  expect deadline(roadside, tied) == due("2028-01-01", :long_term_rate)
+  expect shown_recent_rate(roadside, tied) == Rate { loss: 20, days: 730 }
+
+  earlier = trend(readings + [("2027-07-05", 389)])
+  expect deadline(roadside, earlier) == due("2027-12-15", :recent_rate)
+  expect shown_recent_rate(roadside, earlier) == Rate { loss: 11, days: 180 }
+}
+
+test "of the falls that give the same day, the fastest is shown" {
+  // There's 1 mil to spare, which lasts 10 days from 06-30 or 9 days from 07-01.
+  tied = trend([("2026-01-01", 301), ("2027-01-01", 400), ("2027-06-30", 382), ("2027-07-01", 380)])
+  expect forecast(roadside, tied)?.day == day("2027-07-10")
+  expect shown_recent_rate(roadside, tied) == Rate { loss: 20, days: 181 }
+}
+
+test "a fall gives no day if there's no spare metal" {
+  worn = trend([("2025-01-01", each(290, 300)), ("2026-01-01", 360), ("2027-01-01", 345)])
+  expect deadline(roadside, worn) == due("2025-01-01", :margin_reached)
+  expect shown_recent_rate(roadside, worn) is none
 }
 
 test "slow thinning, or none, is due after the longest interval" {

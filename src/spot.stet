@@ -110,8 +110,15 @@ pub fn Spot.current_pipe(self) -> List<Reading> {
     .sorted_by(reading => (reading.date, reading.thousandths))
 }
 
+// Returns the present pipe's thinnest reading of each day, by date.
+pub fn Spot.points(self) -> List<Point> {
+  var points = @current_pipe().map(reading => reading.point())
+  points.dedup_by(point => point.day)
+  points
+}
+
 pub fn Spot.plan(self, today: DayNumber) -> Plan {
-  claim result.trend == thinning.trend_of(@current_pipe().map(reading => reading.point()))
+  claim result.trend == thinning.trend_of(@points())
   claim if result.trend is some(trend) {
     @current_pipe().last() is some(last)
       and result.action == schedule.next_action(@limits, trend, max(today, last.point().day + 1))
@@ -134,7 +141,7 @@ pub fn Spot.plan(self, today: DayNumber) -> Plan {
   claim result.deadline == result.trend.map(trend => schedule.deadline(@limits, trend))
   claim if result.action is :visit(day) { result.deadline is some(last) and day <= last.day }
 
-  points = @current_pipe().map(reading => reading.point())
+  points = @points()
   trend = thinning.trend_of(points)
     else return Plan { trend: none, deadline: none, action: :attend(:never_measured) }
 

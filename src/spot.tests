@@ -16,6 +16,17 @@ test "the thinnest of a day's readings counts" {
   expect plan_of(each([first, thick, thin], [first, thin, thick])) == plan_of([first, thin])
 }
 
+test "a day's thicker readings start no fall" {
+  steady = [reading("2026-01-01", 330), reading("2027-01-01", 330)]
+  expect plan_of(steady + [reading("2026-01-01", 400)]) == plan_of(steady)
+}
+
+test "a thinner reading on the same day takes a thicker one's place in a fall" {
+  iced = [reading("2025-01-01", 330), reading("2026-01-01", 400), reading("2027-01-01", 330)]
+  expect plan_of(iced).action == :visit(day("2027-06-06"))
+  expect plan_of(iced + [reading("2026-01-01", 340)]).action == :visit(day("2029-12-31"))
+}
+
 test "replaced pipe starts afresh" {
   laid = new_pipe("2026-06-01", 500)
   worn = [reading("2020-01-01", 400), new_pipe("2022-01-01", 450), reading("2026-06-01", 240)]

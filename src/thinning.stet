@@ -16,8 +16,11 @@ type Span = Int where 1 <= it <= 3_652_424  // The calendar has this many days a
 
 pub data Rates { long_term: Rate, recent: Rate }
 
+// A rate between two readings as they were read, and the day of the second.
+pub data Fall { rate: Rate, day: DayNumber }
+
 // `latest` is the last reading that showed no thickening. There are no rates until one is credible.
-pub data Trend { latest: Point, rates: Rates? }
+pub data Trend { latest: Point, rates: Rates?, falls: List<Fall> }
 
 pub fn Rate.is_faster_than(self, other: Rate) -> Bool { @loss * other.days > other.loss * @days }
 
@@ -56,7 +59,12 @@ spec fn is_last_thinnest(points: [Point], at: Int) -> Bool {
     and every i in at + 1..points.size { points[i].mils > points[at].mils }
 }
 
-// Takes the readings of one piece of pipe in order of date. Returns none if there are none.
+fn find_last_thinnest(points: [Point]) -> Int? {
+  thinnest = try points.map(point => point.mils).min()
+  points.find_last_where(point => point.mils == thinnest) else panic("one is the thinnest")
+}
+
+// Takes one piece of pipe's readings, one a day and in order. Returns none if there are none.
 pub fn trend_of(points: [Point]) -> Trend? {
   claim (result is none) == points.is_empty()
   claim if result is some(trend) {
@@ -71,20 +79,22 @@ pub fn trend_of(points: [Point]) -> Trend? {
     }
   }
 
-  thinnest = try points.map(point => point.mils).min()
-  at = points.find_last_where(point => point.mils == thinnest) else panic("one is the thinnest")
+  at = try find_last_thinnest(points)
 
-  // Any later readings show thickening, so they're left out.
-  Trend { latest: points[at], rates: rates_over(points[..at + 1]) }
+  // Any later readings are thicker, so they're left out of `rates`, which they could only slow.
+  Trend { latest: points[at], rates: rates_over(points[..at + 1]), falls: falls_of(points, at) }
 }
 
-// Adding a reading that's thicker than any one before it leaves the trend, and so the deadline, as
-// it was.
+// Adding a reading that's thicker than any one before it leaves the thickness, and the long-term
+// and recent rates, as they were.
 pub proof fn thickening_is_ignored(points: [Point], earlier: Int) {
   require 0 <= earlier < points.size - 1
   require points[points.size - 1].mils > points[earlier].mils
 
-  claim trend_of(points) == trend_of(points[..points.size - 1])
+  claim trend_of(points) is some(now)
+    and trend_of(points[..points.size - 1]) is some(was)
+    and now.latest == was.latest
+    and now.rates == was.rates
 }
 
 fn rates_over(points: [Point]) -> Rates? {
@@ -134,8 +144,8 @@ spec fn covers(rate: Rate?, points: [Point], from: Int) -> Bool {
 // Returns the fastest credible rate that ends at the last point, and starts at the last one that's
 // `credible_days` before it or at any since. So measuring again can't wipe out a season's loss.
 //
-// Steel doesn't grow back, so a rate starts from the thinnest reading up to its first day. A
-// thicker one adds nothing to a later loss, but it does show that the loss came after its date.
+// Steel doesn't grow back, so this rate starts from the thinnest reading up to its first day. A
+// thicker one adds nothing to the loss here, but it does show that the loss came after its date.
 fn recent_rate(points: [Point]) -> Rate? {
   require points.size > 0
 
@@ -160,4 +170,24 @@ fn recent_rate(points: [Point]) -> Rate? {
   }
 
   fastest
+}
+
+// One low reading may be wrong, and would hide all the loss above it from the other rates. So these
+// take the readings as they are. Returns the fastest fall to each point from the thinnest on.
+fn falls_of(points: [Point], thinnest: Int) -> List<Fall> {
+  older = points.partition_point(point => points[thinnest].day - point.day >= credible_days)
+  start = find_last_thinnest(points[..older]) else 0
+  points[thinnest..].filter_map(to => fastest_fall(points[start..], to))
+}
+
+// Returns the fastest fall to `to` that takes `credible_days` or more.
+fn fastest_fall(starts: [Point], to: Point) -> Fall? {
+  var fastest: Rate? = none
+  for from in starts {
+    if to.day - from.day < credible_days { continue }
+    rate = credible_rate(from, to) else continue
+    fastest = if fastest is some(best) and not rate.is_faster_than(best) { best } else { rate }
+  }
+
+  Fall { rate: try fastest, day: to.day }
 }

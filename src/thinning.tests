@@ -9,9 +9,11 @@ fn rates(long_term: (Mils, Span), recent: (Mils, Span)) -> Rates {
   }
 }
 
+fn fall(loss: Mils, days: Span, day: DayNumber) -> Fall { Fall { rate: Rate { loss, days }, day } }
+
 test "one reading gives no rate" {
   expect trend_of([]) is none
-  expect trend([(0, 500)]) == Trend { latest: Point { day: 0, mils: 500 }, rates: none }
+  expect trend([(0, 500)]) == Trend { latest: Point { day: 0, mils: 500 }, rates: none, falls: [] }
 }
 
 test "the long-term rate starts at the first reading, and the recent one at the previous" {
@@ -35,8 +37,10 @@ test "measuring again next week doesn't hide the season's loss" {
     == rates((30, 1407), (20, 407))
 }
 
-test "thickening leaves the trend as it was" {
-  expect trend([(0, 500), (400, 480), (800, 499), (1200, 481)]) == trend([(0, 500), (400, 480)])
+test "thickening leaves the trend as it was, but for the falls to it" {
+  was = trend([(0, 500), (400, 480)])
+  expect trend([(0, 500), (400, 480), (800, 499), (1200, 481)])
+    == Trend { ..was, falls: was.falls + [fall(1, 800, 800), fall(18, 400, 1200)] }
 }
 
 test "a thicker reading dates a later loss, but doesn't add to it" {
@@ -47,4 +51,20 @@ test "a thicker reading dates a later loss, but doesn't add to it" {
 test "a small step a few months on doesn't hide the loss before it" {
   expect trend([(0, 500), (1000, 500), (1365, 450), (1485, 444)]).rates
     == rates((56, 1485), (56, 485))
+}
+
+test "a fall is as read, takes 180 days, and ends at the thinnest reading or after it" {
+  expect trend([(0, 340), (400, 440), (800, 385), (980, 335)]).falls == [fall(50, 180, 980)]
+  expect trend([(0, 340), (400, 440), (800, 385), (979, 335)]).falls == [fall(105, 579, 979)]
+  expect trend([(0, 340), (400, 400), (800, 385)]).falls == [fall(15, 400, 800)]
+}
+
+test "falls start at the last record low that's 180 days older than the thinnest reading" {
+  expect trend([(0, 400), (100, 900), (200, 400), (380, 390)]).falls == [fall(10, 180, 380)]
+  expect trend([(0, 400), (100, 900), (200, 400), (379, 390)]).falls == [fall(510, 279, 379)]
+  expect trend([(0, 400), (100, 900), (200, 401), (380, 390)]).falls == [fall(510, 280, 380)]
+}
+
+test "with no reading that old, falls start at the first" {
+  expect trend([(0, 400), (100, 396), (200, 398)]).falls == [fall(2, 200, 200)]
 }

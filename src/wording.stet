@@ -44,9 +44,9 @@ pub fn reason(place: Spot, plan: Plan) -> Text {
   limits = place.limits
   wall = "{inches(trend.latest.mils)} in on {date(trend.latest.day)}"
   minimum = "the minimum of {inches(limits.minimum)} in"
-  cause = match (deadline.basis, trend.rates) {
-    (:recent_rate, some(rates)) => "thinning has sped up to {mils_per_year(rates.recent)} mils/yr"
-    (:long_term_rate, some(rates)) => "thinning at {mils_per_year(rates.long_term)} mils/yr"
+  cause = match (deadline.basis, trend.rates, schedule.shown_recent_rate(limits, trend)) {
+    (:recent_rate, _, some(recent)) => "thinning has sped up to {mils_per_year(recent)} mils/yr"
+    (:long_term_rate, some(rates), _) => "thinning at {mils_per_year(rates.long_term)} mils/yr"
     else => basis_label(deadline.basis)
   }
 
