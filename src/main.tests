@@ -136,6 +136,40 @@ test "an old low reading doesn't hide the loss since" with scenarios {
   })
 }
 
+test "a sound spot that reads a hair thicker has had its visit" with scenarios {
+  with_history(() => {
+    write_file(
+      "new.csv",
+      "spot,minimum,margin,interval_months,opens,closes\nsound,0.250,0.050,60,,\n",
+    )
+    write_file(
+      "noise.csv",
+      """
+        spot,date,thickness
+        sound,2017-01-05,0.462
+        sound,2022-01-05,0.460
+        sound,2027-01-05,0.461
+        """,
+    )
+
+    expect pipewall("spots h new.csv").exit_code == 3
+    expect pipewall("add h noise.csv") == CommandResult {
+      stdout: """
+        Added 3 readings.
+
+        Changed dates
+          Spot   Was   Now         Moved  Why
+          sound  none  2032-01-05         longest interval
+
+        """,
+    }
+
+    expect pipewall("show h sound").stdout.contains(
+      "sound  2032-01-05  2032-01-05  longest interval  0.460   2027-01-05  0.4        0.4\n"
+    )
+  })
+}
+
 test "show lists every reading, and says how each counts" with scenarios {
   with_history(() => {
     rows = "road,2026-06-01,0.520,yes\nroad,2027-01-02,0.052,\nroad,2027-01-03,0.521,\n"
