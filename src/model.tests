@@ -1,8 +1,9 @@
 // Compares plans with a slow model that's written from README.md, and tries them for harm.
 import time { Date }
-import ./helpers { between, day }
+import ./helpers { between, day, roadside }
 import ./schedule { Action, Limits }
 import ./spot { Reading, Spot }
+import ./suspicion
 
 // These few values make ties, and land on both sides of the 180 days and the 5 mils of noise.
 table Gap         | days: Int {
@@ -22,6 +23,8 @@ table Change  | mils: Int {
   real_loss   | -6
   large_loss  | -25
   slight_gain | 1
+  noisy_gain  | 5
+  real_gain   | 6
   large_gain  | 20
   huge_gain   | 60
 }
@@ -121,13 +124,14 @@ fn model_deadline(limits: Limits, readings: [(Int, Int)]) -> Int {
     }
   }
 
-  months = if recent_start is none {
+  visited = readings.last_where(one => one.1 <= mils + 5)?.0 else panic("the thinnest is one")
+  months = if visited - readings[0].0 < 180 {
     min(limits.longest_interval, 12)
   } else {
     limits.longest_interval
   }
 
-  routine = on(measured).plus_months(months) else panic("it's within the calendar")
+  routine = on(visited).plus_months(months) else panic("it's within the calendar")
   rates.retain(rate => rate.loss > 0)
   var due = measured
   while on(due) < routine
@@ -215,6 +219,23 @@ test "a thicker reading gains no time, even if it arrives late" (
   var thickened = copy place
   _ = thickened.add(thicker)
   expect deadline_of(thickened) <= deadline_of(place)
+}
+
+type Noise = Int where 0 <= it <= 5
+type Noises = List<Noise> where 2 <= it.size <= 12
+
+test "a sound wall that's measured on time is never flagged, whatever the gauge's noise" (
+  noises: Noises,
+  interval: Interval,
+) {
+  var place = Spot.new(Limits { ..roadside, longest_interval: interval }), today = day("2020-01-15")
+  for noise in noises {
+    _ = place.add(Reading { date: on(today), thousandths: 900 + noise })
+    expect suspicion.find(place) == []
+    :visit(next) = place.plan(today + 2).action else panic("it's flagged")
+    expect on(next) >= (on(today).plus_months(min(interval, 12)) else panic("it's in the calendar"))
+    today = next
+  }
 }
 
 test "finding less metal never gives a later deadline" (case: Case, gap: Gap, loss: Small) {
