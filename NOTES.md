@@ -1,23 +1,14 @@
 # Notes
 
 ## Open questions about the spec
-1. **Should a reading that's only slightly thicker restart the clock?** SPEC.md says that thickening
-   *never* extends a deadline, so even 0.001 in doesn't. A sound spot can therefore fall overdue just
-   after a visit. It stays so until it reads no thicker than its thinnest reading, or an engineer
-   voids that reading or records a replacement.
-2. **Is the safety margin a thickness?** It's taken to be one, added to the minimum. Remaining life
-   isn't also halved, as some inspection codes ask.
-3. **Which rates are credible?** Those that span 180 days or more, or show a loss of more than
-   0.005 in, which is taken as the gauge's noise. A sudden loss is reported as suspicious, but is
-   believed until it's voided. The engineers should confirm both numbers.
-4. **When is a spot due if it isn't thinning, or is new?** The engineers give each spot a
-   longest interval. Until its readings span 180 days, it's also due within 12 months.
+None.
 
 ## Rules that must always hold
 1. No visit is planned for after the day on which any credible rate, whether long-term, recent or a
    fall, would use up the spare metal.
 2. An access season only ever moves a visit earlier. If no day is left, the spot is flagged.
-3. A thicker reading, on a day that had none, never gains a spot any time, even if it arrives late.
+3. A thicker reading, on a day that had none, never puts off the day that the rates give, even if it
+   arrives late. If it's thicker by more than 0.005 in, it puts off no deadline at all.
 4. A spot that has measured at or inside its safety margin is always flagged.
 5. Replaced pipe starts afresh: nothing that was measured on the old pipe affects its dates.
 6. No reading is ever lost, rounded or counted twice. A file is added whole or not at all.
@@ -35,10 +26,10 @@
   then. A fall uses the thicker reading itself.
 - A spot with no spare metal has no day for a fall to bring forward, so no fall is shown for it.
 - A visit is never set for the day of the spot's last reading, or earlier.
-- A reading is suspicious if it's thicker than one from an earlier day, or over 0.005 in thicker than
-  one from the same day. So is new pipe that's no more than 0.005 in thicker than the old.
+- A reading is suspicious if it's over 0.005 in thicker than one from an earlier day, or from the
+  same day. So is new pipe that's no more than 0.005 in thicker than the old.
 - A loss is also suspicious if it's over twice what the long-term rate foretold, plus 0.005 in. With
-  no rate yet, it's suspicious if it's over a tenth of the wall.
+  no rate yet, it's suspicious if it's over a tenth of the wall. It's believed until it's voided.
 - A command that changes the history lists the readings that have just become suspicious. `status`
   lists those from each spot's last visit, and `show` lists all of the present pipe's. They don't
   affect the exit code.

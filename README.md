@@ -19,7 +19,7 @@ The last command prints this:
 
     Suspicious readings
       tundra-12       2027-01-05  0.320  a sudden loss from 0.350 in on 2026-01-05, which is believed
-      river-crossing  2027-01-04  0.497  thicker than 0.492 in on 2025-02-03, so it gains no time
+      river-crossing  2027-01-04  0.498  thicker than 0.492 in on 2025-02-03, so it gains no time
 
     Changed dates
       Spot          Was         Now            Moved    Why
@@ -31,8 +31,8 @@ Without `--today`, it uses the local date. There are four more commands:
 
     tmp/pipewall status tmp/line.json
     tmp/pipewall show tmp/line.json river-crossing
-    tmp/pipewall void tmp/line.json river-crossing 2027-01-04 0.497 --reason "ice under the probe"
-    tmp/pipewall restore tmp/line.json river-crossing 2027-01-04 0.497
+    tmp/pipewall void tmp/line.json river-crossing 2027-01-04 0.498 --reason "ice under the probe"
+    tmp/pipewall restore tmp/line.json river-crossing 2027-01-04 0.498
 
 `status` lists every spot's next visit, and `show` lists one spot's readings. `void` stops a mistaken
 reading from counting, though it stays in the history, and `restore` undoes that. Add `--replaced` to
@@ -59,7 +59,9 @@ Both are CSV with a header. Thicknesses are in inches, to a thousandth. Other co
 
 ## How a date is set
 
-1. The wall is as thick as the pipe's thinnest reading. A later, thicker reading gains no time.
+1. The wall is as thick as the pipe's thinnest reading. A later one that's thicker by 0.005 in or
+   less is **level**: it counts as a visit, but gives no metal back and slows no rate. One that's
+   thicker still is suspicious, and gains no time.
 2. The **long-term rate** runs from the pipe's first reading. The **recent rate** is the fastest from
    the last reading that's at least 180 days older, or from any since. A rate is credible if it
    spans 180 days, or shows a loss of over 0.005 in. A mil is 0.001 in.
@@ -70,12 +72,14 @@ Both are CSV with a header. Thicknesses are in inches, to a thousandth. Other co
 4. The **deadline** is the earliest day on which a rate uses up the thinnest reading's spare metal,
    which is what it has over the minimum plus the margin. A fall counts from its second reading, and
    the other rates from the thinnest. If a fall gives an earlier day than they do, it's shown as the
-   recent rate (the fastest, in a tie). The deadline is never past the longest interval, nor past
-   12 months while the readings span under 180 days.
-5. The **visit** is on the last day of the access season that isn't past the deadline.
+   recent rate (the fastest, in a tie).
+5. The deadline is never more than the longest interval after the **Measured** date, which is that of
+   the thinnest reading or the last level one since. Nor is it more than 12 months after, while that
+   date is under 180 days from the pipe's first reading.
+6. The **visit** is on the last day of the access season that isn't past the deadline.
 
 A spot needs attention if it's AT MINIMUM, INSIDE MARGIN, OVERDUE or NEVER MEASURED, or has NO ACCESS
-before its deadline. NOTES.md has the finer rules, and the choices that the engineers should confirm.
+before its deadline. NOTES.md has the finer rules.
 
 ## What's proved, and what's only tested
 

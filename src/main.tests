@@ -99,8 +99,8 @@ test "a thin wall is flagged until it's replaced" with scenarios {
 test "thickening moves no date, and is reported until the spot is measured again" with scenarios {
   with_history(() => {
     warning = "Suspicious readings\n"
-      + "  road  2027-01-02  0.499  thicker than 0.495 in on 2026-01-01, so it gains no time\n"
-    write_file("thick.csv", "spot,date,thickness\nroad,2027-01-02,0.499\n")
+      + "  road  2027-01-02  0.501  thicker than 0.495 in on 2026-01-01, so it gains no time\n"
+    write_file("thick.csv", "spot,date,thickness\nroad,2027-01-02,0.501\n")
     expect pipewall("add h thick.csv")
       == CommandResult { stdout: "Added 1 reading.\n\n{warning}\nNo dates changed.\n" }
     expect pipewall("status h").stdout.contains(warning)
@@ -172,7 +172,7 @@ test "a sound spot that reads a hair thicker has had its visit" with scenarios {
 
 test "show lists every reading, and says how each counts" with scenarios {
   with_history(() => {
-    rows = "road,2026-06-01,0.520,yes\nroad,2027-01-02,0.052,\nroad,2027-01-03,0.521,\n"
+    rows = "road,2026-06-01,0.520,yes\nroad,2027-01-02,0.052,\nroad,2027-01-03,0.526,\n"
     write_file("more.csv", "spot,date,thickness,replaced\n{rows}")
     expect pipewall("add h more.csv").exit_code == 3
     expect pipewall("void h road 2027-01-02 0.052 --reason typo").exit_code == 0
@@ -189,7 +189,7 @@ test "show lists every reading, and says how each counts" with scenarios {
           2026-01-01  0.495  old pipe
           2026-06-01  0.520  replaced
           2027-01-02  0.052  void: typo
-          2027-01-03  0.521  suspicious: thicker than 0.520 in on 2026-06-01, so it gains no time
+          2027-01-03  0.526  suspicious: thicker than 0.520 in on 2026-06-01, so it gains no time
 
         """,
     }

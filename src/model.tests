@@ -174,6 +174,11 @@ fn deadline_of(place: Spot) -> Int {
   place.plan(day("2020-01-01")).deadline?.day else panic("it has been measured")
 }
 
+fn day_by_rates(place: Spot) -> Int {
+  trend = place.plan(day("2020-01-01")).trend else panic("it has been measured")
+  schedule.forecast(place.limits, trend)?.day else Int.max_value()
+}
+
 test "plans match the model" (case: Case) {
   (place, last) = build(case)
   plan = place.plan(last + case.wait)
@@ -198,7 +203,7 @@ test "a wall that goes on thinning as it did between two visits is seen in time"
   }
 }
 
-test "a thicker reading gains no time, even if it arrives late" (
+test "a thicker reading slows no rate, and thickening gains no time, even if they arrive late" (
   case: Case,
   pick: u8,
   gain: Small,
@@ -218,7 +223,13 @@ test "a thicker reading gains no time, even if it arrives late" (
 
   var thickened = copy place
   _ = thickened.add(thicker)
-  expect deadline_of(thickened) <= deadline_of(place)
+  expect day_by_rates(thickened) <= day_by_rates(place)
+  if readings.any(
+    one => one.date == thicker.date
+      or (one.date < thicker.date and thicker.thousandths > one.thousandths + 5)
+  ) {
+    expect deadline_of(thickened) <= deadline_of(place)
+  }
 }
 
 type Noise = Int where 0 <= it <= 5

@@ -4,7 +4,7 @@ import ./season { Season }
 import ./thickness { Mils }
 import ./thinning { Fall, Rate, Trend }
 
-// Until its readings span `credible_days`, a spot is measured again within this many months.
+// Until its visits span `credible_days`, a spot is measured again within this many months.
 const short_history_months = 12
 
 pub const first_day: DayNumber = -719_528  // This is 0000-01-01.
@@ -21,7 +21,7 @@ pub type Basis = margin_reached | long_term_rate | recent_rate | longest_interva
 pub data Deadline { day: DayNumber, basis: Basis }
 
 // The last day on which a rate leaves the whole margin. It may be past the end of the calendar.
-data Forecast { day: Int, rate: Rate, basis: Basis }
+pub data Forecast { day: Int, rate: Rate, basis: Basis }
 
 // Why a spot needs attention now. The most urgent comes first.
 pub type Alert = at_minimum | inside_margin | overdue | no_access | never_measured
@@ -69,7 +69,7 @@ fn earliest_fall(spare: Int, falls: [Fall]) -> Forecast? {
 }
 
 // Returns the earliest day that any rate gives, or none if there's no loss or no spare metal.
-fn forecast(limits: Limits, trend: Trend) -> Forecast? {
+pub fn forecast(limits: Limits, trend: Trend) -> Forecast? {
   spare = spare_metal(limits, trend)
   if spare <= 0 { return none }
 
@@ -96,13 +96,13 @@ fn months_after(day: DayNumber, months: Months) -> DayNumber {
 
 // Returns the deadline that holds however slowly the wall is thinning.
 fn routine_deadline(limits: Limits, trend: Trend) -> Deadline {
-  is_established = trend.rates is some(rates) and rates.long_term.days >= thinning.credible_days
+  is_established = trend.last_visit - trend.first_visit >= thinning.credible_days
   if is_established or limits.longest_interval <= short_history_months {
-    day = months_after(trend.latest.day, limits.longest_interval)
+    day = months_after(trend.last_visit, limits.longest_interval)
     return Deadline { day, basis: :longest_interval }
   }
 
-  Deadline { day: months_after(trend.latest.day, short_history_months), basis: :short_history }
+  Deadline { day: months_after(trend.last_visit, short_history_months), basis: :short_history }
 }
 
 // Returns the last day on which the spot may be measured, whether or not it can be reached then.

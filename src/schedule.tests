@@ -75,6 +75,20 @@ test "a rate from a few weeks doesn't put off the first year's visit" {
     == due("2028-01-01", :short_history)
 }
 
+test "the 12 months run from a level reading, and its date can end a short history" {
+  expect deadline(roadside, trend([("2027-01-01", 500), ("2027-06-29", 505)]))
+    == due("2028-06-29", :short_history)
+  expect deadline(roadside, trend([("2027-01-01", 500), ("2027-06-30", 505)]))
+    == due("2032-06-30", :longest_interval)
+  expect deadline(roadside, trend([("2027-01-01", 500), ("2027-06-30", 506)]))
+    == due("2028-01-01", :short_history)
+}
+
+test "a level reading doesn't put off the day that a rate gives" {
+  expect deadline(roadside, trend([("2025-01-01", 330), ("2027-01-01", 310), ("2027-12-01", 311)]))
+    == due("2028-01-01", :long_term_rate)
+}
+
 test "an interval may outlast the calendar" {
   steady = trend([("2025-01-01", 500), ("2027-01-01", 500)])
   expect deadline(Limits { ..roadside, longest_interval: Int.max_value() }, steady)

@@ -37,8 +37,13 @@ test "replaced pipe starts afresh" {
 test "a thicker reading doesn't clear a flag" {
   expect plan_of([reading("2026-01-01", 290), reading("2027-01-01", 500)]).action
     == :attend(:inside_margin)
-  expect plan_of([reading("2026-01-01", 500), reading("2027-01-01", 501)]).action
+  expect plan_of([reading("2026-01-01", 500), reading("2027-01-01", 506)]).action
     == :attend(:overdue)
+}
+
+test "a level reading gives no metal back" {
+  expect plan_of([reading("2026-01-01", 298), reading("2027-01-01", 303)]).action
+    == :attend(:inside_margin)
 }
 
 test "a reading on the season's last day can't be its own next visit" {

@@ -28,10 +28,11 @@ pub fn find(place: Spot) -> List<Suspicion> {
     }
 
     days_thinnest = reading
-    if reading.thousandths > thinnest.thousandths {
+    if thinning.is_thickening(thinnest.thousandths, reading.thousandths) {
       found.push(Suspicion { reading, doubt: :thickening, against: thinnest })
-      continue
     }
+
+    if reading.thousandths > thinnest.thousandths { continue }
 
     if is_sudden_loss(first, thinnest, reading) {
       found.push(Suspicion { reading, doubt: :sudden_loss, against: thinnest })

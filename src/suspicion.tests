@@ -15,11 +15,17 @@ test "steady thinning isn't suspicious" {
 
 test "thickening is judged against the thinnest reading, and not the previous one" {
   (thin, thick) = (reading("2025-01-01", 490), reading("2026-01-01", 499))
-  less_thick = reading("2027-01-01", 491)
+  less_thick = reading("2027-01-01", 496)
   expect find(spot_with([thin, thick, less_thick])) == [
     Suspicion { reading: thick, doubt: :thickening, against: thin },
     Suspicion { reading: less_thick, doubt: :thickening, against: thin },
   ]
+}
+
+test "level readings aren't suspicious, but can't creep up unnoticed" {
+  level = [reading("2025-01-01", 490), reading("2026-01-01", each(491, 495))]
+  expect doubts(level) == []
+  expect doubts(level + [reading("2027-01-01", 496)]) == [:thickening]
 }
 
 test "a day's readings may differ by the gauge's noise" {

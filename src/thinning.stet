@@ -19,8 +19,16 @@ pub data Rates { long_term: Rate, recent: Rate }
 // A rate between two readings as they were read, and the day of the second.
 pub data Fall { rate: Rate, day: DayNumber }
 
-// `latest` is the last reading that showed no thickening. There are no rates until one is credible.
-pub data Trend { latest: Point, rates: Rates?, falls: List<Fall> }
+pub data Trend {
+  latest: Point,  // The thinnest reading, and the last of any that tie.
+  rates: Rates?,  // There are none until one is credible.
+  falls: List<Fall>,
+  first_visit: DayNumber,
+  last_visit: DayNumber,  // A reading that shows thickening doesn't count as a visit.
+}
+
+// A reading that's above the thinnest by no more than the gauge's noise is only level with it.
+pub fn is_thickening(thinnest: Mils, later: Mils) -> Bool { later > thinnest + gauge_noise }
 
 pub fn Rate.is_faster_than(self, other: Rate) -> Bool { @loss * other.days > other.loss * @days }
 
@@ -80,9 +88,15 @@ pub fn trend_of(points: [Point]) -> Trend? {
   }
 
   at = try find_last_thinnest(points)
-
-  // Any later readings are thicker, so they're left out of `rates`, which they could only slow.
-  Trend { latest: points[at], rates: rates_over(points[..at + 1]), falls: falls_of(points, at) }
+  last_visit = points.last_where(point => not is_thickening(points[at].mils, point.mils))
+    else panic("the thinnest reading was a visit")
+  Trend {
+    latest: points[at],
+    rates: rates_over(points[..at + 1]),  // Later readings are thicker, and mustn't slow these.
+    falls: falls_of(points, at),
+    first_visit: points[0].day,
+    last_visit: last_visit.day,
+  }
 }
 
 // Adding a reading that's thicker than any one before it leaves the thickness, and the long-term

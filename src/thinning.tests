@@ -13,7 +13,13 @@ fn fall(loss: Mils, days: Span, day: DayNumber) -> Fall { Fall { rate: Rate { lo
 
 test "one reading gives no rate" {
   expect trend_of([]) is none
-  expect trend([(0, 500)]) == Trend { latest: Point { day: 0, mils: 500 }, rates: none, falls: [] }
+  expect trend([(0, 500)]) == Trend {
+    latest: Point { day: 0, mils: 500 },
+    rates: none,
+    falls: [],
+    first_visit: 0,
+    last_visit: 0,
+  }
 }
 
 test "the long-term rate starts at the first reading, and the recent one at the previous" {
@@ -39,8 +45,14 @@ test "measuring again next week doesn't hide the season's loss" {
 
 test "thickening leaves the trend as it was, but for the falls to it" {
   was = trend([(0, 500), (400, 480)])
-  expect trend([(0, 500), (400, 480), (800, 499), (1200, 481)])
-    == Trend { ..was, falls: was.falls + [fall(1, 800, 800), fall(18, 400, 1200)] }
+  expect trend([(0, 500), (400, 480), (800, 499), (1200, 486)])
+    == Trend { ..was, falls: was.falls + [fall(1, 800, 800), fall(13, 400, 1200)] }
+}
+
+test "the last level reading is the last visit, and slows no rate" {
+  was = trend([(0, 500), (400, 480)])
+  now = trend([(0, 500), (400, 480), (800, 499), (1200, each(481, 485)), (1600, 486)])
+  expect now == Trend { ..was, falls: now.falls, last_visit: 1200 }
 }
 
 test "a thicker reading dates a later loss, but doesn't add to it" {
