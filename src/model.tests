@@ -251,7 +251,7 @@ test "a sound wall that's measured on time is never flagged, whatever the gauge'
 
 test "finding less metal never gives a later deadline" (case: Case, gap: Gap, loss: Small) {
   (place, last) = build(case)
-  thinnest = place.plan(last).trend?.latest.mils else return
+  thinnest = place.plan(last).trend?.thinnest.mils else return
   var previous = Int.max_value()
   for lost in 0..=loss {
     var measured = copy place

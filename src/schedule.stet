@@ -34,16 +34,16 @@ spec fn keeps_margin_at(spare: Int, from: Int, rate: Rate, day: Int) -> Bool {
 }
 
 pub spec fn keeps_margin(limits: Limits, trend: Trend, day: Int) -> Bool {
-  spare = trend.latest.mils - limits.minimum - limits.margin
+  spare = trend.thinnest.mils - limits.minimum - limits.margin
   every fall in trend.falls { keeps_margin_at(spare, fall.day, fall.rate, day) }
     and if trend.rates is some(rates) {
-      keeps_margin_at(spare, trend.latest.day, rates.long_term, day)
-        and keeps_margin_at(spare, trend.latest.day, rates.recent, day)
+      keeps_margin_at(spare, trend.thinnest.day, rates.long_term, day)
+        and keeps_margin_at(spare, trend.thinnest.day, rates.recent, day)
     }
 }
 
 fn spare_metal(limits: Limits, trend: Trend) -> Int {
-  trend.latest.mils - limits.minimum - limits.margin
+  trend.thinnest.mils - limits.minimum - limits.margin
 }
 
 // Returns none if the rate would never use up the spare metal.
@@ -76,7 +76,7 @@ pub fn forecast(limits: Limits, trend: Trend) -> Forecast? {
   by_fall = earliest_fall(spare, trend.falls)
   rates = trend.rates else return by_fall
   basis = if rates.is_speeding_up() { Basis.recent_rate } else { Basis.long_term_rate }
-  by_rates = forecast_at(spare, trend.latest.day, rates.governing(), basis) else return by_fall
+  by_rates = forecast_at(spare, trend.thinnest.day, rates.governing(), basis) else return by_fall
   if by_fall is some(fall) and fall.day < by_rates.day { fall } else { by_rates }
 }
 
@@ -109,14 +109,14 @@ fn routine_deadline(limits: Limits, trend: Trend) -> Deadline {
 pub fn deadline(limits: Limits, trend: Trend) -> Deadline {
   // It's the last day that all the rates and the routine deadline allow.
   claim result.day <= routine_deadline(limits, trend).day
-  claim if trend.latest.mils > limits.minimum + limits.margin {
+  claim if trend.thinnest.mils > limits.minimum + limits.margin {
     keeps_margin(limits, trend, result.day)
       and (result.day == routine_deadline(limits, trend).day
         or not keeps_margin(limits, trend, result.day + 1))
   }
 
   if spare_metal(limits, trend) <= 0 {
-    return Deadline { day: trend.latest.day, basis: :margin_reached }
+    return Deadline { day: trend.thinnest.day, basis: :margin_reached }
   }
 
   routine = routine_deadline(limits, trend)
@@ -129,7 +129,7 @@ pub fn deadline(limits: Limits, trend: Trend) -> Deadline {
 pub fn next_action(limits: Limits, trend: Trend, earliest: Int) -> Action {
   require earliest >= first_day
 
-  spec mils = trend.latest.mils
+  spec mils = trend.thinnest.mils
   spec last = deadline(limits, trend).day
   claim match result {
     :attend(:at_minimum) => mils <= limits.minimum
@@ -151,8 +151,8 @@ pub fn next_action(limits: Limits, trend: Trend, earliest: Int) -> Action {
   // Nobody is sent after the wall has run into its margin.
   claim if result is :visit(day) { keeps_margin(limits, trend, day) }
 
-  if trend.latest.mils <= limits.minimum { return :attend(:at_minimum) }
-  if trend.latest.mils <= limits.minimum + limits.margin { return :attend(:inside_margin) }
+  if trend.thinnest.mils <= limits.minimum { return :attend(:at_minimum) }
+  if trend.thinnest.mils <= limits.minimum + limits.margin { return :attend(:inside_margin) }
 
   due = deadline(limits, trend).day
   if due < earliest { return :attend(:overdue) }

@@ -20,8 +20,8 @@ pub data Rates { long_term: Rate, recent: Rate }
 pub data Fall { rate: Rate, day: DayNumber }
 
 pub data Trend {
-  latest: Point,  // The thinnest reading, and the last of any that tie.
-  rates: Rates?,  // There are none until one is credible.
+  thinnest: Point,  // The thinnest reading, and the last of any that tie.
+  rates: Rates?,    // There are none until one is credible.
   falls: List<Fall>,
   first_visit: DayNumber,
   last_visit: DayNumber,  // A reading that shows thickening doesn't count as a visit.
@@ -76,13 +76,13 @@ fn find_last_thinnest(points: [Point]) -> Int? {
 pub fn trend_of(points: [Point]) -> Trend? {
   claim (result is none) == points.is_empty()
   claim if result is some(trend) {
-    points.has(trend.latest) and every point in points { point.mils >= trend.latest.mils }
+    points.has(trend.thinnest) and every point in points { point.mils >= trend.thinnest.mils }
   }
 
   claim every at in 0..points.size {
     if is_last_thinnest(points, at) {
       result is some(trend)
-        and trend.latest == points[at]
+        and trend.thinnest == points[at]
         and trend.rates == rates_over(points[..at + 1])
     }
   }
@@ -91,7 +91,7 @@ pub fn trend_of(points: [Point]) -> Trend? {
   last_visit = points.last_where(point => not is_thickening(points[at].mils, point.mils))
     else panic("the thinnest reading was a visit")
   Trend {
-    latest: points[at],
+    thinnest: points[at],
     rates: rates_over(points[..at + 1]),  // Later readings are thicker, and mustn't slow these.
     falls: falls_of(points, at),
     first_visit: points[0].day,
@@ -107,7 +107,7 @@ pub proof fn thickening_is_ignored(points: [Point], earlier: Int) {
 
   claim trend_of(points) is some(now)
     and trend_of(points[..points.size - 1]) is some(was)
-    and now.latest == was.latest
+    and now.thinnest == was.thinnest
     and now.rates == was.rates
 }
 

@@ -14,7 +14,7 @@ fn fall(loss: Mils, days: Span, day: DayNumber) -> Fall { Fall { rate: Rate { lo
 test "one reading gives no rate" {
   expect trend_of([]) is none
   expect trend([(0, 500)]) == Trend {
-    latest: Point { day: 0, mils: 500 },
+    thinnest: Point { day: 0, mils: 500 },
     rates: none,
     falls: [],
     first_visit: 0,

@@ -42,7 +42,7 @@ pub fn action_label(action: Action) -> Text {
 pub fn reason(place: Spot, plan: Plan) -> Text {
   (some(trend), some(deadline)) = (plan.trend, plan.deadline) else return "it has no readings"
   limits = place.limits
-  wall = "{inches(trend.latest.mils)} in on {date(trend.latest.day)}"
+  wall = "{inches(trend.thinnest.mils)} in on {date(trend.thinnest.day)}"
   minimum = "the minimum of {inches(limits.minimum)} in"
   cause = match (deadline.basis, trend.rates, schedule.shown_recent_rate(limits, trend)) {
     (:recent_rate, _, some(recent)) => "thinning has sped up to {mils_per_year(recent)} mils/yr"
