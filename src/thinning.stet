@@ -190,18 +190,31 @@ fn recent_rate(points: [Point]) -> Rate? {
 // take the readings as they are. Returns the fastest fall to each point from the thinnest on.
 fn falls_of(points: [Point], thinnest: Int) -> List<Fall> {
   older = points.partition_point(point => points[thinnest].day - point.day >= credible_days)
-  start = find_last_thinnest(points[..older]) else 0
-  points[thinnest..].filter_map(to => fastest_fall(points[start..], to))
+  var next = find_last_thinnest(points[..older]) else 0
+
+  // A fall is slower than one from a later reading that's as thick. So only those that are thicker
+  // than all since are kept, and a spot that's measured daily doesn't have every pair tried.
+  var peaks = List<Point>(), falls = List<Fall>()
+  for to in points[thinnest..] {
+    while to.day - points[next].day >= credible_days {
+      from = points[next]
+      peaks.retain(peak => peak.mils > from.mils)
+      peaks.push(from)
+      next += 1
+    }
+
+    if fastest_rate(peaks, to) is some(rate) { falls.push(Fall { rate, day: to.day }) }
+  }
+
+  falls
 }
 
-// Returns the fastest fall to `to` that takes `credible_days` or more.
-fn fastest_fall(starts: [Point], to: Point) -> Fall? {
+fn fastest_rate(starts: [Point], to: Point) -> Rate? {
   var fastest: Rate? = none
   for from in starts {
-    if to.day - from.day < credible_days { continue }
     rate = credible_rate(from, to) else continue
     fastest = if fastest is some(best) and not rate.is_faster_than(best) { best } else { rate }
   }
 
-  Fall { rate: try fastest, day: to.day }
+  fastest
 }
