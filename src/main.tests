@@ -326,3 +326,178 @@ test "whatever fails, a file of readings is added whole or not at all" with scen
     check_all_or_nothing(on_day("add h both.csv"), reads: [on_day("status h")])
   })
 }
+
+test "a winter's readings uncover hidden losses, and clear the sound spots" with scenarios {
+  scenarios.run(main, autostart: false, () => {
+    write_file(
+      "spots.csv",
+      """
+        spot,minimum,margin,interval_months,opens,closes
+        fast,0.250,0.050,60,,
+        iced,0.250,0.050,60,12-01,03-31
+        low,0.250,0.050,60,,
+        new,0.250,0.050,60,,
+        pit,0.250,0.050,60,,
+        sound,0.250,0.050,60,12-01,03-31
+        """,
+    )
+
+    expect pipewall("spots h spots.csv", "2026-11-01") == CommandResult {
+      exit_code: 3,
+      stdout: """
+        Set the limits of 6 spots.
+
+        Needs attention now
+          fast   NEVER MEASURED  it has no readings
+          iced   NEVER MEASURED  it has no readings
+          low    NEVER MEASURED  it has no readings
+          new    NEVER MEASURED  it has no readings
+          pit    NEVER MEASURED  it has no readings
+          sound  NEVER MEASURED  it has no readings
+
+        No dates changed.
+
+        """,
+    }
+
+    write_file(
+      "past.csv",
+      """
+        spot,date,thickness
+        fast,2016-01-01,0.360
+        fast,2025-06-01,0.350
+        fast,2026-06-01,0.320
+        iced,2017-01-05,0.462
+        iced,2022-01-05,0.460
+        low,2015-01-05,0.340
+        low,2020-01-05,0.400
+        low,2025-01-05,0.385
+        low,2026-01-05,0.360
+        new,2026-01-05,0.500
+        pit,2015-01-05,0.340
+        pit,2026-01-05,0.360
+        sound,2017-01-05,0.462
+        sound,2022-01-05,0.460
+        """,
+    )
+
+    expect pipewall("add h past.csv", "2026-11-01") == CommandResult {
+      exit_code: 3,
+      stdout: """
+        Added 14 readings.
+
+        Needs attention now
+          low  OVERDUE  was due by 2016-01-05 (short history)
+          pit  OVERDUE  was due by 2016-01-05 (short history)
+
+        Suspicious readings
+          low   2020-01-05  0.400  thicker than 0.340 in on 2015-01-05, so it gains no time
+          low   2025-01-05  0.385  thicker than 0.340 in on 2015-01-05, so it gains no time
+          low   2026-01-05  0.360  thicker than 0.340 in on 2015-01-05, so it gains no time
+          pit   2026-01-05  0.360  thicker than 0.340 in on 2015-01-05, so it gains no time
+          fast  2026-06-01  0.320  a sudden loss from 0.350 in on 2025-06-01, which is believed
+
+        Changed dates
+          Spot   Was   Now         Moved  Why
+          low    none  OVERDUE            was due by 2016-01-05 (short history)
+          pit    none  OVERDUE            was due by 2016-01-05 (short history)
+          iced   none  2027-01-05         longest interval
+          new    none  2027-01-05         short history
+          sound  none  2027-01-05         longest interval
+          fast   none  2027-01-30         thinning has sped up to 30.0 mils/yr
+
+        """,
+    }
+
+    write_file(
+      "winter.csv",
+      """
+        spot,date,thickness
+        fast,2026-12-01,0.321
+        iced,2027-01-05,0.466
+        low,2027-01-05,0.335
+        new,2027-01-05,0.502
+        pit,2027-01-05,0.345
+        sound,2027-01-05,0.465
+        """,
+    )
+
+    expect pipewall("add h winter.csv") == CommandResult {
+      exit_code: 3,
+      stdout: """
+        Added 6 readings.
+
+        Needs attention now
+          iced  OVERDUE  was due by 2027-01-05 (longest interval)
+
+        Suspicious readings
+          iced  2027-01-05  0.466  thicker than 0.460 in on 2022-01-05, so it gains no time
+
+        Changed dates
+          Spot   Was         Now         Moved  Why
+          iced   2027-01-05  OVERDUE            was due by 2027-01-05 (longest interval)
+          low    OVERDUE     2028-05-30         thinning has sped up to 25.0 mils/yr
+          pit    OVERDUE     2029-09-04         thinning has sped up to 15.0 mils/yr
+          new    2027-01-05  2032-01-05  later  longest interval
+          sound  2027-01-05  2032-01-05  later  longest interval
+
+        """,
+    }
+
+    expect pipewall("status h") == CommandResult {
+      exit_code: 3,
+      stdout: """
+        6 spots, as of 2027-01-07.
+
+        Needs attention now
+          iced  OVERDUE  was due by 2027-01-05 (longest interval)
+
+        Suspicious readings
+          iced  2027-01-05  0.466  thicker than 0.460 in on 2022-01-05, so it gains no time
+
+        Schedule (rates are in mils/yr)
+          Spot   Next visit  Deadline    Set by            Inches  Measured    Long-term  Recent
+          iced   OVERDUE     2027-01-05  longest interval  0.460   2022-01-05  0.4        0.4
+          fast   2027-01-30  2027-01-30  recent rate       0.320   2026-12-01  3.8        30.0
+          low    2028-05-30  2028-05-30  recent rate       0.335   2027-01-05  0.4        25.0
+          pit    2029-09-04  2029-09-04  recent rate       0.340   2027-01-05             15.0
+          new    2032-01-05  2032-01-05  longest interval  0.500   2027-01-05
+          sound  2032-01-05  2032-01-05  longest interval  0.460   2027-01-05  0.4        0.4
+
+        """,
+    }
+
+    expect pipewall("show h sound") == CommandResult {
+      stdout: """
+        sound: minimum 0.250 in, margin 0.050 in, at least every 60 months, open 12-01 to 03-31.
+
+        Schedule (rates are in mils/yr)
+          Spot   Next visit  Deadline    Set by            Inches  Measured    Long-term  Recent
+          sound  2032-01-05  2032-01-05  longest interval  0.460   2027-01-05  0.4        0.4
+
+        Readings
+          2017-01-05  0.462
+          2022-01-05  0.460
+          2027-01-05  0.465
+
+        """,
+    }
+
+    expect pipewall("void h low 2015-01-05 0.340 --reason misread") == CommandResult {
+      exit_code: 3,
+      stdout: """
+        Voided 1 reading.
+
+        Needs attention now
+          iced  OVERDUE  was due by 2027-01-05 (longest interval)
+
+        Suspicious readings
+          low  2026-01-05  0.360  a sudden loss from 0.385 in on 2025-01-05, which is believed
+          low  2027-01-05  0.335  a sudden loss from 0.360 in on 2026-01-05, which is believed
+
+        No dates changed.
+
+        """,
+    }
+  })
+}

@@ -249,13 +249,20 @@ test "a sound wall that's measured on time is never flagged, whatever the gauge'
   }
 }
 
-test "finding less metal never gives a later deadline" (case: Case, gap: Gap, loss: Small) {
+test "finding less metal never gives a later deadline, even if the reading arrives late" (
+  case: Case,
+  gap: Gap,
+  loss: Small,
+) {
   (place, last) = build(case)
   thinnest = place.plan(last).trend?.thinnest.mils else return
+  taken = on(each(last + 1 + gap.days, last - case.wait))
   var previous = Int.max_value()
   for lost in 0..=loss {
+    found = Reading { date: taken, thousandths: thinnest - lost }
+    if place.is_void(found) { continue }  // It wouldn't be a new reading, and would stay void.
     var measured = copy place
-    _ = measured.add(Reading { date: on(last + 1 + gap.days), thousandths: thinnest - lost })
+    _ = measured.add(found)
     expect deadline_of(measured) <= previous
     previous = deadline_of(measured)
   }
