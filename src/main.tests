@@ -501,3 +501,25 @@ test "a winter's readings uncover hidden losses, and clear the sound spots" with
     }
   })
 }
+
+const readme: [u8] = embed "../README.md"
+const example = embed "../example/"
+
+test "README.md's example runs as shown" with scenarios {
+  scenarios.run(main, autostart: false, () => {
+    for (name, contents) in example { write_file(name, contents) }
+    commands = readme.utf8_lossy()
+      .lines()
+      .filter_map(line => line.strip_prefix("    tmp/pipewall ").map(rest => "{rest}"))
+      .map(command => command.replace("tmp/", "").replace("example/", ""))
+    expect commands.size == 7
+    for command in commands {
+      outcome = run_command(command)
+      expect outcome.stderr == ""
+      if command.contains("winter.csv") {
+        shown = outcome.stdout.lines().map(line => if line == "" { "" } else { "    {line}" })
+        expect readme.contains("prints this:\n\n{shown.join("\n")}\n\nWithout")
+      }
+    }
+  })
+}
