@@ -84,20 +84,23 @@ before its deadline. NOTES.md has the finer rules.
 ## What's proved, and what's only tested
 
 Proved, for every plan that the program makes:
-- The rates and the credibility test are as described above, and are exact.
-- A visit is never after the day when either rate would take the wall into its margin.
+- The rates, the falls, the credibility test and the Measured date are as described above, and are
+  exact.
+- A visit is never after the day when any rate, falls included, would use up the spare metal.
 - A visit is in season, and is on the last such day up to a deadline that no season can change. If
   there's no such day, the spot is flagged.
-- A thicker reading that comes after all the others leaves the thickness, the date and the rates
-  that the deadline comes from as they were.
+- A thicker reading that's dated after all the others never puts off the day that the rates give.
+  If it's thicker by over 0.005 in, it puts off no deadline.
 - If any reading of the present pipe that isn't void is at or inside the margin, the spot is flagged.
-- A plan uses exactly the readings that aren't void and were taken since the last replacement.
+- A plan uses exactly each day's thinnest reading, of those that aren't void and were taken since
+  the last replacement.
 - In memory, no change to a history removes or alters a reading, and none is added to a spot twice.
 
 Only tested, by examples, a slow model and simulated faults:
 - Which dates a season covers, and the limits in months.
-- That a thicker reading gains no time if it arrives late, and that a thinner one never gains more
-  than a thicker one would have.
+- That the rule for a thicker reading also holds if it arrives late. That once a new reading is no
+  thicker than the thinnest, finding still less metal never gives a later deadline.
+- That the gauge's noise doesn't get a sound spot flagged, and which rate is shown as the recent one.
 - Reading CSV, saving the history exactly, finding suspicious readings, and the reports.
 - That a file is added whole or not at all despite a crash, and that two runs can share a history.
 - That planning never panics. Half a million readings take about a second.

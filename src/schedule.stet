@@ -2,7 +2,7 @@
 import time { Date, DayNumber }
 import ./season { Season }
 import ./thickness { Mils }
-import ./thinning { Fall, Rate, Trend }
+import ./thinning { Fall, Point, Rate, Trend }
 
 // Until its visits span `credible_days`, a spot is measured again within this many months.
 const short_history_months = 12
@@ -54,6 +54,20 @@ fn forecast_at(spare: Int, from: DayNumber, rate: Rate, basis: Basis) -> Forecas
 
 // Of the falls that give the earliest day, this takes the fastest.
 fn earliest_fall(spare: Int, falls: [Fall]) -> Forecast? {
+  require spare > 0
+
+  claim every fall in falls {
+    if fall.rate.loss > 0 {
+      result is some(found) and keeps_margin_at(spare, fall.day, fall.rate, found.day)
+    }
+  }
+
+  claim if result is some(found) {
+    any fall in falls {
+      found.day >= fall.day and not keeps_margin_at(spare, fall.day, fall.rate, found.day + 1)
+    }
+  }
+
   var earliest: Forecast? = none
   for fall in falls {
     next = forecast_at(spare, fall.day, fall.rate, :recent_rate) else continue
@@ -70,6 +84,15 @@ fn earliest_fall(spare: Int, falls: [Fall]) -> Forecast? {
 
 // Returns the earliest day that any rate gives, or none if there's no loss or no spare metal.
 pub fn forecast(limits: Limits, trend: Trend) -> Forecast? {
+  claim if result is some(found) {
+    keeps_margin(limits, trend, found.day) and not keeps_margin(limits, trend, found.day + 1)
+  }
+
+  claim if result is none and trend.thinnest.mils > limits.minimum + limits.margin {
+    every fall in trend.falls { fall.rate.loss == 0 }
+      and if trend.rates is some(rates) { rates.long_term.loss == 0 and rates.recent.loss == 0 }
+  }
+
   spare = spare_metal(limits, trend)
   if spare <= 0 { return none }
 
@@ -169,5 +192,100 @@ pub proof fn season_gains_no_time(
 ) {
   claim if next_action(limits, trend, earliest) is :visit(day) {
     day <= deadline(Limits { ..limits, season: other }, trend).day
+  }
+}
+
+proof fn slower_loss_lasts(spare: Int, wait: Int, fast: Rate, loss: Int, days: Int) {
+  require spare > 0, loss >= 0, days > 0
+
+  claim if wait * fast.loss <= spare * fast.days and fast.loss * days >= loss * fast.days {
+    wait * loss <= spare * days
+  }
+}
+
+proof fn slower_trend_keeps_margin(limits: Limits, was: Trend, now: Trend, day: Int) {
+  require thinning.is_no_slower(now, was), now.thinnest.mils > limits.minimum + limits.margin
+  require keeps_margin(limits, now, day)
+
+  claim keeps_margin(limits, was, day)
+
+  spare = spare_metal(limits, now)
+  prove every slow in was.falls { keeps_margin_at(spare, slow.day, slow.rate, day) } by {
+    if now.falls.first_where(
+      fall => fall.day == slow.day and not slow.rate.is_faster_than(fall.rate)
+    ) is some(fast) {
+      slower_loss_lasts(spare, day - slow.day, fast.rate, slow.rate.loss, slow.rate.days)
+    }
+  }
+}
+
+proof fn margin_was_kept_before(limits: Limits, trend: Trend, day: Int, later: Int) {
+  claim if day <= later and keeps_margin(limits, trend, later) { keeps_margin(limits, trend, day) }
+}
+
+// No visit is after the day on which a fall would use up the spare metal, though a trend only keeps
+// the fastest falls.
+pub proof fn no_fall_is_missed(
+  limits: Limits,
+  points: [Point],
+  trend: Trend,
+  earliest: DayNumber,
+  thinnest: Int,
+  from: Int,
+  to: Int,
+) {
+  require thinning.is_in_order(points), thinning.trend_of(points) == trend
+  require thinning.is_last_thinnest(points, thinnest)
+  require 0 <= from < to, thinnest <= to < points.size
+  require thinning.may_start_fall(points, thinnest, from),
+    thinning.is_fall(points[from], points[to])
+
+  claim if next_action(limits, trend, earliest) is :visit(day) {
+    spare = points[thinnest].mils - limits.minimum - limits.margin
+    (day - points[to].day) * (points[from].mils - points[to].mils)
+      <= spare * (points[to].day - points[from].day)
+  }
+
+  :visit(day) = next_action(limits, trend, earliest) else return
+  (first, second) = (points[from], points[to])
+  if trend.falls.first_where(
+    fall => fall.day == second.day and thinning.is_as_fast(fall.rate, first, second)
+  ) is some(fall) {
+    slower_loss_lasts(
+      spare_metal(limits, trend),
+      day - second.day,
+      fall.rate,
+      first.mils - second.mils,
+      second.day - first.day,
+    )
+  }
+}
+
+// A thicker reading that comes after all the others never puts off the day that the rates give.
+// Unless it's level, it puts off no deadline.
+pub proof fn thickening_gains_no_time(
+  limits: Limits,
+  points: [Point],
+  earlier: Int,
+  was: Trend,
+  now: Trend,
+) {
+  require thinning.is_in_order(points)
+  require 0 <= earlier < points.size - 1
+  require points[points.size - 1].mils > points[earlier].mils
+  require thinning.trend_of(points[..points.size - 1]) == was, thinning.trend_of(points) == now
+
+  claim if forecast(limits, was) is some(before) {
+    forecast(limits, now) is some(after) and after.day <= before.day
+  }
+
+  claim if points[points.size - 1].mils > points[earlier].mils + 5 {
+    deadline(limits, now).day <= deadline(limits, was).day
+  }
+
+  thinning.thickening_is_ignored(points, earlier, was, now)
+  if forecast(limits, was) is some(before) and forecast(limits, now) is some(after) {
+    slower_trend_keeps_margin(limits, was, now, after.day)
+    margin_was_kept_before(limits, was, before.day + 1, after.day)
   }
 }

@@ -1,5 +1,5 @@
 import ./helpers { between, day, roadside }
-import ./thinning { Point, trend_of }
+import ./thinning { trend_of }
 
 fn trend(readings: [(Str, Mils)]) -> Trend {
   trend_of(readings.map(((date, mils)) => Point { day: day(date), mils }))

@@ -112,9 +112,42 @@ pub fn Spot.current_pipe(self) -> List<Reading> {
 
 // Returns the present pipe's thinnest reading of each day, by date.
 pub fn Spot.points(self) -> List<Point> {
+  claim thinning.is_in_order(result)
+  claim result.last()?.day == @current_pipe().last()?.point().day
+  claim every point in result {
+    any reading in @current_pipe() { reading.point() == point }
+  }
+
+  claim every reading in @current_pipe() {
+    any point in result {
+      point.day == reading.point().day and point.mils <= reading.thousandths
+    }
+  }
+
   var points = @current_pipe().map(reading => reading.point())
+  proof keeps_each_days_thinnest(points)
   points.dedup_by(point => point.day)
   points
+}
+
+proof fn keeps_each_days_thinnest(points: [Point]) {
+  require every at in 1..points.size {
+    (points[at - 1].day, points[at - 1].mils) <= (points[at].day, points[at].mils)
+  }
+
+  decreases points.size
+
+  spec kept = points.deduped_by(point => point.day)
+  claim if points.size > 0 {
+    kept[kept.size - 1].day == points[points.size - 1].day
+      and kept[kept.size - 1].mils <= points[points.size - 1].mils
+  }
+
+  claim every point in points {
+    any one in kept { one.day == point.day and one.mils <= point.mils }
+  }
+
+  if points.size > 0 { keeps_each_days_thinnest(points[..points.size - 1]) }
 }
 
 pub fn Spot.plan(self, today: DayNumber) -> Plan {

@@ -25,7 +25,7 @@ pub data Trend {
   falls: List<Fall>,
   first_visit: DayNumber,
   last_visit: DayNumber,  // A reading that shows thickening doesn't count as a visit.
-}
+} where thinnest.day <= last_visit
 
 // A reading that's above the thinnest by no more than the gauge's noise is only level with it.
 pub fn is_thickening(thinnest: Mils, later: Mils) -> Bool { later > thinnest + gauge_noise }
@@ -61,19 +61,29 @@ pub fn credible_rate(from: Point, to: Point) -> Rate? {
 }
 
 // Says that the point at `at` is the thinnest, and the last of any that tie.
-spec fn is_last_thinnest(points: [Point], at: Int) -> Bool {
+pub spec fn is_last_thinnest(points: [Point], at: Int) -> Bool {
   0 <= at < points.size
     and every i in 0..points.size { points[i].mils >= points[at].mils }
     and every i in at + 1..points.size { points[i].mils > points[at].mils }
 }
 
+pub spec fn is_in_order(points: [Point]) -> Bool {
+  every j in 0..points.size {
+    every i in 0..j { points[i].day < points[j].day }
+  }
+}
+
 fn find_last_thinnest(points: [Point]) -> Int? {
+  claim if result is some(at) { is_last_thinnest(points, at) } else { points.is_empty() }
+
   thinnest = try points.map(point => point.mils).min()
   points.find_last_where(point => point.mils == thinnest) else panic("one is the thinnest")
 }
 
 // Takes one piece of pipe's readings, one a day and in order. Returns none if there are none.
 pub fn trend_of(points: [Point]) -> Trend? {
+  proved require is_in_order(points)
+
   claim (result is none) == points.is_empty()
   claim if result is some(trend) {
     points.has(trend.thinnest) and every point in points { point.mils >= trend.thinnest.mils }
@@ -84,7 +94,19 @@ pub fn trend_of(points: [Point]) -> Trend? {
       result is some(trend)
         and trend.thinnest == points[at]
         and trend.rates == rates_over(points[..at + 1])
+        and covers_falls(trend.falls, points, at, points.size)
+        and every fall in trend.falls { is_true_fall(fall, points, at) }
     }
+  }
+
+  claim if result is some(trend) {
+    trend.first_visit == points[0].day
+      and any point in points {
+        point.day == trend.last_visit and point.mils <= trend.thinnest.mils + 5
+      }
+      and every point in points {
+        if point.day > trend.last_visit { point.mils > trend.thinnest.mils + 5 }
+      }
   }
 
   at = try find_last_thinnest(points)
@@ -99,16 +121,39 @@ pub fn trend_of(points: [Point]) -> Trend? {
   }
 }
 
-// Adding a reading that's thicker than any one before it leaves the thickness, and the long-term
-// and recent rates, as they were.
-pub proof fn thickening_is_ignored(points: [Point], earlier: Int) {
+// Says that `now` has the same thinnest reading and rates as `was`, and falls that are as fast.
+pub spec fn is_no_slower(now: Trend, was: Trend) -> Bool {
+  now.thinnest == was.thinnest and now.rates == was.rates and every old_fall in was.falls {
+    any fall in now.falls {
+      fall.day == old_fall.day and not old_fall.rate.is_faster_than(fall.rate)
+    }
+  }
+}
+
+// Adding a reading that's thicker than any one before it slows no rate. Unless it's level, it isn't
+// a visit either.
+pub proof fn thickening_is_ignored(points: [Point], earlier: Int, was: Trend, now: Trend) {
+  require is_in_order(points)
   require 0 <= earlier < points.size - 1
   require points[points.size - 1].mils > points[earlier].mils
+  require trend_of(points[..points.size - 1]) == was, trend_of(points) == now
 
-  claim trend_of(points) is some(now)
-    and trend_of(points[..points.size - 1]) is some(was)
-    and now.thinnest == was.thinnest
-    and now.rates == was.rates
+  claim is_no_slower(now, was)
+  claim now.first_visit == was.first_visit
+  claim if points[points.size - 1].mils > points[earlier].mils + 5 {
+    now.last_visit == was.last_visit
+  }
+
+  before = points[..points.size - 1]
+  thinnest = find_last_thinnest(before) else return
+  prove is_last_thinnest(points, thinnest)
+  prove every from in 0..before.size {
+    if may_start_fall(before, thinnest, from) { may_start_fall(points, thinnest, from) }
+  }
+
+  prove covers_falls(now.falls, points, thinnest, points.size)
+  prove covers_falls(now.falls, before, thinnest, before.size)
+  prove every fall in was.falls { is_true_fall(fall, before, thinnest) }
 }
 
 fn rates_over(points: [Point]) -> Rates? {
@@ -186,17 +231,93 @@ fn recent_rate(points: [Point]) -> Rate? {
   fastest
 }
 
+spec fn is_old_record_low(points: [Point], thinnest: Int, at: Int) -> Bool {
+  points[thinnest].day - points[at].day >= 180
+    and every i in 0..at { points[at].mils <= points[i].mils }
+}
+
+pub spec fn may_start_fall(points: [Point], thinnest: Int, from: Int) -> Bool {
+  every at in from + 1..points.size { not is_old_record_low(points, thinnest, at) }
+}
+
+pub spec fn is_fall(from: Point, to: Point) -> Bool {
+  to.day - from.day >= 180 and from.mils >= to.mils
+}
+
+spec fn is_rate_between(rate: Rate, from: Point, to: Point) -> Bool {
+  rate.loss == from.mils - to.mils and rate.days == to.day - from.day
+}
+
+pub spec fn is_as_fast(rate: Rate, from: Point, to: Point) -> Bool {
+  rate.loss * (to.day - from.day) >= (from.mils - to.mils) * rate.days
+}
+
+spec fn is_true_fall(fall: Fall, points: [Point], thinnest: Int) -> Bool {
+  any to in thinnest..points.size {
+    fall.day == points[to].day and any from in 0..to {
+      may_start_fall(points, thinnest, from)
+        and is_fall(points[from], points[to])
+        and is_rate_between(fall.rate, points[from], points[to])
+    }
+  }
+}
+
+// Says that each fall to a point before `end` is listed, or else one as fast on the same day is.
+spec fn covers_falls(falls: [Fall], points: [Point], thinnest: Int, end: Int) -> Bool {
+  every to in thinnest..end {
+    every from in 0..to {
+      if may_start_fall(points, thinnest, from) and is_fall(points[from], points[to]) {
+        any fall in falls {
+          fall.day == points[to].day and is_as_fast(fall.rate, points[from], points[to])
+        }
+      }
+    }
+  }
+}
+
+// Returns the last record low that's `credible_days` older than the thinnest, or else the first
+// point.
+fn first_start(points: [Point], thinnest: Int) -> Int {
+  require 0 <= thinnest < points.size
+  proved require is_in_order(points)
+
+  claim 0 <= result <= thinnest
+  claim every from in 0..points.size { may_start_fall(points, thinnest, from) == (from >= result) }
+
+  older = points.partition_point(point => points[thinnest].day - point.day >= credible_days)
+  find_last_thinnest(points[..older]) else 0
+}
+
 // One low reading may be wrong, and would hide all the loss above it from the other rates. So these
 // take the readings as they are. Returns the fastest fall to each point from the thinnest on.
 fn falls_of(points: [Point], thinnest: Int) -> List<Fall> {
-  older = points.partition_point(point => points[thinnest].day - point.day >= credible_days)
-  var next = find_last_thinnest(points[..older]) else 0
+  require 0 <= thinnest < points.size
+  proved require is_in_order(points)
+
+  claim covers_falls(result, points, thinnest, points.size)
+  claim every fall in result { is_true_fall(fall, points, thinnest) }
+
+  start = first_start(points, thinnest)
 
   // A fall is slower than one from a later reading that's as thick. So only those that are thicker
   // than all since are kept, and a spot that's measured daily doesn't have every pair tried.
-  var peaks = List<Point>(), falls = List<Fall>()
-  for to in points[thinnest..] {
+  var next = start, peaks = List<Point>(), falls = List<Fall>()
+  for at in thinnest..points.size {
+    invariant start <= next <= at
+    invariant are_peaks(peaks, points, start, next)
+    invariant if at < points.size {
+      every i in start..next { points[at].day - points[i].day >= 180 }
+    }
+
+    invariant covers_falls(falls, points, thinnest, at)
+    invariant every fall in falls { is_true_fall(fall, points, thinnest) }
+
+    to = points[at]
     while to.day - points[next].day >= credible_days {
+      invariant start <= next <= at
+      invariant are_peaks(peaks, points, start, next)
+      invariant every i in start..next { to.day - points[i].day >= 180 }
+
       from = points[next]
       peaks.retain(peak => peak.mils > from.mils)
       peaks.push(from)
@@ -209,7 +330,25 @@ fn falls_of(points: [Point], thinnest: Int) -> List<Fall> {
   falls
 }
 
+// Says that the peaks come from these points, and that each point has one as late and as thick.
+spec fn are_peaks(peaks: [Point], points: [Point], start: Int, end: Int) -> Bool {
+  every peak in peaks {
+    any i in start..end { points[i] == peak }
+  }
+    and every i in start..end {
+      any peak in peaks { peak.day >= points[i].day and peak.mils >= points[i].mils }
+    }
+}
+
 fn fastest_rate(starts: [Point], to: Point) -> Rate? {
+  claim every from in starts {
+    if is_fall(from, to) { result is some(rate) and is_as_fast(rate, from, to) }
+  }
+
+  claim if result is some(rate) {
+    any from in starts { from.mils >= to.mils and is_rate_between(rate, from, to) }
+  }
+
   var fastest: Rate? = none
   for from in starts {
     rate = credible_rate(from, to) else continue
