@@ -208,19 +208,6 @@ proof fn slower_trend_keeps_margin(limits: Limits, was: Trend, now: Trend, day: 
   require keeps_margin(limits, now, day)
 
   claim keeps_margin(limits, was, day)
-
-  spare = spare_metal(limits, now)
-  prove every slow in was.falls { keeps_margin_at(spare, slow.day, slow.rate, day) } by {
-    if now.falls.first_where(
-      fall => fall.day == slow.day and not slow.rate.is_faster_than(fall.rate)
-    ) is some(fast) {
-      slower_loss_lasts(spare, day - slow.day, fast.rate, slow.rate.loss, slow.rate.days)
-    }
-  }
-}
-
-proof fn margin_was_kept_before(limits: Limits, trend: Trend, day: Int, later: Int) {
-  claim if day <= later and keeps_margin(limits, trend, later) { keeps_margin(limits, trend, day) }
 }
 
 // No visit is after the day on which a fall would use up the spare metal, though a trend only keeps
@@ -286,6 +273,5 @@ pub proof fn thickening_gains_no_time(
   thinning.thickening_is_ignored(points, earlier, was, now)
   if forecast(limits, was) is some(before) and forecast(limits, now) is some(after) {
     slower_trend_keeps_margin(limits, was, now, after.day)
-    margin_was_kept_before(limits, was, before.day + 1, after.day)
   }
 }

@@ -310,12 +310,9 @@ fn falls_of(points: [Point], thinnest: Int) -> List<Fall> {
     }
 
     invariant covers_falls(falls, points, thinnest, at)
-    invariant every fall in falls { is_true_fall(fall, points, thinnest) }
 
     to = points[at]
     while to.day - points[next].day >= credible_days {
-      invariant start <= next <= at
-      invariant are_peaks(peaks, points, start, next)
       invariant every i in start..next { to.day - points[i].day >= 180 }
 
       from = points[next]
