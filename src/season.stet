@@ -34,7 +34,27 @@ pub const all_year = Season {
   closes: MonthDay { month: 12, day: 31 },
 }
 
+// Writes a date as a number such as 20270131. Unlike a Date, it may be any year's February 29.
+spec fn stamp(year: Int, month: Int, day: Int) -> Int { year * 10_000 + month * 100 + day }
+
+// Says that a date is between the opening in `year` and the first closing from then on.
+spec fn Season.covers_from(self, year: Int, date: Date) -> Bool {
+  opening = stamp(year, @opens.month, @opens.day)
+  same_year = stamp(year, @closes.month, @closes.day)
+  closing = if same_year >= opening {
+    same_year
+  } else {
+    stamp(year + 1, @closes.month, @closes.day)
+  }
+
+  opening <= stamp(date.year, date.month, date.day) <= closing
+}
+
 pub fn Season.is_open(self, day: DayNumber) -> Bool {
+  spec on = Date.from_day_number(day)
+  claim result == (@covers_from(on.year, on) or @covers_from(on.year - 1, on))
+  claim if self == all_year { result }
+
   date = Date.from_day_number(day)
   has_opened = (date.month, date.day) >= (@opens.month, @opens.day)
   has_closed = (date.month, date.day) > (@closes.month, @closes.day)
