@@ -109,9 +109,25 @@ pub fn shown_recent_rate(limits: Limits, trend: Trend) -> Rate? {
   trend.rates?.recent
 }
 
+// Says that `day` is no later than the same day of the month, this many months after `from`.
+pub spec fn is_within_months(from: DayNumber, months: Int, day: DayNumber) -> Bool {
+  (start, end) = (Date.from_day_number(from), Date.from_day_number(day))
+  passed = (end.year - start.year) * 12 + end.month - start.month
+  passed < months or (passed == months and end.day <= start.day)
+}
+
+// Says that a day is within the longest interval, and within the 12 months of a short history.
+pub spec fn keeps_intervals(limits: Limits, trend: Trend, day: DayNumber) -> Bool {
+  is_within_months(trend.last_visit, limits.longest_interval, day)
+    and if trend.last_visit - trend.first_visit < 180 {
+      is_within_months(trend.last_visit, 12, day)
+    }
+}
+
 // An interval that outlasts the calendar ends with it, which is only ever earlier.
 fn months_after(day: DayNumber, months: Months) -> DayNumber {
   claim result >= day
+  claim every other: DayNumber { (other <= result) == is_within_months(day, months, other) }
 
   later = Date.from_day_number(day).plus_months(months) else return last_day
   later.day_number()
@@ -119,6 +135,8 @@ fn months_after(day: DayNumber, months: Months) -> DayNumber {
 
 // Returns the deadline that holds however slowly the wall is thinning.
 fn routine_deadline(limits: Limits, trend: Trend) -> Deadline {
+  claim every day: DayNumber { (day <= result.day) == keeps_intervals(limits, trend, day) }
+
   is_established = trend.last_visit - trend.first_visit >= thinning.credible_days
   if is_established or limits.longest_interval <= short_history_months {
     day = months_after(trend.last_visit, limits.longest_interval)
@@ -130,7 +148,17 @@ fn routine_deadline(limits: Limits, trend: Trend) -> Deadline {
 
 // Returns the last day on which the spot may be measured, whether or not it can be reached then.
 pub fn deadline(limits: Limits, trend: Trend) -> Deadline {
-  // It's the last day that all the rates and the routine deadline allow.
+  // It's the last day that all the rates and the intervals allow.
+  claim keeps_intervals(limits, trend, result.day)
+  claim if trend.thinnest.mils > limits.minimum + limits.margin {
+    every day: DayNumber {
+      (day <= result.day)
+        == (keeps_margin(limits, trend, day) and keeps_intervals(limits, trend, day))
+    }
+  } else {
+    result.day == trend.thinnest.day
+  }
+
   claim result.day <= routine_deadline(limits, trend).day
   claim if trend.thinnest.mils > limits.minimum + limits.margin {
     keeps_margin(limits, trend, result.day)
@@ -171,8 +199,9 @@ pub fn next_action(limits: Limits, trend: Trend, earliest: Int) -> Action {
     else => true
   }
 
-  // Nobody is sent after the wall has run into its margin.
+  // Nobody is sent after the wall has run into its margin, or after too long a wait.
   claim if result is :visit(day) { keeps_margin(limits, trend, day) }
+  claim if result is :visit(day) { keeps_intervals(limits, trend, day) }
 
   if trend.thinnest.mils <= limits.minimum { return :attend(:at_minimum) }
   if trend.thinnest.mils <= limits.minimum + limits.margin { return :attend(:inside_margin) }

@@ -169,6 +169,16 @@ pub fn Spot.plan(self, today: DayNumber) -> Plan {
       and @limits.season.is_open(day)
       and result.trend is some(trend)
       and schedule.keeps_margin(@limits, trend, day)
+      and schedule.keeps_intervals(@limits, trend, day)
+  }
+
+  // Whatever was read, the present pipe is never left unmeasured for over the longest interval.
+  claim if result.action is :visit(day) {
+    any reading in @readings {
+      @is_current(reading)
+        and reading.point().day < day
+        and schedule.is_within_months(reading.point().day, @limits.longest_interval, day)
+    }
   }
 
   claim result.deadline == result.trend.map(trend => schedule.deadline(@limits, trend))
