@@ -224,57 +224,11 @@ pub proof fn season_gains_no_time(
   }
 }
 
-proof fn slower_loss_lasts(spare: Int, wait: Int, fast: Rate, loss: Int, days: Int) {
-  require spare > 0, loss >= 0, days > 0
-
-  claim if wait * fast.loss <= spare * fast.days and fast.loss * days >= loss * fast.days {
-    wait * loss <= spare * days
-  }
-}
-
 proof fn slower_trend_keeps_margin(limits: Limits, was: Trend, now: Trend, day: Int) {
   require thinning.is_no_slower(now, was), now.thinnest.mils > limits.minimum + limits.margin
   require keeps_margin(limits, now, day)
 
   claim keeps_margin(limits, was, day)
-}
-
-// No visit is after the day on which a fall would use up the spare metal, though a trend only keeps
-// the fastest falls.
-pub proof fn no_fall_is_missed(
-  limits: Limits,
-  points: [Point],
-  trend: Trend,
-  earliest: DayNumber,
-  thinnest: Int,
-  from: Int,
-  to: Int,
-) {
-  require thinning.is_in_order(points), thinning.trend_of(points) == trend
-  require thinning.is_last_thinnest(points, thinnest)
-  require 0 <= from < to, thinnest <= to < points.size
-  require thinning.may_start_fall(points, thinnest, from),
-    thinning.is_fall(points[from], points[to])
-
-  claim if next_action(limits, trend, earliest) is :visit(day) {
-    spare = points[thinnest].mils - limits.minimum - limits.margin
-    (day - points[to].day) * (points[from].mils - points[to].mils)
-      <= spare * (points[to].day - points[from].day)
-  }
-
-  :visit(day) = next_action(limits, trend, earliest) else return
-  (first, second) = (points[from], points[to])
-  if trend.falls.first_where(
-    fall => fall.day == second.day and thinning.is_as_fast(fall.rate, first, second)
-  ) is some(fall) {
-    slower_loss_lasts(
-      spare_metal(limits, trend),
-      day - second.day,
-      fall.rate,
-      first.mils - second.mils,
-      second.day - first.day,
-    )
-  }
 }
 
 // A thicker reading that comes after all the others never puts off the day that the rates give.

@@ -151,6 +151,9 @@ proof fn keeps_each_days_thinnest(points: [Point]) {
 }
 
 pub fn Spot.plan(self, today: DayNumber) -> Plan {
+  claim never panics
+  claim terminates
+
   claim result.trend == thinning.trend_of(@points())
   claim if result.trend is some(trend) {
     @current_pipe().last() is some(last)

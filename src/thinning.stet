@@ -1,6 +1,9 @@
 // Works out how fast one piece of pipe is thinning, from its readings.
 import time { DayNumber }
+import ./counted_rates
 import ./thickness { Mils }
+
+part proofs/thinning
 
 // Two readings that differ by no more than this may only show the gauge's error.
 pub const gauge_noise = 5
@@ -158,6 +161,9 @@ pub proof fn thickening_is_ignored(points: [Point], earlier: Int, was: Trend, no
 
 fn rates_over(points: [Point]) -> Rates? {
   require points.size > 0
+  proved require is_in_order(points), is_last_thinnest(points, points.size - 1)
+
+  claim never panics
 
   spec loss = points[0].mils - points[points.size - 1].mils
   spec days = points[points.size - 1].day - points[0].day
@@ -169,6 +175,7 @@ fn rates_over(points: [Point]) -> Rates? {
   }
 
   long_term = try credible_rate(points[0], points[points.size - 1])
+  proof recent_rate_has_a_start(points, 0)
   recent = recent_rate(points) else panic("a recent rate is credible if the long-term one is")
   Rates { long_term, recent }
 }
