@@ -63,3 +63,96 @@ pub spec fn allow(points: [Point], thinnest: Point, spare: Int, day: Int) -> Boo
     }
   }
 }
+
+// Says that the second rate loses as much in no more days, and ends no later.
+spec fn is_no_slower(from: Point, to: Point, fast_from: Point, fast_to: Point) -> Bool {
+  fast_from.mils - fast_to.mils >= from.mils - to.mils
+    and fast_to.day - fast_from.day <= to.day - from.day
+    and fast_to.day <= to.day
+}
+
+proof fn slower_rate_lasts(
+  spare: Int,
+  less: Int,
+  from: Point,
+  to: Point,
+  fast_from: Point,
+  fast_to: Point,
+  day: Int,
+) {
+  require 0 < less <= spare, is_credible(from, to), is_credible(fast_from, fast_to)
+  require is_no_slower(from, to, fast_from, fast_to), lasts(less, fast_from, fast_to, day)
+
+  claim lasts(spare, from, to, day)
+}
+
+// Says that `now` is `was` and a point that's thicker than an earlier one.
+pub spec fn is_thickened(was: [Point], now: [Point], earlier: Point, added: Point) -> Bool {
+  was.has(earlier)
+    and earlier.day < added.day
+    and earlier.mils < added.mils
+    and every point in was { now.has(point) and point.day != added.day }
+    and every point in now { was.has(point) or point == added }
+}
+
+proof fn rate_survives_thickening(
+  was: [Point],
+  now: [Point],
+  earlier: Point,
+  added: Point,
+  thinnest: Point,
+  spare: Int,
+  from: Point,
+  to: Point,
+  day: Int,
+) {
+  require is_thickened(was, now, earlier, added), spare > 0
+  require counts(was, thinnest, from, to), allow(now, thinnest, spare, day)
+
+  claim lasts(spare, from, to, day)
+
+  if is_fall(was, thinnest, from, to) {
+    prove not is_record_low(now, added)
+    prove every point in was {
+      if is_record_low(now, point) { is_record_low(was, point) }
+    }
+
+    prove is_fall(now, thinnest, from, to)
+    prove counts(now, thinnest, from, to)
+  } else if starts_long_term(was, from) {
+    prove starts_long_term(now, from)
+    prove counts(now, thinnest, from, to)
+  } else if now.has(added) and from.day < added.day <= thinnest.day - 180 {
+    // The recent rate now starts on the added point's date, with the same loss in fewer days.
+    later = Point { day: added.day, mils: from.mils }
+    prove starts_recent(now, thinnest, later)
+    prove counts(now, thinnest, later, to)
+    slower_rate_lasts(spare, spare, from, to, later, to, day)
+  } else {
+    prove starts_recent(now, thinnest, from)
+    prove counts(now, thinnest, from, to)
+  }
+}
+
+pub proof fn thickening_slows_no_rate(
+  was: [Point],
+  now: [Point],
+  earlier: Point,
+  added: Point,
+  thinnest: Point,
+  spare: Int,
+  day: Int,
+) {
+  require is_thickened(was, now, earlier, added), spare > 0
+
+  claim if allow(now, thinnest, spare, day) { allow(was, thinnest, spare, day) }
+
+  if not allow(now, thinnest, spare, day) { return }
+  prove every from: Point {
+    every to: Point {
+      if counts(was, thinnest, from, to) { lasts(spare, from, to, day) }
+    }
+  } by {
+    rate_survives_thickening(was, now, earlier, added, thinnest, spare, from, to, day)
+  }
+}

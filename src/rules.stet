@@ -2,7 +2,7 @@
 import time { DayNumber }
 import ./counted_rates { allow, counts, lasts }
 import ./schedule { Limits, deadline, forecast, keeps_margin }
-import ./spot { Spot }
+import ./spot { Reading, Spot }
 import ./thinning { Point, Rate, Trend, is_in_order, trend_of }
 
 spec fn spare_metal(limits: Limits, thinnest: Point) -> Int {
@@ -81,4 +81,139 @@ pub proof fn every_credible_rate_governs(place: Spot, today: DayNumber, day: Day
   if spare_metal(place.limits, trend.thinnest) > 0 {
     trend_is_exact(place.limits, place.points(), trend, day)
   }
+}
+
+// Says that a point is the present pipe's thinnest reading of its day.
+spec fn is_days_thinnest(place: Spot, point: Point) -> Bool {
+  any reading in place.readings { place.is_current(reading) and reading.point() == point }
+    and every reading in place.readings {
+      if place.is_current(reading) and reading.point().day == point.day {
+        point.mils <= reading.thousandths
+      }
+    }
+}
+
+proof fn points_are_exact(place: Spot, points: [Point]) {
+  require place.points() == points
+
+  claim every point: Point { points.has(point) == is_days_thinnest(place, point) }
+}
+
+proof fn has_a_point(place: Spot, points: [Point], reading: Reading) {
+  require place.points() == points, place.readings.has(reading), place.is_current(reading)
+
+  claim any point in points {
+    point.day == reading.point().day and point.mils <= reading.thousandths
+  }
+}
+
+proof fn only_its_day_changes(
+  was: Spot,
+  now: Spot,
+  added: Reading,
+  before: [Point],
+  after: [Point],
+) {
+  require now.is_with(was, added), not added.replaced, was.points() == before, now.points() == after
+  require every reading in was.readings {
+    if was.is_current(reading) { reading.date != added.date }
+  }
+
+  claim every point in before { after.has(point) and point.day != added.point().day }
+  claim every point in after { before.has(point) or point == added.point() }
+
+  prove every reading: Reading { now.is_current(reading) == was.is_current(reading) }
+  prove every reading in was.readings { now.readings.has(reading) }
+  prove every reading in now.readings { was.readings.has(reading) or reading == added }
+  prove every reading in was.readings {
+    if was.is_current(reading) { reading.point().day != added.point().day }
+  }
+
+  prove every point: Point {
+    if is_days_thinnest(was, point) {
+      point.day != added.point().day and is_days_thinnest(now, point)
+    }
+  }
+
+  prove every point: Point {
+    if is_days_thinnest(now, point) { is_days_thinnest(was, point) or point == added.point() }
+  }
+
+  points_are_exact(was, before)
+  points_are_exact(now, after)
+}
+
+proof fn thicker_point_gains_no_time(
+  limits: Limits,
+  before: [Point],
+  after: [Point],
+  earlier: Point,
+  added: Point,
+  was: Trend,
+  now: Trend,
+) {
+  require is_in_order(before), is_in_order(after), trend_of(before) == was, trend_of(after) == now
+  require counted_rates.is_thickened(before, after, earlier, added)
+
+  claim if forecast(limits, was) is some(first) {
+    forecast(limits, now) is some(second) and second.day <= first.day
+  }
+
+  claim if added.mils > earlier.mils + 5 { deadline(limits, now).day <= deadline(limits, was).day }
+
+  thinning.has_the_thinnest(before, was)
+  thinning.has_the_thinnest(after, now)
+  prove now.thinnest == was.thinnest
+  prove now.first_visit == was.first_visit
+  prove if added.mils > earlier.mils + 5 { now.last_visit == was.last_visit }
+  spare = spare_metal(limits, was.thinnest)
+  if spare <= 0 { return }
+  prove every day: Int {
+    if keeps_margin(limits, now, day) { keeps_margin(limits, was, day) }
+  } by {
+    trend_is_exact(limits, before, was, day)
+    trend_is_exact(limits, after, now, day)
+    counted_rates.thickening_slows_no_rate(before, after, earlier, added, was.thinnest, spare, day)
+  }
+
+  if forecast(limits, was) is some(first) { prove not keeps_margin(limits, now, first.day + 1) }
+}
+
+// Rule 3. A reading that's thicker than an earlier one, on a day that had none, never puts off the
+// day that the rates give, whenever it arrives. Unless it's level, it puts off no deadline.
+pub proof fn thickening_gains_no_time(
+  was: Spot,
+  now: Spot,
+  earlier: Reading,
+  added: Reading,
+  today: DayNumber,
+) {
+  require now.is_with(was, added), not added.replaced
+  require was.readings.has(earlier), was.is_current(earlier)
+  require earlier.date < added.date, earlier.thousandths < added.thousandths
+  require every reading in was.readings {
+    if was.is_current(reading) { reading.date != added.date }
+  }
+
+  claim was.plan(today).trend is some(before)
+    and now.plan(today).trend is some(after)
+    and if forecast(was.limits, before) is some(first) {
+      forecast(now.limits, after) is some(second) and second.day <= first.day
+    }
+
+  claim if added.thousandths > earlier.thousandths + 5 {
+    is_no_later(now.plan(today), was.plan(today))
+  }
+
+  (before, after) = (was.points(), now.points())
+  only_its_day_changes(was, now, added, before, after)
+  has_a_point(was, before, earlier)
+  start = before.first_where(point => point.day == earlier.point().day) else return
+  prove counted_rates.is_thickened(before, after, start, added.point())
+  (some(old_trend), some(new_trend)) = (trend_of(before), trend_of(after)) else return
+  thicker_point_gains_no_time(was.limits, before, after, start, added.point(), old_trend, new_trend)
+}
+
+spec fn is_no_later(plan: spot.Plan, other: spot.Plan) -> Bool {
+  plan.deadline is some(first) and other.deadline is some(second) and first.day <= second.day
 }

@@ -223,38 +223,3 @@ pub proof fn season_gains_no_time(
     day <= deadline(Limits { ..limits, season: other }, trend).day
   }
 }
-
-proof fn slower_trend_keeps_margin(limits: Limits, was: Trend, now: Trend, day: Int) {
-  require thinning.is_no_slower(now, was), now.thinnest.mils > limits.minimum + limits.margin
-  require keeps_margin(limits, now, day)
-
-  claim keeps_margin(limits, was, day)
-}
-
-// A thicker reading that comes after all the others never puts off the day that the rates give.
-// Unless it's level, it puts off no deadline.
-pub proof fn thickening_gains_no_time(
-  limits: Limits,
-  points: [Point],
-  earlier: Int,
-  was: Trend,
-  now: Trend,
-) {
-  require thinning.is_in_order(points)
-  require 0 <= earlier < points.size - 1
-  require points[points.size - 1].mils > points[earlier].mils
-  require thinning.trend_of(points[..points.size - 1]) == was, thinning.trend_of(points) == now
-
-  claim if forecast(limits, was) is some(before) {
-    forecast(limits, now) is some(after) and after.day <= before.day
-  }
-
-  claim if points[points.size - 1].mils > points[earlier].mils + 5 {
-    deadline(limits, now).day <= deadline(limits, was).day
-  }
-
-  thinning.thickening_is_ignored(points, earlier, was, now)
-  if forecast(limits, was) is some(before) and forecast(limits, now) is some(after) {
-    slower_trend_keeps_margin(limits, was, now, after.day)
-  }
-}

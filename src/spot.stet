@@ -31,10 +31,16 @@ pub data Plan { trend: Trend?, deadline: Deadline?, action: Action }
 
 pub fn Spot.new(limits: Limits) -> Spot { Spot { limits, readings: [] } }
 
+// Says that this spot is `was` with one more reading, whatever its date.
+pub spec fn Spot.is_with(self, was: Spot, added: Reading) -> Bool {
+  @readings == was.readings + [added] and @limits == was.limits and @voids == was.voids
+}
+
 // Returns false if the reading was already there, so that a file can safely be added twice.
 pub fn Spot.add(edit self, reading: Reading) -> Bool {
   claim result == not (old @readings).has(reading)
   claim @readings == if result { old @readings + [reading] } else { old @readings }
+  claim if result { @is_with(old self, reading) }
 
   if @readings.has(reading) { return false }
   @readings.push(reading)
@@ -85,7 +91,7 @@ pub fn Reading.is_of_pipe_laid(self, replaced_on: Date?) -> Bool {
 }
 
 // Says that a reading isn't void, and that the pipe hasn't been replaced since it was taken.
-spec fn Spot.is_current(self, reading: Reading) -> Bool {
+pub spec fn Spot.is_current(self, reading: Reading) -> Bool {
   not @is_void(reading) and every other in @readings {
     if other.replaced and not @is_void(other) {
       other.date < reading.date or (other.date == reading.date and reading.replaced)

@@ -124,41 +124,6 @@ pub fn trend_of(points: [Point]) -> Trend? {
   }
 }
 
-// Says that `now` has the same thinnest reading and rates as `was`, and falls that are as fast.
-pub spec fn is_no_slower(now: Trend, was: Trend) -> Bool {
-  now.thinnest == was.thinnest and now.rates == was.rates and every old_fall in was.falls {
-    any fall in now.falls {
-      fall.day == old_fall.day and not old_fall.rate.is_faster_than(fall.rate)
-    }
-  }
-}
-
-// Adding a reading that's thicker than any one before it slows no rate. Unless it's level, it isn't
-// a visit either.
-pub proof fn thickening_is_ignored(points: [Point], earlier: Int, was: Trend, now: Trend) {
-  require is_in_order(points)
-  require 0 <= earlier < points.size - 1
-  require points[points.size - 1].mils > points[earlier].mils
-  require trend_of(points[..points.size - 1]) == was, trend_of(points) == now
-
-  claim is_no_slower(now, was)
-  claim now.first_visit == was.first_visit
-  claim if points[points.size - 1].mils > points[earlier].mils + 5 {
-    now.last_visit == was.last_visit
-  }
-
-  before = points[..points.size - 1]
-  thinnest = find_last_thinnest(before) else return
-  prove is_last_thinnest(points, thinnest)
-  prove every from in 0..before.size {
-    if may_start_fall(before, thinnest, from) { may_start_fall(points, thinnest, from) }
-  }
-
-  prove covers_falls(now.falls, points, thinnest, points.size)
-  prove covers_falls(now.falls, before, thinnest, before.size)
-  prove every fall in was.falls { is_true_fall(fall, before, thinnest) }
-}
-
 fn rates_over(points: [Point]) -> Rates? {
   require points.size > 0
   proved require is_in_order(points), is_last_thinnest(points, points.size - 1)
