@@ -156,3 +156,86 @@ pub proof fn thickening_slows_no_rate(
     rate_survives_thickening(was, now, earlier, added, thinnest, spare, from, to, day)
   }
 }
+
+// Says that `now` is `was` with `thin` in place of `thick`, which was already as thin as any.
+pub spec fn is_thinned(was: [Point], now: [Point], thick: Point, thin: Point) -> Bool {
+  was.has(thick)
+    and now.has(thin)
+    and thin.day == thick.day
+    and thin.mils < thick.mils
+    and every point in was {
+      point.mils >= thick.mils and (point == thick or (point.day != thick.day and now.has(point)))
+    }
+    and every point in now { point == thin or (point.day != thin.day and was.has(point)) }
+}
+
+proof fn rate_survives_thinning(
+  was: [Point],
+  now: [Point],
+  thick: Point,
+  thin: Point,
+  thinnest: Point,
+  spare: Int,
+  less: Int,
+  from: Point,
+  to: Point,
+  day: Int,
+) {
+  require is_thinned(was, now, thick, thin), is_thinnest(was, thinnest), 0 < less <= spare
+  require counts(was, thinnest, from, to), allow(now, thin, less, day)
+
+  claim lasts(spare, from, to, day)
+
+  prove thinnest.mils == thick.mils and thinnest.day >= thick.day
+
+  if from.mils == to.mils { return }
+  if is_fall(was, thinnest, from, to) {
+    end = if to == thick { thin } else { to }
+    prove every point in now {
+      if point.day < thin.day and is_record_low(now, point) { is_record_low(was, point) }
+    }
+
+    prove is_fall(now, thin, from, end)
+    prove counts(now, thin, from, end)
+    slower_rate_lasts(spare, less, from, to, from, end, day)
+    return
+  }
+
+  prove from.day < thin.day
+  prove starts_long_term(now, from) or starts_recent(now, thin, from)
+  if is_credible(from, thin) {
+    prove counts(now, thin, from, thin)
+    slower_rate_lasts(spare, less, from, to, from, thin, day)
+  } else {
+    // The thin point broke a tie, and comes too soon after `from` to give a rate. But the loss up
+    // to the old thinnest point is still there, as a fall.
+    start = was.first_where(point => point.day == from.day and point.mils >= from.mils) else return
+    prove is_fall(now, thin, start, to)
+    prove counts(now, thin, start, to)
+    slower_rate_lasts(spare, less, from, to, start, to, day)
+  }
+}
+
+pub proof fn thinning_slows_no_rate(
+  was: [Point],
+  now: [Point],
+  thick: Point,
+  thin: Point,
+  thinnest: Point,
+  spare: Int,
+  less: Int,
+  day: Int,
+) {
+  require is_thinned(was, now, thick, thin), is_thinnest(was, thinnest), 0 < less <= spare
+
+  claim if allow(now, thin, less, day) { allow(was, thinnest, spare, day) }
+
+  if not allow(now, thin, less, day) { return }
+  prove every from: Point {
+    every to: Point {
+      if counts(was, thinnest, from, to) { lasts(spare, from, to, day) }
+    }
+  } by {
+    rate_survives_thinning(was, now, thick, thin, thinnest, spare, less, from, to, day)
+  }
+}

@@ -217,3 +217,160 @@ pub proof fn thickening_gains_no_time(
 spec fn is_no_later(plan: spot.Plan, other: spot.Plan) -> Bool {
   plan.deadline is some(first) and other.deadline is some(second) and first.day <= second.day
 }
+
+proof fn later_visit_keeps_intervals(limits: Limits, early: Trend, late: Trend, day: DayNumber) {
+  require early.first_visit == late.first_visit, early.last_visit <= late.last_visit
+
+  claim if schedule.keeps_intervals(limits, early, day) {
+    schedule.keeps_intervals(limits, late, day)
+  }
+}
+
+proof fn thinner_point_gains_no_time(
+  limits: Limits,
+  before: [Point],
+  after: [Point],
+  thick: Point,
+  thin: Point,
+  was: Trend,
+  now: Trend,
+) {
+  require is_in_order(before), is_in_order(after), trend_of(before) == was, trend_of(after) == now
+  require counted_rates.is_thinned(before, after, thick, thin)
+
+  claim deadline(limits, now).day <= deadline(limits, was).day
+
+  thinning.has_the_thinnest(before, was)
+  thinning.has_the_thinnest(after, now)
+  prove now.thinnest == thin
+  prove was.thinnest.mils == thick.mils and was.thinnest.day >= thick.day
+  prove now.first_visit == was.first_visit
+  prove now.last_visit <= was.last_visit
+  (spare, less) = (spare_metal(limits, was.thinnest), spare_metal(limits, thin))
+  if less <= 0 {
+    prove deadline(limits, was).day >= was.thinnest.day
+    return
+  }
+
+  day = deadline(limits, now).day
+  trend_is_exact(limits, before, was, day)
+  trend_is_exact(limits, after, now, day)
+  counted_rates.thinning_slows_no_rate(before, after, thick, thin, was.thinnest, spare, less, day)
+  later_visit_keeps_intervals(limits, now, was, day)
+}
+
+// Says that the reading is among the spot's, and counts for the pipe that's there now.
+spec fn is_counted(place: Spot, reading: Reading) -> Bool {
+  place.readings.has(reading) and place.is_current(reading)
+}
+
+// Rule 5. A plan depends only on the limits, and on the present pipe's readings that aren't void.
+// So it doesn't depend on the order that they came in, either.
+pub proof fn only_the_present_pipe_counts(one: Spot, other: Spot, today: DayNumber) {
+  require one.limits == other.limits
+  require every reading: Reading { is_counted(one, reading) == is_counted(other, reading) }
+
+  claim one.plan(today) == other.plan(today)
+
+  (points, others) = (one.points(), other.points())
+  prove every point: Point {
+    is_days_thinnest(one, point) == is_days_thinnest(other, point)
+  }
+
+  points_are_exact(one, points)
+  points_are_exact(other, others)
+  same_members_sorted(points, others, (first, second) => first.day < second.day)
+}
+
+proof fn only_that_point_is_thinner(
+  one: Spot,
+  other: Spot,
+  thick: Reading,
+  thin: Reading,
+  before: [Point],
+  after: [Point],
+) {
+  require one.points() == before, other.points() == after
+  require is_counted(one, thick), is_counted(other, thin)
+  require thin.date == thick.date, thin.thousandths < thick.thousandths
+  require every reading in one.readings {
+    if one.is_current(reading) {
+      reading.thousandths >= thick.thousandths and (reading == thick or is_counted(other, reading))
+    }
+  }
+
+  require every reading in other.readings {
+    if other.is_current(reading) { reading == thin or is_counted(one, reading) }
+  }
+
+  claim counted_rates.is_thinned(before, after, thick.point(), thin.point())
+
+  prove is_days_thinnest(one, thick.point())
+  prove is_days_thinnest(other, thin.point())
+  prove every point: Point {
+    if is_days_thinnest(one, point) {
+      point.mils >= thick.thousandths
+        and (point == thick.point()
+          or (point.day != thick.point().day and is_days_thinnest(other, point)))
+    }
+  }
+
+  prove every point: Point {
+    if is_days_thinnest(other, point) {
+      point == thin.point() or (point.day != thin.point().day and is_days_thinnest(one, point))
+    }
+  }
+
+  points_are_exact(one, before)
+  points_are_exact(other, after)
+}
+
+// Rule 7. Take a new reading of any date, that isn't void and is no thicker than the thinnest. Had
+// it found still less metal, the deadline would be no later.
+pub proof fn less_metal_gains_no_time(
+  was: Spot,
+  with_thick: Spot,
+  with_thin: Spot,
+  thick: Reading,
+  thin: Reading,
+  today: DayNumber,
+) {
+  require with_thick.is_with(was, thick), with_thin.is_with(was, thin)
+  require thin.date == thick.date,
+    thin.replaced == thick.replaced,
+    thin.thousandths < thick.thousandths
+  require not was.is_void(thick), not was.is_void(thin)
+  require every reading in was.readings {
+    if with_thick.is_current(reading) { reading.thousandths >= thick.thousandths }
+  }
+
+  claim is_no_later(with_thin.plan(today), with_thick.plan(today))
+
+  prove every reading in was.readings {
+    with_thick.readings.has(reading) and with_thin.readings.has(reading)
+  }
+
+  prove with_thick.readings.has(thick) and with_thin.readings.has(thin)
+  prove every reading in with_thick.readings { was.readings.has(reading) or reading == thick }
+  prove every reading in with_thin.readings { was.readings.has(reading) or reading == thin }
+  prove every reading: Reading {
+    with_thick.is_current(reading) == with_thin.is_current(reading)
+  }
+
+  prove with_thick.is_current(thick) == with_thin.is_current(thin)
+
+  (before, after) = (with_thick.points(), with_thin.points())
+  if not with_thick.is_current(thick) {
+    only_the_present_pipe_counts(with_thick, with_thin, today)
+    laid = with_thick.replaced_on() else return
+    marked = with_thick.readings.first_where(
+      reading => reading.replaced and not with_thick.is_void(reading) and reading.date == laid
+    ) else return
+    has_a_point(with_thick, before, marked)
+    return
+  }
+
+  only_that_point_is_thinner(with_thick, with_thin, thick, thin, before, after)
+  (some(first), some(second)) = (trend_of(before), trend_of(after)) else return
+  thinner_point_gains_no_time(was.limits, before, after, thick.point(), thin.point(), first, second)
+}
