@@ -27,7 +27,8 @@ None.
 - A spot with no spare metal has no day for a fall to bring forward, so no fall is shown for it.
 - A visit is never set for the day of the spot's last reading, or earlier.
 - A reading is suspicious if it's over 0.005 in thicker than one from an earlier day, or from the
-  same day. So is new pipe that's no more than 0.005 in thicker than the old.
+  same day. So is new pipe that's no more than 0.005 in thicker than the pipe that it replaced was
+  on the last day that it was measured.
 - A loss is also suspicious if it's over twice what the long-term rate foretold, plus 0.005 in. With
   no rate yet, it's suspicious if it's over a tenth of the wall. It's believed until it's voided.
 - A command that changes the history lists the readings that have just become suspicious. `status`

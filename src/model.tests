@@ -3,7 +3,7 @@ import time { Date }
 import ./helpers { between, day, roadside }
 import ./schedule { Action, Limits }
 import ./spot { Reading, Spot }
-import ./suspicion
+import ./suspicion { Suspicion }
 
 // These few values make ties, and land on both sides of the 180 days and the 5 mils of noise.
 table Gap         | days: Int {
@@ -66,13 +66,22 @@ fn build(case: Case) -> (Spot, Int) {
   (place, at)
 }
 
-// Returns the (day, mils) of the readings that count, in order.
-fn model_readings(place: Spot) -> List<(Int, Int)> {
-  live = place.readings.filter(one => not place.voids.map(void => void.reading).has(one))
+fn model_live(place: Spot) -> List<Reading> {
+  place.readings.filter(one => not place.voids.map(void => void.reading).has(one))
+}
+
+// Returns those of the readings that are of the last pipe among them, by date and then thickness.
+fn model_pipe(live: [Reading]) -> List<Reading> {
   live
     .filter(
       one => not live.any(other => other.replaced and (other.date, true) > (one.date, one.replaced))
     )
+    .sorted_by(one => (one.date, one.thousandths))
+}
+
+// Returns the (day, mils) of the readings that count, in order.
+fn model_readings(place: Spot) -> List<(Int, Int)> {
+  model_pipe(model_live(place))
     .map(one => (Int(one.date.day_number()), Int(one.thousandths)))
     .sorted()
     .chunks_by(one => one.0)
@@ -170,6 +179,49 @@ fn model_action(place: Spot, access: Access, today: Int) -> Action {
   action
 }
 
+// Returns the thinnest, and the last of any that tie.
+fn model_lowest(readings: [Reading]) -> Reading? {
+  readings.last_where(one => readings.all(other => one.thousandths <= other.thousandths))
+}
+
+fn model_is_sudden(first: Reading, before: Reading, reading: Reading) -> Bool {
+  loss = before.thousandths - reading.thousandths
+  past_loss = first.thousandths - before.thousandths
+  past_days = before.date.day_number() - first.date.day_number()
+  if past_days < 180 and past_loss <= 5 { return 10 * loss > before.thousandths }
+  days = reading.date.day_number() - before.date.day_number()
+  loss * past_days > 2 * past_loss * days + 5 * past_days
+}
+
+// Judges one reading against all the others.
+fn model_suspicion(place: Spot, reading: Reading) -> Suspicion? {
+  live = model_live(place)
+  pipe = model_pipe(live)
+  if reading == pipe[0] {
+    old_pipe = model_pipe(live.filter(one => not pipe.has(one)))
+    worn = try model_lowest(old_pipe.filter(one => one.date == old_pipe.last()?.date))
+    if reading.thousandths - worn.thousandths > 5 { return none }
+    return Suspicion { reading, doubt: :no_thicker_than_old_pipe, against: worn }
+  }
+
+  counted = model_lowest(pipe.filter(one => one.date == reading.date)) else panic("there's one")
+  if reading.thousandths - counted.thousandths > 5 {
+    return Suspicion { reading, doubt: :same_day_mismatch, against: counted }
+  }
+
+  before = try model_lowest(pipe.filter(one => one.date < reading.date))
+  if reading.thousandths - before.thousandths > 5 {
+    return Suspicion { reading, doubt: :thickening, against: before }
+  }
+
+  if reading != counted or not model_is_sudden(pipe[0], before, reading) { return none }
+  Suspicion { reading, doubt: :sudden_loss, against: before }
+}
+
+fn model_suspicions(place: Spot) -> List<Suspicion> {
+  model_pipe(model_live(place)).filter_map(reading => model_suspicion(place, reading))
+}
+
 fn deadline_of(place: Spot) -> Int {
   place.plan(day("2020-01-01")).deadline?.day else panic("it has been measured")
 }
@@ -186,6 +238,11 @@ test "plans match the model" (case: Case) {
   if plan.deadline is some(deadline) {
     expect deadline.day == model_deadline(place.limits, model_readings(place))
   }
+}
+
+test "suspicious readings match the model" (case: Case) {
+  (place, _) = build(case)
+  expect suspicion.find(place) == model_suspicions(place)
 }
 
 test "a wall that goes on thinning as it did between two visits is seen in time" (case: Case) {

@@ -19,20 +19,16 @@ pub fn find(place: Spot) -> List<Suspicion> {
 
   var thinnest = first, days_thinnest = first
   for reading in readings[1..] {
-    if reading.date == days_thinnest.date {
-      if reading.thousandths > days_thinnest.thousandths + gauge_noise {
-        found.push(Suspicion { reading, doubt: :same_day_mismatch, against: days_thinnest })
-      }
+    is_days_first = reading.date != days_thinnest.date
+    if is_days_first { days_thinnest = reading }
 
-      continue
-    }
-
-    days_thinnest = reading
-    if thinning.is_thickening(thinnest.thousandths, reading.thousandths) {
+    if thinning.is_thickening(days_thinnest.thousandths, reading.thousandths) {
+      found.push(Suspicion { reading, doubt: :same_day_mismatch, against: days_thinnest })
+    } else if thinning.is_thickening(thinnest.thousandths, reading.thousandths) {
       found.push(Suspicion { reading, doubt: :thickening, against: thinnest })
     }
 
-    if reading.thousandths > thinnest.thousandths { continue }
+    if not is_days_first or reading.thousandths > thinnest.thousandths { continue }
 
     if is_sudden_loss(first, thinnest, reading) {
       found.push(Suspicion { reading, doubt: :sudden_loss, against: thinnest })
@@ -47,7 +43,9 @@ pub fn find(place: Spot) -> List<Suspicion> {
 fn last_of_old_pipe(place: Spot) -> Reading? {
   replaced_on = place.replaced_on()
   older = place.counted().filter(reading => not reading.is_of_pipe_laid(replaced_on))
-  older.max_by(reading => (reading.date, -reading.thousandths))
+
+  // If the old pipe was laid on that day, an unmarked reading is of a still older one.
+  older.max_by(reading => (reading.date, reading.replaced, -reading.thousandths))
 }
 
 // A loss is sudden if, beyond the gauge's noise, it's over twice what the long-term rate foretold.

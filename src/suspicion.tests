@@ -33,6 +33,15 @@ test "a day's readings may differ by the gauge's noise" {
   expect doubts([reading("2027-01-01", 496), reading("2027-01-01", 490)]) == [:same_day_mismatch]
 }
 
+test "a day's second reading is judged against earlier days too" {
+  (thin, level) = (reading("2026-01-01", 490), reading("2027-01-01", 494))
+  expect doubts([thin, level, reading("2027-01-01", 495)]) == []
+
+  thick = reading("2027-01-01", 496)
+  expect find(spot_with([thin, level, thick]))
+    == [Suspicion { reading: thick, doubt: :thickening, against: thin }]
+}
+
 test "a loss is sudden beyond twice the long-term rate, plus the noise" {
   ten_a_year = [reading("2025-01-01", 500), reading("2026-01-01", 490)]
   expect doubts(ten_a_year + [reading("2027-01-01", 465)]) == []
@@ -48,4 +57,10 @@ test "new pipe should be thicker than the old" {
   expect doubts([reading("2026-01-01", 400), new_pipe("2027-01-01", 406)]) == []
   expect doubts([reading("2026-01-01", 400), new_pipe("2027-01-01", 405)])
     == [:no_thicker_than_old_pipe]
+}
+
+test "new pipe is set beside the pipe that it replaced, and not the one before that" {
+  first_replacement = [reading("2022-01-01", 240), new_pipe("2022-01-01", 450)]
+  expect doubts(first_replacement + [new_pipe("2027-01-01", 456)]) == []
+  expect doubts(first_replacement + [new_pipe("2027-01-01", 455)]) == [:no_thicker_than_old_pipe]
 }
