@@ -8,8 +8,28 @@ pub type Doubt = thickening | same_day_mismatch | sudden_loss | no_thicker_than_
 // `against` is the reading that this one doesn't fit with.
 pub data Suspicion { reading: Reading, doubt: Doubt, against: Reading }
 
+spec fn is_too_thick(reading: Reading, against: Reading) -> Bool {
+  against.date <= reading.date and reading.thousandths > against.thousandths + 5
+}
+
 // Returns the suspicious readings of the pipe that's there now, by date.
 pub fn find(place: Spot) -> List<Suspicion> {
+  // No apparent thickening goes unreported, and none is made up.
+  spec pipe = place.current_pipe()
+  claim every reading in pipe {
+    every other in pipe {
+      if is_too_thick(reading, other) {
+        any one in result { one.reading == reading }
+      }
+    }
+  }
+
+  claim every one in result {
+    if one.doubt is :thickening | :same_day_mismatch {
+      pipe.has(one.reading) and pipe.has(one.against) and is_too_thick(one.reading, one.against)
+    }
+  }
+
   var found = List<Suspicion>()
   readings = place.current_pipe()
   first = readings.first() else return found
@@ -18,7 +38,32 @@ pub fn find(place: Spot) -> List<Suspicion> {
   }
 
   var thinnest = first, days_thinnest = first
-  for reading in readings[1..] {
+  prove every j in 0..readings.size {
+    every i in 0..j {
+      (readings[i].date, readings[i].thousandths) <= (readings[j].date, readings[j].thousandths)
+    }
+  }
+
+  for at, reading in readings[1..] {
+    invariant readings[..at + 1].has(thinnest) and readings[..at + 1].has(days_thinnest)
+    invariant days_thinnest.date == readings[at].date
+    invariant every i in 0..at + 1 { thinnest.thousandths <= readings[i].thousandths }
+    invariant every j in 0..at + 1 {
+      every i in 0..j {
+        if is_too_thick(readings[j], readings[i]) {
+          any one in found { one.reading == readings[j] }
+        }
+      }
+    }
+
+    invariant every one in found {
+      if one.doubt is :thickening | :same_day_mismatch {
+        readings.has(one.reading)
+          and readings.has(one.against)
+          and is_too_thick(one.reading, one.against)
+      }
+    }
+
     is_days_first = reading.date != days_thinnest.date
     if is_days_first { days_thinnest = reading }
 
