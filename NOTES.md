@@ -31,11 +31,12 @@ None.
   on the last day that it was measured.
 - A loss is also suspicious if it's over twice what the long-term rate foretold, plus 0.005 in. With
   no rate yet, it's suspicious if it's over a tenth of the wall. It's believed until it's voided.
-- A command that changes the history lists the readings that have just become suspicious. `status`
-  lists those from each spot's last visit, and `show` lists all of the present pipe's. They don't
-  affect the exit code.
+- A command that changes the history lists the readings that have just become suspicious, or are
+  now so for another reason. `status` lists those from the day of each spot's last reading, and
+  `show` lists all of the present pipe's. They don't affect the exit code.
 - A date is reported as changed when the visit or the flag changes, and not when only the deadline
-  does, or when time passes.
+  does, or when time passes. "Was" is what was set when the spot was last measured, even if that date
+  has gone by. If that's unchanged, or is what "Now" says, it's the flag that the spot had today.
 - Spot names are case-sensitive. A spot can't be renamed or removed.
 - Only `spots` starts a new history.
 - `--today` sets the date to plan from. It doesn't hide stored readings that are dated after it.

@@ -30,3 +30,11 @@ pub fn spot_with(readings: [Reading], limits: Limits = roadside) -> Spot {
   for each_reading in readings { _ = made.add(each_reading) }
   made
 }
+
+// Returns the rows under a report's title, each split into its cells that aren't blank.
+pub fn rows_under(title: Str, report: Str) -> List<List<Text>> {
+  (_, some(rest)) = report.cut_text("\n{title}\n") else return []
+  rest.cut_text("\n\n").0
+    .lines()
+    .map(line => line.split_text("  ").map(cell => "{cell.trim()}").filter(cell => cell != ""))
+}

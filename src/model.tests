@@ -6,7 +6,7 @@ import ./spot { Reading, Spot }
 import ./suspicion { Suspicion }
 
 // These few values make ties, and land on both sides of the 180 days and the 5 mils of noise.
-table Gap         | days: Int {
+pub table Gap     | days: Int {
   same_day        | 0
   week            | 7
   month           | 30
@@ -16,40 +16,44 @@ table Gap         | days: Int {
   years           | 1100
 }
 
-table Change  | mils: Int {
-  level       | 0
-  slight_loss | -1
-  noisy_loss  | -5
-  real_loss   | -6
-  large_loss  | -25
-  slight_gain | 1
-  noisy_gain  | 5
-  real_gain   | 6
-  large_gain  | 20
-  huge_gain   | 60
+pub table Change | mils: Int {
+  level          | 0
+  slight_loss    | -1
+  noisy_loss     | -5
+  real_loss      | -6
+  large_loss     | -25
+  slight_gain    | 1
+  noisy_gain     | 5
+  real_gain      | 6
+  large_gain     | 20
+  huge_gain      | 60
 }
 
-table Access | opens: Str | closes: Str {
-  always     | "01-01"    | "12-31"
-  winter     | "12-01"    | "03-31"
-  summer     | "06-15"    | "08-31"
-  leap_day   | "02-29"    | "02-29"
+pub table Access | opens: Str | closes: Str {
+  always         | "01-01"    | "12-31"
+  winter         | "12-01"    | "03-31"
+  summer         | "06-15"    | "08-31"
+  leap_day       | "02-29"    | "02-29"
 }
 
-type Kind = plain | usual | ordinary | routine | replaced | voided
-data Step { gap: Gap, change: Change, kind: Kind }
-type Steps = List<Step> where it.size <= 12
-type Interval = Int where 1 <= it <= 120
-type Wait = Int where 0 <= it <= 800
+pub type Kind = plain | usual | ordinary | routine | replaced | voided
+pub data Step { gap: Gap, change: Change, kind: Kind }
+pub type Steps = List<Step> where it.size <= 12
+pub type Interval = Int where 1 <= it <= 120
+pub type Wait = Int where 0 <= it <= 800
 type Small = Int where 1 <= it <= 30
-data Case { steps: Steps, access: Access, interval: Interval, wait: Wait }
+pub data Case { steps: Steps, access: Access, interval: Interval, wait: Wait }
 
 fn on(number: Int) -> Date { Date.from_day_number(number) }
 
-// Returns the spot, with its readings added newest first, and the day of its last one.
-fn build(case: Case) -> (Spot, Int) {
+fn limits_of(case: Case) -> Limits {
   season = between(case.access.opens, case.access.closes)
-  var place = Spot.new(Limits { minimum: 320, margin: 30, longest_interval: case.interval, season })
+  Limits { minimum: 320, margin: 30, longest_interval: case.interval, season }
+}
+
+// Returns the spot, with its readings added newest first, and the day of its last one.
+pub fn build(case: Case) -> (Spot, Int) {
+  var place = Spot.new(limits_of(case))
   var at: Int = day("2020-01-15"), mils = 400, made = List<(Reading, Kind)>()
   for step in case.steps {
     at += step.gap.days
@@ -66,7 +70,7 @@ fn build(case: Case) -> (Spot, Int) {
   (place, at)
 }
 
-fn model_live(place: Spot) -> List<Reading> {
+pub fn model_live(place: Spot) -> List<Reading> {
   place.readings.filter(one => not place.voids.map(void => void.reading).has(one))
 }
 
@@ -160,7 +164,7 @@ fn model_is_open(access: Access, date: Date) -> Bool {
   }
 }
 
-fn model_action(place: Spot, access: Access, today: Int) -> Action {
+pub fn model_action(place: Spot, access: Access, today: Int) -> Action {
   readings = model_readings(place)
   if readings.is_empty() { return :attend(:never_measured) }
   if readings.any(one => one.1 <= 320) { return :attend(:at_minimum) }
@@ -218,7 +222,7 @@ fn model_suspicion(place: Spot, reading: Reading) -> Suspicion? {
   Suspicion { reading, doubt: :sudden_loss, against: before }
 }
 
-fn model_suspicions(place: Spot) -> List<Suspicion> {
+pub fn model_suspicions(place: Spot) -> List<Suspicion> {
   model_pipe(model_live(place)).filter_map(reading => model_suspicion(place, reading))
 }
 

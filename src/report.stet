@@ -99,28 +99,44 @@ pub fn status(pipeline: History, today: DayNumber) -> Report {
   with_attention(summary, all, from_last_visit + schedule_section(all))
 }
 
-// Returns what was set for the spot when it was last measured. Comparing these, and not today's
-// plans, keeps the passing of time from counting as a change, and shows a date that has gone by.
+// Returns what was set for the spot when it was last measured, even if that date has gone by.
 fn first_planned(place: Spot) -> Action { place.plan(schedule.first_day).action }
 
-fn change_row(was: read Spot?, entry: Entry) -> List<Text>? {
-  before = if was is some(known) { first_planned(known) } else { Action.attend(:never_measured) }
-  if before == first_planned(entry.place) { return none }
+// Returns the visit or flag that a change has replaced, or none if the spot's is as it was.
+// `action` is today's, for `now`.
+fn replaced_action(was: Spot, now: Spot, action: Action, today: DayNumber) -> Action? {
+  before = first_planned(was)
+  if before != first_planned(now) {
+    if before != action { return before }
+  } else if action is :visit(_) {
+    return none
+  }
 
+  // Once a visit has been missed, the deadline alone says which flag the spot has.
+  flag = was.plan(today).action
+  if flag == action { none } else { flag }
+}
+
+fn change_row(was: Spot, entry: Entry, today: DayNumber) -> List<Text>? {
+  before = try replaced_action(was, entry.place, entry.plan.action, today)
   movement = match (before, entry.plan.action) {
     (:visit(from), :visit(to)) => if to < from { "EARLIER" } else { "later" }
     else => ""
   }
 
-  is_new_pipe =
-    was?.replaced_on() != entry.place.replaced_on() and entry.place.replaced_on() is not none
+  is_new_pipe = entry.place.replaced_on() is some(laid)
+    and not (was.replaced_on() is some(known) and known >= laid)
   why = (if is_new_pipe { "new pipe; " } else { "" }) + wording.reason(entry.place, entry.plan)
   from = if before == :attend(:never_measured) { "none" } else { wording.action_label(before) }
   [entry.name, from, wording.action_label(entry.plan.action), movement, why]
 }
 
-fn changed_dates(was: History, all: [Entry]) -> Text {
-  rows = all.filter_map(entry => change_row(was.spots.get(entry.name), entry))
+fn changed_dates(was: History, all: [Entry], today: DayNumber) -> Text {
+  rows = all.filter_map(entry => match was.spots.get(entry.name) {
+    some(known) => change_row(known, entry, today)
+    none => change_row(Spot.new(entry.place.limits), entry, today)
+  })
+
   if rows.is_empty() { return "\nNo dates changed.\n" }
   header: List<Text> = ["Spot", "Was", "Now", "Moved", "Why"]
   section("Changed dates", [header] + rows)
@@ -133,7 +149,7 @@ pub fn after_change(summary: Str, was: History, now: History, today: DayNumber) 
     found.filter(one => not known.has(one))
   })
 
-  with_attention(summary, all, newly_suspicious + changed_dates(was, all))
+  with_attention(summary, all, newly_suspicious + changed_dates(was, all, today))
 }
 
 fn reading_rows(place: Spot) -> List<List<Text>> {

@@ -1,0 +1,134 @@
+// Compares the reports with what the slow model says of each spot, before and after a change.
+import ./helpers { between, day, new_pipe, reading, roadside, rows_under, spot_with }
+import ./model { Access, Case, Interval, build, model_action, model_live, model_suspicions }
+import ./schedule { Limits }
+
+fn history_of(place: Spot) -> History {
+  var pipeline = History.new()
+  pipeline.set_limits("A", place.limits)
+  for one in place.readings { _ = pipeline.add("A", one) }
+  for void in place.voids { pipeline.void("A", void.reading, void.reason) }
+  pipeline
+}
+
+fn report_of(was: Spot, now: Spot, today: DayNumber) -> Text {
+  after_change("Done.", history_of(was), history_of(now), today).text
+}
+
+// Returns the rows under "Changed dates", without their header.
+fn changes(was: Spot, now: Spot, today: DayNumber) -> List<List<Text>> {
+  rows_under("Changed dates", report_of(was, now, today)).filter(row => row[0] != "Spot")
+}
+
+type Edit = nothing | drop_steps(u8) | void_one(u8) | new_interval(Interval) | new_season(Access)
+
+data Side { place: Spot, access: Access }
+
+// A spot before and after a change, and a day that's no earlier than any of its readings.
+data Pair { was: Side, now: Side, today: DayNumber }
+
+// Run backward, an edit adds readings or restores one.
+fn pair_of(case: Case, change: Edit, is_backward: Bool) -> Pair {
+  var edited = copy case
+  match change {
+    :drop_steps(kept) => edited.steps = case.steps.first_items(Int(kept) % 12)
+    :new_interval(interval) => edited.interval = interval
+    :new_season(access) => edited.access = access
+    :nothing | :void_one(_) => {}
+  }
+
+  (place, last) = build(case)
+  var other = build(edited).0
+  live = model_live(other)
+  if change is :void_one(pick) and not live.is_empty() {
+    other.void(live[Int(pick) % live.size], "a mistake")
+  }
+
+  var was = Side { place, access: case.access }, now = Side { place: other, access: edited.access }
+  if is_backward { swap(edit was, edit now) }
+  Pair { was, now, today: last + case.wait }
+}
+
+fn Side.action(self, today: Int) -> Action { model_action(@place, @access, today) }
+
+fn model_laid(place: Spot) -> Int {
+  model_live(place).filter(one => one.replaced).map(one => Int(one.date.day_number())).max() else 0
+}
+
+test "changed dates match the model" (case: Case, change: Edit, is_backward: Bool) {
+  Pair { was, now, today } = pair_of(case, change, is_backward)
+  (was_set, now_set) = (was.action(day("2020-01-01")), now.action(day("2020-01-01")))
+  (was_today, now_today) = (was.action(today), now.action(today))
+  rows = changes(was.place, now.place, today)
+  is_reset = was_set != now_set and was_set != now_today
+  if was_today == now_today and not is_reset {
+    expect rows == []
+    expect report_of(was.place, now.place, today).ends_with("\nNo dates changed.\n")
+    return
+  }
+
+  before = if is_reset { was_set } else { was_today }
+  from = if before == :attend(:never_measured) { "none" } else { wording.action_label(before) }
+  var expected: List<Text> = ["A", from, wording.action_label(now_today)]
+  if (before, now_today) is (:visit(old_day), :visit(new_day)) {
+    expected.push(if new_day < old_day { "EARLIER" } else { "later" })
+  }
+
+  expect rows.map(row => copy row[..row.size - 1]) == [expected]
+  expect rows[0][rows[0].size - 1].starts_with("new pipe; ")
+    == (model_laid(now.place) > model_laid(was.place))
+}
+
+fn listed_suspicions(report: Str) -> List<List<Text>> { rows_under("Suspicious readings", report) }
+
+fn suspicion_row(found: Suspicion) -> List<Text> {
+  ["A", "{found.reading.date}", inches(found.reading.thousandths), wording.doubt(found)]
+}
+
+test "each report lists the suspicious readings that it should" (
+  case: Case,
+  change: Edit,
+  is_backward: Bool,
+) {
+  Pair { was, now, today } = pair_of(case, change, is_backward)
+  (known, found) = (model_suspicions(was.place), model_suspicions(now.place))
+  expect listed_suspicions(report_of(was.place, now.place, today))
+    == found.filter(one => not known.has(one)).map(suspicion_row)
+
+  last_read = model_live(now.place).map(one => one.date).max()
+  expect listed_suspicions(status(history_of(now.place), today).text)
+    == found.filter(one => one.reading.date == last_read).map(suspicion_row)
+
+  shown = rows_under("Readings", show(history_of(now.place), "A", today).text)
+  expect shown.size == now.place.readings.size
+  expect shown
+      .filter(row => row[row.size - 1].contains("suspicious: "))
+      .map(row => (row[0], row[1]))
+    == found.map(one => ("{one.reading.date}", inches(one.reading.thousandths)))
+}
+
+test "a flag that changes is reported, though the visit that was missed is the same" {
+  winter = Limits { ..roadside, season: between("12-01", "03-31") }
+  measured = [reading("2026-01-01", 500), reading("2027-01-01", 500)]
+  due_in_september = spot_with(measured, Limits { ..winter, longest_interval: 8 })
+  due_in_june = spot_with(measured, Limits { ..winter, longest_interval: 5 })
+  expect changes(due_in_september, due_in_june, day("2027-07-01"))
+    == [["A", "NO ACCESS", "OVERDUE", "was due by 2027-06-01 (longest interval)"]]
+  expect changes(due_in_september, due_in_june, day(each("2027-03-31", "2027-05-01", "2027-10-01")))
+    == []
+}
+
+test "a spot that stays overdue has no changed date" {
+  first = reading("2025-01-01", 500)
+  thickened = spot_with([first, reading("2027-01-01", 520)])
+  expect changes(thickened, spot_with([first]), day("2027-01-07")) == []
+}
+
+test "going back to an older pipe isn't called new pipe" {
+  (laid, mistake) = (new_pipe("2026-06-01", 500), new_pipe("2027-01-01", 520))
+  was = spot_with([laid, mistake])
+  var now = copy was
+  now.void(mistake, "that was the next spot")
+  expect changes(was, now, day("2027-01-07"))
+    == [["A", "2028-01-01", "2027-06-01", "EARLIER", "short history"]]
+}
