@@ -1,5 +1,6 @@
 // Shorthand that the tests share.
 import time { Date, DayNumber }
+import ./history { History }
 import ./schedule { Limits }
 import ./season { MonthDay, Season, all_year }
 import ./spot { Reading, Spot }
@@ -23,6 +24,17 @@ pub fn reading(on: Str, thousandths: Mils) -> Reading { Reading { date: date(on)
 
 pub fn new_pipe(on: Str, thousandths: Mils) -> Reading {
   Reading { date: date(on), thousandths, replaced: true }
+}
+
+pub fn history_of(spots: [(Text, Spot)]) -> History {
+  var pipeline = History.new()
+  for (name, place) in spots {
+    pipeline.set_limits(name, place.limits)
+    for one in place.readings { _ = pipeline.add(name, one) }
+    for void in place.voids { pipeline.void(name, void.reading, void.reason) }
+  }
+
+  pipeline
 }
 
 pub fn spot_with(readings: [Reading], limits: Limits = roadside) -> Spot {

@@ -66,6 +66,11 @@ fn update<E>(
   may_create: Bool,
   change: pure fn(edit History) -> Text fails E,
 ) -> Report {
+  // The report flags the spots of the history that's saved.
+  claim if succeeds {
+    last History.encode(saved) returned _ and result.flags_exactly(saved, today.day_number())
+  }
+
   var outcome: Report? = none
   io.update(file.path(), saved => {
     if saved is none and not may_create { fail io.error(file.path(), :missing) }
@@ -112,9 +117,18 @@ fn named_reading(date: Date, inches: Str, replaced: Bool) -> Reading {
   Reading { date, thousandths, replaced }
 }
 
-fn run(options: Options) -> Report {
-  today = options.today else local_date()
-  match options.command {
+fn run(command: Command, today: Date) -> Report {
+  // Each command's report flags the spots of the history that it read or saved.
+  spec day = today.day_number()
+  claim if succeeds {
+    match command {
+      :status(_) => last load returned pipeline and result.flags_exactly(pipeline, day)
+      :show(_, name) => last load returned pipeline and result.flags_one(pipeline, name, day)
+      else => last History.encode(saved) returned _ and result.flags_exactly(saved, day)
+    }
+  }
+
+  match command {
     :spots(file, sheet) => set_spots(file, sheet, today)
     :add(file, sheet) => add_readings(file, sheet, today)
     :status(file) => report.status(load(file), today.day_number())
@@ -136,8 +150,20 @@ fn complain(lines: [Text]) -> u8 {
 }
 
 fn main() -> u8 {
+  // Once a command has worked, it prints its report, and exits with 3 just if that flags a spot.
+  claim every run(_, _) returned outcome {
+    if io.with_stdout returned _ {
+      io.printed() == outcome.text().bytes
+        and result == if outcome.flags.is_empty() { 0 } else { 3 }
+    } else {
+      result == 1
+    }
+  }
+
+  claim if run failed _ { result == 1 }
+
   options = cli.read<Options>("pipewall") catch e { return cli.report(e) }
-  outcome = run(options) catch e {
+  outcome = run(options.command, options.today else local_date()) catch e {
     return match e {
       Failure(failure) => complain(failure.lines)
       history.UnknownSpot(unknown) => complain(["{unknown}"])
@@ -146,9 +172,9 @@ fn main() -> u8 {
     }
   }
 
-  io.with_stdout(print => print(outcome.text)) catch e {
+  io.with_stdout(print => print(outcome.text())) catch e {
     return complain(["the command was carried out, but its report was cut short: {e}"])
   }
 
-  if outcome.needs_attention { exit_needs_attention } else { 0 }
+  if outcome.flags.is_empty() { 0 } else { exit_needs_attention }
 }

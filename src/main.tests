@@ -2,6 +2,9 @@
 import server/scenarios {
   CommandResult, check_all_or_nothing, check_concurrent, read_file, run_command, write_file,
 }
+import ./helpers { day, history_of, rows_under }
+import ./model { Case, build, model_action }
+import ./spot { Spot }
 
 const spots_csv = """
   spot,minimum,margin,interval_months,opens,closes
@@ -256,6 +259,65 @@ test "a spot is flagged once its season has closed" with scenarios {
       "Needs attention now\n  tundra  NO ACCESS  due by 2027-09-01 (thinning has sped up to 30.0 "
         + "mils/yr), and its season (12-01 to 03-31) has no day left before then\n"
     )
+  })
+}
+
+table Flagged    | label: Str {
+  at_minimum     | "AT MINIMUM"
+  inside_margin  | "INSIDE MARGIN"
+  overdue        | "OVERDUE"
+  no_access      | "NO ACCESS"
+  never_measured | "NEVER MEASURED"
+}
+
+type Cases = List<Case> where it.size <= 4
+
+// `flagged` has the name and label of each spot that needs attention, in order.
+fn expect_flags(outcome: CommandResult, flagged: [(Text, Text)]) {
+  expect rows_under("Needs attention now", outcome.stdout).map(row => (row[0], row[1])) == flagged
+  expect outcome.exit_code == if flagged.is_empty() { 0 } else { 3 }
+}
+
+test "every command lists the spots that the model flags, and exits with 3 for them" (cases: Cases)
+    with scenarios {
+  var spots = List<(Text, Spot)>(), today: Int = day("2020-01-15")
+  for at, case in cases {
+    (place, last) = build(case)
+    spots.push(("S{at}", place))
+    today = max(today, last + case.wait)
+  }
+
+  var flagged = List<(Text, Text)>()
+  for kind in Flagged.all {
+    for at, (name, place) in spots {
+      if model_action(place, cases[at].access, today) is :attend(alert)
+          and alert.name == kind.name {
+        flagged.push((name, kind.label))
+      }
+    }
+  }
+
+  date = "{Date.from_day_number(today)}"
+  scenarios.run(main, autostart: false, () => {
+    write_file("h", history_of(spots).encode())
+    write_file(
+      "spots.csv",
+      "spot,minimum,margin,interval_months,opens,closes\nok,0.250,0.050,60,,\n",
+    )
+    write_file("ok.csv", "spot,date,thickness\nok,{date},0.500\nok,{date},0.501\n")
+    expect_flags(pipewall("spots h spots.csv", date), flagged + [("ok", "NEVER MEASURED")])
+    for command in [
+      "add h ok.csv",
+      "void h ok {date} 0.501 --reason ice",
+      "restore h ok {date} 0.501",
+      "status h",
+    ] {
+      expect_flags(pipewall(command, date), flagged)
+    }
+
+    for (name, _) in spots {
+      expect_flags(pipewall("show h {name}", date), flagged.filter(one => one.0 == name))
+    }
   })
 }
 

@@ -2,18 +2,51 @@
 import time { DayNumber }
 import unicode
 import ./history { History }
-import ./schedule { Action }
+import ./schedule { Action, Alert }
 import ./spot { Plan, Spot }
 import ./suspicion { Suspicion }
 import ./thickness { inches }
 import ./wording
 
-pub data Report { text: Text, needs_attention: Bool }
+// A spot that needs attention.
+pub data Flag { name: Text, alert: Alert, why: Text }
+
+pub data Report { summary: Text, flags: List<Flag>, details: Text }
+
+// Says that the report has each spot that's flagged today, with its alert, and no others.
+pub spec fn Report.flags_exactly(self, pipeline: History, today: DayNumber) -> Bool {
+  every name, place in pipeline.spots {
+    if place.plan(today).action is :attend(alert) {
+      any flag in @flags { flag.name == name and flag.alert == alert }
+    }
+  }
+    and every flag in @flags {
+      pipeline.spots.get(flag.name) is some(place)
+        and place.plan(today).action == :attend(flag.alert)
+    }
+}
+
+// Says the same of just one spot.
+pub spec fn Report.flags_one(self, pipeline: History, name: Str, today: DayNumber) -> Bool {
+  pipeline.spots.get(name) is some(place) and match place.plan(today).action {
+    :attend(alert) => @flags.size > 0
+      and every flag in @flags { flag.name == name and flag.alert == alert }
+    :visit(_) => @flags.size == 0
+  }
+}
 
 data Entry { name: Str, place: read Spot, plan: Plan }
 
 // Flagged spots come first, with the most urgent at the top, and then the rest by date.
 fn entries(pipeline: History, today: DayNumber) -> List<Entry> {
+  claim every name, place in pipeline.spots {
+    any entry in result { entry.name == name and entry.plan == place.plan(today) }
+  }
+
+  claim every entry in result {
+    pipeline.spots.get(entry.name) is some(place) and entry.plan == place.plan(today)
+  }
+
   var all = List<Entry>()
   for name, place in pipeline.spots { all.push(Entry { name, place, plan: place.plan(today) }) }
   all.sort_by(entry => match entry.plan.action {
@@ -30,20 +63,45 @@ fn section(title: Str, rows: [List<Text>]) -> Text {
   "\n{title}\n{lines.join("")}"
 }
 
-// Every report begins with the spots that need attention, whatever the command was about.
-fn with_attention(summary: Str, all: [Entry], details: Str) -> Report {
-  var rows = List<List<Text>>()
-  for entry in all {
-    if entry.plan.action is :attend(_) {
-      label = wording.action_label(entry.plan.action)
-      rows.push([entry.name, label, wording.reason(entry.place, entry.plan)])
+fn flags_of(all: [Entry]) -> List<Flag> {
+  claim every entry in all {
+    if entry.plan.action is :attend(alert) {
+      any flag in result { flag.name == entry.name and flag.alert == alert }
     }
   }
 
-  Report {
-    text: "{summary}\n{section("Needs attention now", rows)}{details}",
-    needs_attention: not rows.is_empty(),
+  claim every flag in result {
+    any entry in all {
+      entry.name == flag.name and entry.plan.action == :attend(flag.alert)
+    }
   }
+
+  var flags = List<Flag>()
+  for entry in all {
+    :attend(alert) = entry.plan.action else continue
+    flags.push(Flag { name: entry.name, alert, why: wording.reason(entry.place, entry.plan) })
+  }
+
+  flags
+}
+
+fn Flag.row(self) -> List<Text> {
+  claim result.size == 3
+    and result[0] == @name
+    and result[1] == wording.action_label(:attend(@alert))
+
+  [@name, wording.action_label(:attend(@alert)), @why]
+}
+
+// Every report begins with the spots that need attention, whatever the command was about.
+pub fn Report.text(self) -> Text {
+  claim any section(title, rows) returned listing {
+    title == "Needs attention now"
+      and rows == @flags.map(flag => flag.row())
+      and result == "{@summary}\n{listing}{@details}"
+  }
+
+  "{@summary}\n{section("Needs attention now", @flags.map(flag => flag.row()))}{@details}"
 }
 
 fn schedule_section(all: [Entry]) -> Text {
@@ -89,6 +147,8 @@ fn suspicious(all: [Entry], choose: fn(Entry, List<Suspicion>) -> List<Suspicion
 }
 
 pub fn status(pipeline: History, today: DayNumber) -> Report {
+  claim result.flags_exactly(pipeline, today)
+
   all = entries(pipeline, today)
   summary = "{all.size.with_noun("spot", "spots")}, as of {wording.date(today)}."
   from_last_visit = suspicious(all, (entry, found) => {
@@ -96,7 +156,7 @@ pub fn status(pipeline: History, today: DayNumber) -> Report {
     found.filter(one => one.reading.date == last_visit)
   })
 
-  with_attention(summary, all, from_last_visit + schedule_section(all))
+  Report { summary, flags: flags_of(all), details: from_last_visit + schedule_section(all) }
 }
 
 // Returns what was set for the spot when it was last measured, even if that date has gone by.
@@ -143,13 +203,19 @@ fn changed_dates(was: History, all: [Entry], today: DayNumber) -> Text {
 }
 
 pub fn after_change(summary: Str, was: History, now: History, today: DayNumber) -> Report {
+  claim result.flags_exactly(now, today)
+
   all = entries(now, today)
   newly_suspicious = suspicious(all, (entry, found) => {
     known = Set.of(was.spots.get(entry.name).map(place => suspicion.find(place)) else [])
     found.filter(one => not known.has(one))
   })
 
-  with_attention(summary, all, newly_suspicious + changed_dates(was, all, today))
+  Report {
+    summary,
+    flags: flags_of(all),
+    details: newly_suspicious + changed_dates(was, all, today),
+  }
 }
 
 fn reading_rows(place: Spot) -> List<List<Text>> {
@@ -169,10 +235,14 @@ fn reading_rows(place: Spot) -> List<List<Text>> {
 
 // Shows one spot's limits, its plan and every reading that it has had.
 pub fn show(pipeline: History, name: Str, today: DayNumber) -> Report {
+  claim succeeds == pipeline.spots.has(name)
+  claim if succeeds { result.flags_one(pipeline, name, today) }
+
   place = pipeline.spots.get(name) else fail history.UnknownSpot { name }
   limits = place.limits
   summary = "{name}: minimum {inches(limits.minimum)} in, margin {inches(limits.margin)} in, "
     + "at least every {limits.longest_interval.with_noun("month", "months")}, open {limits.season}."
   all = [Entry { name, place, plan: place.plan(today) }]
-  with_attention(summary, all, schedule_section(all) + section("Readings", reading_rows(place)))
+  details = schedule_section(all) + section("Readings", reading_rows(place))
+  Report { summary, flags: flags_of(all), details }
 }

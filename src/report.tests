@@ -3,16 +3,10 @@ import ./helpers { between, day, new_pipe, reading, roadside, rows_under, spot_w
 import ./model { Access, Case, Interval, build, model_action, model_live, model_suspicions }
 import ./schedule { Limits }
 
-fn history_of(place: Spot) -> History {
-  var pipeline = History.new()
-  pipeline.set_limits("A", place.limits)
-  for one in place.readings { _ = pipeline.add("A", one) }
-  for void in place.voids { pipeline.void("A", void.reading, void.reason) }
-  pipeline
-}
+fn history_of(place: Spot) -> History { helpers.history_of([("A", place)]) }
 
 fn report_of(was: Spot, now: Spot, today: DayNumber) -> Text {
-  after_change("Done.", history_of(was), history_of(now), today).text
+  after_change("Done.", history_of(was), history_of(now), today).text()
 }
 
 // Returns the rows under "Changed dates", without their header.
@@ -96,10 +90,10 @@ test "each report lists the suspicious readings that it should" (
     == found.filter(one => not known.has(one)).map(suspicion_row)
 
   last_read = model_live(now.place).map(one => one.date).max()
-  expect listed_suspicions(status(history_of(now.place), today).text)
+  expect listed_suspicions(status(history_of(now.place), today).text())
     == found.filter(one => one.reading.date == last_read).map(suspicion_row)
 
-  shown = rows_under("Readings", show(history_of(now.place), "A", today).text)
+  shown = rows_under("Readings", show(history_of(now.place), "A", today).text())
   expect shown.size == now.place.readings.size
   expect shown
       .filter(row => row[row.size - 1].contains("suspicious: "))
