@@ -4,14 +4,16 @@ import ./schedule { Limits }
 import ./spot { Reading, Spot }
 
 pub type History { pub readonly spots: Map<Text, Spot> }
-  // Nothing removes a spot, or removes or alters a reading.
-  claim every method {
-    every name, was in old @spots {
-      @spots.get(name) is some(now)
-        and now.readings.size >= was.readings.size
-        and now.readings[..was.readings.size] == was.readings
-    }
+  claim every method { @keeps_readings_of(old self) }
+
+// Says that no spot has been removed, and no reading removed or altered.
+pub spec fn History.keeps_readings_of(self, earlier: History) -> Bool {
+  every name, was in earlier.spots {
+    @spots.get(name) is some(now)
+      and now.readings.size >= was.readings.size
+      and now.readings[..was.readings.size] == was.readings
   }
+}
 
 History is Json { is_saved = true }
 

@@ -45,6 +45,9 @@ data Failure { lines: List<Text> }
 const exit_failed: u8 = 1
 const exit_needs_attention: u8 = 3
 
+// Nothing but `update` writes a file.
+claim never uses files except [files.read, update]
+
 fn local_date() -> Date {
   here = zone.local(system.time_zone()) catch e { fail Failure { lines: ["{e}, so pass --today"] } }
   here.to_local(Clock.now()).date
@@ -57,6 +60,9 @@ fn decode(file: cli.File, saved: [u8]) -> History {
 }
 
 fn load(file: cli.File) -> History { decode(file, io.read(file.path())) }
+
+// What's saved has every reading of the history that was read.
+claim before report.after_change(_, was, now, _) { now.keeps_readings_of(was) }
 
 // Every command that saves goes through here. Other runs wait their turn, and if `change` fails,
 // nothing is saved. `change` returns the first line of the report.
@@ -73,6 +79,12 @@ fn update<E>(
 
   var outcome: Report? = none
   io.update(file.path(), saved => {
+    claim if succeeds {
+      any report.after_change(_, was, now, _) returned _ {
+        result == now.encode().bytes and if saved is some(bytes) { decode(file, bytes) == was }
+      }
+    }
+
     if saved is none and not may_create { fail io.error(file.path(), :missing) }
     was = if saved is some(bytes) { decode(file, bytes) } else { History.new() }
     var now = copy was

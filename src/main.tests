@@ -222,6 +222,16 @@ test "a void needs a reason, and a reading that's there" with scenarios {
   })
 }
 
+test "only a void reading can be restored" with scenarios {
+  with_history(() => {
+    expect pipewall("restore h road 2026-01-01 0.495")
+      == CommandResult { exit_code: 1, stderr: "pipewall: that reading isn't void\n" }
+    expect pipewall("restore h road 2026-01-01 0.494")
+      == CommandResult { exit_code: 1, stderr: "pipewall: there's no such reading\n" }
+    expect pipewall("restore h river 2026-01-01 0.495").exit_code == 1
+  })
+}
+
 test "new limits change dates too" with scenarios {
   with_history(() => {
     write_file("sooner.csv", spots_csv.replace("60,,", "24,,"))
@@ -343,6 +353,17 @@ test "one bad row refuses the whole file" with scenarios {
     }
 
     expect read_file("h") == saved
+  })
+}
+
+test "one bad row refuses a whole list of spots" with scenarios {
+  with_history(() => {
+    saved = read_file("h")
+    write_file("bad.csv", spots_csv.replace("0.050", "0.010") + "\nriver,0.250,0.050,0,,\n")
+    expect pipewall("spots h bad.csv").exit_code == 1
+    expect read_file("h") == saved
+    expect pipewall("spots new bad.csv").exit_code == 1
+    expect read_file("new") is none
   })
 }
 

@@ -47,6 +47,8 @@ fn entries(pipeline: History, today: DayNumber) -> List<Entry> {
     pipeline.spots.get(entry.name) is some(place) and entry.plan == place.plan(today)
   }
 
+  claim every entry in result { entry.plan == entry.place.plan(today) }
+
   var all = List<Entry>()
   for name, place in pipeline.spots { all.push(Entry { name, place, plan: place.plan(today) }) }
   all.sort_by(entry => match entry.plan.action {
@@ -165,6 +167,13 @@ fn first_planned(place: Spot) -> Action { place.plan(schedule.first_day).action 
 // Returns the visit or flag that a change has replaced, or none if the spot's is as it was.
 // `action` is today's, for `now`.
 fn replaced_action(was: Spot, now: Spot, action: Action, today: DayNumber) -> Action? {
+  proved require action == now.plan(today).action
+
+  // No change to what `status` shows goes unreported, and time alone changes nothing.
+  claim if was.plan(today).action != action { result is not none }
+  claim if was == now { result is none }
+  claim result != action
+
   before = first_planned(was)
   if before != first_planned(now) {
     if before != action { return before }
@@ -178,6 +187,10 @@ fn replaced_action(was: Spot, now: Spot, action: Action, today: DayNumber) -> Ac
 }
 
 fn change_row(was: Spot, entry: Entry, today: DayNumber) -> List<Text>? {
+  proved require entry.plan == entry.place.plan(today)
+
+  claim if was.plan(today).action != entry.plan.action { result is not none }
+
   before = try replaced_action(was, entry.place, entry.plan.action, today)
   movement = match (before, entry.plan.action) {
     (:visit(from), :visit(to)) => if to < from { "EARLIER" } else { "later" }
@@ -192,6 +205,8 @@ fn change_row(was: Spot, entry: Entry, today: DayNumber) -> List<Text>? {
 }
 
 fn changed_dates(was: History, all: [Entry], today: DayNumber) -> Text {
+  proved require every entry in all { entry.plan == entry.place.plan(today) }
+
   rows = all.filter_map(entry => match was.spots.get(entry.name) {
     some(known) => change_row(known, entry, today)
     none => change_row(Spot.new(entry.place.limits), entry, today)

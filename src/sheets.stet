@@ -18,6 +18,8 @@ data BadRow { why: Text }
 
 // Adds the spots that are new, and updates the limits of the others. Returns how many are listed.
 pub fn set_spots(edit pipeline: History, text: Str) -> Int {
+  claim pipeline.keeps_readings_of(old pipeline)
+
   columns: [Str] = ["spot", "minimum", "margin", "interval_months", "opens", "closes"]
   var listed = Set<Text>()
   each_row(text, columns, row => {
@@ -31,6 +33,8 @@ pub fn set_spots(edit pipeline: History, text: Str) -> Int {
 }
 
 pub fn add_readings(edit pipeline: History, text: Str, today: Date) -> Added {
+  claim pipeline.keeps_readings_of(old pipeline)
+
   var added = Added {}
   each_row(text, ["spot", "date", "thickness"], row => {
     name = spot_name(row)
