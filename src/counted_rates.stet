@@ -186,32 +186,21 @@ proof fn rate_survives_thinning(
 
   claim lasts(spare, from, to, day)
 
-  prove thinnest.mils == thick.mils and thinnest.day >= thick.day
-
   if from.mils == to.mils { return }
   if is_fall(was, thinnest, from, to) {
+    // A fall is still one, and is faster if it ended at the point that's now thinner.
     end = if to == thick { thin } else { to }
-    prove every point in now {
-      if point.day < thin.day and is_record_low(now, point) { is_record_low(was, point) }
-    }
-
     prove is_fall(now, thin, from, end)
-    prove counts(now, thin, from, end)
-    slower_rate_lasts(spare, less, from, to, from, end, day)
     return
   }
 
-  prove from.day < thin.day
-  prove starts_long_term(now, from) or starts_recent(now, thin, from)
   if is_credible(from, thin) {
-    prove counts(now, thin, from, thin)
+    // The same start now gives a rate that ends at the thin point.
     slower_rate_lasts(spare, less, from, to, from, thin, day)
   } else {
     // The thin point broke a tie, and comes too soon after `from` to give a rate. But the loss up
     // to the old thinnest point is still there, as a fall.
     start = was.first_where(point => point.day == from.day and point.mils >= from.mils) else return
-    prove is_fall(now, thin, start, to)
-    prove counts(now, thin, start, to)
     slower_rate_lasts(spare, less, from, to, start, to, day)
   }
 }

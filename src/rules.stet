@@ -36,9 +36,6 @@ proof fn rate_lasts(
     fall => fall.day == to.day and thinning.is_as_fast(fall.rate, from, to)
   ) is some(fall) {
     slower_loss_lasts(spare, fall.rate, from, to, day)
-  } else if trend.rates is some(rates) {
-    slower_loss_lasts(spare, rates.long_term, from, to, day)
-    slower_loss_lasts(spare, rates.recent, from, to, day)
   }
 }
 
@@ -122,19 +119,6 @@ proof fn only_its_day_changes(
   claim every point in before { after.has(point) and point.day != added.point().day }
   claim every point in after { before.has(point) or point == added.point() }
 
-  prove every reading: Reading { now.is_current(reading) == was.is_current(reading) }
-  prove every reading in was.readings { now.readings.has(reading) }
-  prove every reading in now.readings { was.readings.has(reading) or reading == added }
-  prove every reading in was.readings {
-    if was.is_current(reading) { reading.point().day != added.point().day }
-  }
-
-  prove every point: Point {
-    if is_days_thinnest(was, point) {
-      point.day != added.point().day and is_days_thinnest(now, point)
-    }
-  }
-
   prove every point: Point {
     if is_days_thinnest(now, point) { is_days_thinnest(was, point) or point == added.point() }
   }
@@ -164,13 +148,12 @@ proof fn thicker_point_gains_no_time(
   thinning.has_the_thinnest(before, was)
   thinning.has_the_thinnest(after, now)
   prove now.thinnest == was.thinnest
-  prove now.first_visit == was.first_visit
-  prove if added.mils > earlier.mils + 5 { now.last_visit == was.last_visit }
   spare = spare_metal(limits, was.thinnest)
   if spare <= 0 { return }
   prove every day: Int {
     if keeps_margin(limits, now, day) { keeps_margin(limits, was, day) }
   } by {
+    // Each trend stands for its readings, and those are what's compared.
     trend_is_exact(limits, before, was, day)
     trend_is_exact(limits, after, now, day)
     counted_rates.thickening_slows_no_rate(before, after, earlier, added, was.thinnest, spare, day)

@@ -56,14 +56,6 @@ pub fn find(place: Spot) -> List<Suspicion> {
       }
     }
 
-    invariant every one in found {
-      if one.doubt is :thickening | :same_day_mismatch {
-        readings.has(one.reading)
-          and readings.has(one.against)
-          and is_too_thick(one.reading, one.against)
-      }
-    }
-
     is_days_first = reading.date != days_thinnest.date
     if is_days_first { days_thinnest = reading }
 

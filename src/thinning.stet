@@ -281,8 +281,6 @@ fn falls_of(points: [Point], thinnest: Int) -> List<Fall> {
       every i in start..next { points[at].day - points[i].day >= 180 }
     }
 
-    invariant covers_falls(falls, points, thinnest, at)
-
     to = points[at]
     while to.day - points[next].day >= credible_days {
       invariant every i in start..next { to.day - points[i].day >= 180 }

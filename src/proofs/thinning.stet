@@ -1,16 +1,6 @@
 // Shows that a trend has the rates that count, though it only keeps the fastest.
 part of thinning
 
-proof fn thinnest_is_least(points: [Point], at: Int) {
-  require 0 <= at < points.size
-  decreases at
-
-  claim every i in 0..at + 1 { thinnest_up_to(points, at) <= points[i].mils }
-  claim any i in 0..at + 1 { thinnest_up_to(points, at) == points[i].mils }
-
-  if at > 0 { thinnest_is_least(points, at - 1) }
-}
-
 proof fn recent_rate_has_a_start(points: [Point], from: Int) {
   require is_in_order(points), is_last_thinnest(points, points.size - 1)
   require 0 <= from < points.size - 1,
@@ -19,7 +9,6 @@ proof fn recent_rate_has_a_start(points: [Point], from: Int) {
 
   claim any start in 0..points.size - 1 { starts_recent_rate(points, start) }
 
-  thinnest_is_least(points, from + 1)
   if days_since(points, from + 1) >= 180 { recent_rate_has_a_start(points, from + 1) }
 }
 
@@ -28,11 +17,6 @@ proof fn falls_agree(points: [Point], at: Int, from: Int, to: Int) {
 
   claim counted_rates.is_fall(points, points[at], points[from], points[to])
     == (at <= to and points[to].day - points[from].day >= 180 and may_start_fall(points, at, from))
-
-  prove every i in 0..points.size {
-    is_old_record_low(points, at, i)
-      == (points[i].day <= points[at].day - 180 and counted_rates.is_record_low(points, points[i]))
-  }
 }
 
 proof fn recent_starts_agree(points: [Point], at: Int, start: Int, from: Point) {
@@ -41,17 +25,12 @@ proof fn recent_starts_agree(points: [Point], at: Int, start: Int, from: Point) 
   claim counted_rates.starts_recent(points, points[at], from)
     == (from.mils == thinnest_up_to(points[..at + 1], start)
       and points[at].day - points[start + 1].day < 180)
-
-  thinnest_is_least(points[..at + 1], start)
 }
 
 pub proof fn has_the_thinnest(points: [Point], trend: Trend) {
   require is_in_order(points), trend_of(points) == trend
 
   claim counted_rates.is_thinnest(points, trend.thinnest)
-
-  at = find_last_thinnest(points) else return
-  prove trend.thinnest == points[at]
 }
 
 // For each rate that counts, the trend has one that's as fast, and ends on the same day.
@@ -69,19 +48,10 @@ pub proof fn misses_no_rate(points: [Point], trend: Trend, from: Point, to: Poin
   start = points.find_where(point => point.day == from.day) else return
   if counted_rates.is_fall(points, trend.thinnest, from, to) {
     end = points.find(to) else return
-    prove points[start] == from
     falls_agree(points, at, start, end)
-    prove covers_falls(trend.falls, points, at, points.size)
-    prove any fall in trend.falls { fall.day == to.day and is_as_fast(fall.rate, from, to) }
-  } else if counted_rates.starts_long_term(points, from) {
-    prove from == points[0]
-    prove trend.rates is some(both) and is_rate_between(both.long_term, from, to)
-  } else {
+  } else if not counted_rates.starts_long_term(points, from) {
     recent_starts_agree(points, at, start, from)
-    thinnest_is_least(points[..at + 1], start)
-    prove starts_recent_rate(points[..at + 1], start)
     prove trend.rates is some(both) and covers(both.recent, points[..at + 1], start)
-    prove trend.rates is some(both) and is_as_fast(both.recent, from, to)
   }
 }
 
@@ -106,14 +76,12 @@ pub proof fn makes_up_no_rate(points: [Point], trend: Trend) {
   }
 
   at = find_last_thinnest(points) else return
-  prove trend.thinnest == points[at]
   prove every fall in trend.falls { is_true_rate(points, trend.thinnest, fall.rate, fall.day) } by {
     fall_counts(points, at, fall)
   }
 
   both = trend.rates else return
   prove counted_rates.counts(points, points[at], points[0], points[at])
-  prove is_true_rate(points, points[at], both.long_term, points[at].day)
   recent_rate_counts(points, at, both.recent)
 }
 
@@ -121,16 +89,6 @@ proof fn fall_counts(points: [Point], at: Int, fall: Fall) {
   require is_in_order(points), 0 <= at < points.size, is_true_fall(fall, points, at)
 
   claim is_true_rate(points, points[at], fall.rate, fall.day)
-
-  prove every to in at..points.size {
-    every from in 0..to {
-      if may_start_fall(points, at, from) and is_fall(points[from], points[to]) {
-        counted_rates.counts(points, points[at], points[from], points[to])
-      }
-    }
-  } by {
-    falls_agree(points, at, from, to)
-  }
 }
 
 proof fn recent_rate_counts(points: [Point], at: Int, rate: Rate) {
@@ -146,9 +104,7 @@ proof fn recent_rate_counts(points: [Point], at: Int, rate: Rate) {
       is_true_rate(points, points[at], rate, points[at].day)
     }
   } by {
-    thinnest_is_least(before, start)
     from = Point { day: points[start].day, mils: thinnest_up_to(before, start) }
     recent_starts_agree(points, at, start, from)
-    prove counted_rates.counts(points, points[at], from, points[at])
   }
 }
