@@ -39,7 +39,7 @@ reading from counting, though it stays in the history, and `restore` undoes that
 name a reading that's marked as new pipe.
 
 The exit code is 0 if all is well, 3 if the command worked and a spot needs attention, 1 if it
-failed, and 2 for a wrong command line.
+failed, and 2 for a wrong command line. `show` only looks at its own spot.
 
 ## The files
 
@@ -83,24 +83,42 @@ before its deadline. NOTES.md has the finer rules.
 
 ## What's proved, and what's only tested
 
-Proved, for every plan that the program makes:
+Proved of every plan (src/rules.stet has the rules that compare two plans):
+- A plan depends only on the date, the spot's limits, and each day's thinnest reading of those that
+  aren't void and were taken since the last replacement. The order that they came in doesn't matter.
 - The rates, the falls, the credibility test and the Measured date are as described above, and are
   exact.
-- A visit is never after the day when any rate, falls included, would use up the spare metal.
-- A visit is in season, and is on the last such day up to a deadline that no season can change. If
-  there's no such day, the spot is flagged.
-- A thicker reading that's dated after all the others never puts off the day that the rates give.
-  If it's thicker by over 0.005 in, it puts off no deadline.
+- While a spot has spare metal, its deadline is the last day that every credible rate, the longest
+  interval and a short history's 12 months all allow. Months are the calendar's, so a month after
+  January 31 is the end of February.
+- A season covers just the days from its opening to its next closing, with both ends.
+- A visit is on the last day in season up to a deadline that no season can change. If there's no
+  such day, the spot is flagged.
 - If any reading of the present pipe that isn't void is at or inside the margin, the spot is flagged.
-- A plan uses exactly each day's thinnest reading, of those that aren't void and were taken since
-  the last replacement.
-- In memory, no change to a history removes or alters a reading, and none is added to a spot twice.
+- A reading that's thicker than an earlier one, on a day that had none, never puts off the day that
+  the rates give, even if it arrives late. If it's thicker by over 0.005 in, it puts off no deadline.
+  That's unless it's marked as new pipe.
+- If a new reading of any date is no thicker than the thinnest, finding still less metal that day
+  wouldn't have given a later deadline. That's unless either reading is void.
+- Planning always ends, and never panics.
 
-Only tested, by examples, a slow model and simulated faults:
-- Which dates a season covers, and the limits in months.
-- That the rule for a thicker reading also holds if it arrives late. That once a new reading is no
-  thicker than the thinnest, finding still less metal never gives a later deadline.
-- That the gauge's noise doesn't get a sound spot flagged, and which rate is shown as the recent one.
-- Reading CSV, saving the history exactly, finding suspicious readings, and the reports.
+Proved of the commands, and where each proof stops:
+- The rows for "Needs attention now" are those of just the flagged spots, each with its flag, in the
+  history that was read or saved. If the report is printed, the exit code is 3 if there are any, and
+  otherwise 0. Laying the rows out as a table is only tested.
+- A reading of the present pipe that isn't void is found suspicious if it's over 0.005 in thicker
+  than another such from that day or earlier, and no other is said to be thicker. Sudden losses,
+  thin new pipe, and which suspicious readings each report lists are only tested.
+- The rule that picks changed dates misses no spot whose visit or flag for today has changed, and
+  picks none that the command left alone. Listing those spots, and what each row says, are only
+  tested.
+- A history that's saved has every spot and reading of the one that was read, unaltered, and nothing
+  else writes a file. No reading is added to a spot twice. That the file's JSON reads back exactly is
+  only tested.
+
+Also only tested, by examples, a slow model and simulated faults:
+- That the gauge's noise doesn't get a sound spot flagged.
+- Which rate is shown as the recent one, what's said to set a deadline, and the reports' wording.
+- Reading the command line, the local date and CSV, with no thickness rounded.
 - That a file is added whole or not at all despite a crash, and that two runs can share a history.
-- That planning never panics. Half a million readings take about a second.
+- That half a million readings can be handled. They take about a second.
