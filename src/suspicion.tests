@@ -48,6 +48,14 @@ test "a loss is sudden beyond twice the long-term rate, plus the noise" {
   expect doubts(ten_a_year + [reading("2027-01-01", 464)]) == [:sudden_loss]
 }
 
+test "years of level readings don't excuse a sudden loss" {
+  two_a_year: List<Reading> = [reading("2000-01-05", 500), reading("2010-01-05", 480)]
+  level = [reading("2015-01-05", 481), reading("2020-01-05", 481), reading("2026-01-05", 481)]
+  thin = reading("2027-01-05", 420)
+  expect find(spot_with(two_a_year + level + [thin]))
+    == [Suspicion { reading: thin, doubt: :sudden_loss, against: two_a_year[1] }]
+}
+
 test "with no rate, a loss is sudden beyond a tenth of the wall" {
   expect doubts([reading("2026-01-01", 500), reading("2027-01-01", 450)]) == []
   expect doubts([reading("2026-01-01", 500), reading("2027-01-01", 449)]) == [:sudden_loss]
