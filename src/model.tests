@@ -249,6 +249,25 @@ test "suspicious readings match the model" (case: Case) {
   expect suspicion.find(place) == model_suspicions(place)
 }
 
+// An engineer would judge a new reading by the Inches, Measured and Long-term columns of `status`.
+test "a loss is sudden just if it's out of line with what the schedule showed" (
+  case: Case,
+  gap: Gap,
+) {
+  (place, last) = build(case)
+  trend = place.plan(last).trend else return
+  rate = trend.rates?.long_term else return
+  taken = last + 1 + gap.days
+  foretold = rate.loss * (taken - trend.last_visit)  // This is in mils, times `rate.days`.
+  for lost in 0..=min(60, trend.thinnest.mils) {
+    found = Reading { date: on(taken), thousandths: trend.thinnest.mils - lost }
+    var measured = copy place
+    _ = measured.add(found)
+    expect suspicion.find(measured).any(one => one.reading == found and one.doubt == :sudden_loss)
+      == ((lost - 5) * rate.days > 2 * foretold)
+  }
+}
+
 test "a wall that goes on thinning as it did between two visits is seen in time" (case: Case) {
   (place, last) = build(case)
   :visit(visit) = place.plan(last).action else return
