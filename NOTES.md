@@ -29,8 +29,9 @@ None.
 - A reading is suspicious if it's over 0.005 in thicker than one from an earlier day, or from the
   same day. So is new pipe that's no more than 0.005 in thicker than the pipe that it replaced was
   on the last day that it was measured.
-- A loss is also suspicious if it's over twice what the long-term rate foretold, plus 0.005 in. With
-  no rate yet, it's suspicious if it's over a tenth of the wall. It's believed until it's voided.
+- A loss below the thinnest reading is also suspicious if it's over twice what the long-term rate
+  foretold since the Measured date, plus 0.005 in. With no rate yet, it's suspicious if it's over a
+  tenth of the wall. It's believed until it's voided.
 - A command that changes the history lists the readings that have just become suspicious, or are
   now so for another reason. `status` lists those from the day of each spot's last reading, and
   `show` lists all of the present pipe's. They don't affect the exit code.

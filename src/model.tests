@@ -188,12 +188,16 @@ fn model_lowest(readings: [Reading]) -> Reading? {
   readings.last_where(one => readings.all(other => one.thousandths <= other.thousandths))
 }
 
-fn model_is_sudden(first: Reading, before: Reading, reading: Reading) -> Bool {
+fn model_is_sudden(pipe: [Reading], before: Reading, reading: Reading) -> Bool {
+  first = pipe[0]
   loss = before.thousandths - reading.thousandths
   past_loss = first.thousandths - before.thousandths
   past_days = before.date.day_number() - first.date.day_number()
   if past_days < 180 and past_loss <= 5 { return 10 * loss > before.thousandths }
-  days = reading.date.day_number() - before.date.day_number()
+  visit = pipe.last_where(
+    one => one.date < reading.date and one.thousandths <= before.thousandths + 5
+  ) else panic("the thinnest is one")
+  days = reading.date.day_number() - visit.date.day_number()
   loss * past_days > 2 * past_loss * days + 5 * past_days
 }
 
@@ -218,7 +222,7 @@ fn model_suspicion(place: Spot, reading: Reading) -> Suspicion? {
     return Suspicion { reading, doubt: :thickening, against: before }
   }
 
-  if reading != counted or not model_is_sudden(pipe[0], before, reading) { return none }
+  if reading != counted or not model_is_sudden(pipe, before, reading) { return none }
   Suspicion { reading, doubt: :sudden_loss, against: before }
 }
 

@@ -1,5 +1,6 @@
 // Finds the readings that an engineer should look at again. This only reports: a reading counts for
 // the schedule in the same way whether or not it's suspicious.
+import time { Date }
 import ./spot { Reading, Spot }
 import ./thinning { gauge_noise }
 
@@ -37,7 +38,7 @@ pub fn find(place: Spot) -> List<Suspicion> {
     found.push(Suspicion { reading: first, doubt: :no_thicker_than_old_pipe, against: worn })
   }
 
-  var thinnest = first, days_thinnest = first
+  var thinnest = first, days_thinnest = first, last_visit = first.date
   prove every j in 0..readings.size {
     every i in 0..j {
       (readings[i].date, readings[i].thousandths) <= (readings[j].date, readings[j].thousandths)
@@ -65,13 +66,16 @@ pub fn find(place: Spot) -> List<Suspicion> {
       found.push(Suspicion { reading, doubt: :thickening, against: thinnest })
     }
 
-    if not is_days_first or reading.thousandths > thinnest.thousandths { continue }
+    if not is_days_first { continue }
 
-    if is_sudden_loss(first, thinnest, reading) {
+    if is_sudden_loss(first, thinnest, last_visit, reading) {
       found.push(Suspicion { reading, doubt: :sudden_loss, against: thinnest })
     }
 
-    thinnest = reading
+    if reading.thousandths <= thinnest.thousandths { thinnest = reading }
+    if not thinning.is_thickening(thinnest.thousandths, reading.thousandths) {
+      last_visit = reading.date
+    }
   }
 
   found
@@ -85,12 +89,12 @@ fn last_of_old_pipe(place: Spot) -> Reading? {
   older.max_by(reading => (reading.date, reading.replaced, -reading.thousandths))
 }
 
-// A loss is sudden if, beyond the gauge's noise, it's over twice what the long-term rate foretold.
-// With no rate to go by, it's sudden if it takes over a tenth of the wall.
-fn is_sudden_loss(first: Reading, previous: Reading, reading: Reading) -> Bool {
-  loss = previous.thousandths - reading.thousandths
-  rate = thinning.credible_rate(first.point(), previous.point())
-    else return loss * 10 > previous.thousandths
-  days = reading.point().day - previous.point().day
+// A loss is sudden if, beyond the gauge's noise, it's over twice what the long-term rate foretold
+// since the last visit. With no rate to go by, it's sudden if it takes over a tenth of the wall.
+fn is_sudden_loss(first: Reading, thinnest: Reading, last_visit: Date, reading: Reading) -> Bool {
+  loss = thinnest.thousandths - reading.thousandths
+  rate = thinning.credible_rate(first.point(), thinnest.point())
+    else return loss * 10 > thinnest.thousandths
+  days = reading.date.day_number() - last_visit.day_number()
   (loss - gauge_noise) * rate.days > 2 * rate.loss * days
 }

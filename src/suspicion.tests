@@ -56,6 +56,12 @@ test "years of level readings don't excuse a sudden loss" {
     == [Suspicion { reading: thin, doubt: :sudden_loss, against: two_a_year[1] }]
 }
 
+test "measuring again after a reading that's too thick shows no sudden loss" {
+  two_a_year: List<Reading> = [reading("2012-01-05", 500), reading("2022-01-05", 480)]
+  expect doubts(two_a_year + [reading("2027-01-04", 520), reading("2027-01-05", 470)])
+    == [:thickening]
+}
+
 test "with no rate, a loss is sudden beyond a tenth of the wall" {
   expect doubts([reading("2026-01-01", 500), reading("2027-01-01", 450)]) == []
   expect doubts([reading("2026-01-01", 500), reading("2027-01-01", 449)]) == [:sudden_loss]
