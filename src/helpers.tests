@@ -30,7 +30,7 @@ pub fn history_of(spots: [(Text, Spot)]) -> History {
   var pipeline = History.new()
   for (name, place) in spots {
     pipeline.set_limits(name, place.limits)
-    for one in place.readings { _ = pipeline.add(name, one) }
+    _ = pipeline.add(name, place.readings)
     for void in place.voids { pipeline.void(name, void.reading, void.reason) }
   }
 
@@ -39,7 +39,7 @@ pub fn history_of(spots: [(Text, Spot)]) -> History {
 
 pub fn spot_with(readings: [Reading], limits: Limits = roadside) -> Spot {
   var made = Spot.new(limits)
-  for each_reading in readings { _ = made.add(each_reading) }
+  _ = made.add(readings)
   made
 }
 

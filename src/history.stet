@@ -34,13 +34,15 @@ pub fn History.set_limits(edit self, name: Str, limits: Limits) {
   @spots.get_or_insert(name, Spot.new(limits)).limits = limits
 }
 
-// Returns false if the reading was already there.
-pub fn History.add(edit self, name: Str, reading: Reading) -> Bool {
+// Returns how many of the readings weren't already there.
+pub fn History.add(edit self, name: Str, batch: [Reading]) -> Int {
   claim succeeds == (old @spots).has(name)
-  claim if succeeds { @spots.get(name) is some(now) and now.readings.has(reading) }
+  claim if succeeds {
+    @spots.get(name) is some(now) and every reading in batch { now.readings.has(reading) }
+  }
 
   edit found = @spots.get(name) else fail UnknownSpot { name }
-  found.add(reading)
+  found.add(batch)
 }
 
 pub fn History.void(edit self, name: Str, reading: Reading, reason: Str) {

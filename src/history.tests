@@ -3,21 +3,21 @@ import ./helpers { new_pipe, reading, roadside }
 test "changing a spot's limits keeps its readings" {
   var pipeline = History.new()
   pipeline.set_limits("A", roadside)
-  expect pipeline.add("A", reading("2026-01-01", 375))
+  expect pipeline.add("A", [reading("2026-01-01", 375)]) == 1
   pipeline.set_limits("A", Limits { ..roadside, margin: 60 })
   expect pipeline.spots.get("A")?.limits.margin == 60
-  expect not pipeline.add("A", reading("2026-01-01", 375))
+  expect pipeline.add("A", [reading("2026-01-01", 375)]) == 0
 }
 
 test "a reading needs a known spot" {
   var pipeline = History.new()
-  expect pipeline.add("A", reading("2026-01-01", 375)) fails UnknownSpot { name: "A" }
+  expect pipeline.add("A", [reading("2026-01-01", 375)]) fails UnknownSpot { name: "A" }
 }
 
 test "readings are saved as whole thousandths" {
   var pipeline = History.new()
   pipeline.set_limits("A", roadside)
-  expect pipeline.add("A", new_pipe("2026-01-01", 375))
+  expect pipeline.add("A", [new_pipe("2026-01-01", 375)]) == 1
   expect json.encode(pipeline).contains(`{"date":"2026-01-01","thousandths":375,"replaced":true}`)
 }
 

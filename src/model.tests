@@ -64,7 +64,7 @@ pub fn build(case: Case) -> (Spot, Int) {
   }
 
   for (reading, kind) in made.reversed() {
-    if place.add(reading) and kind == :voided { place.void(reading, "a mistake") }
+    if place.add([reading]) == 1 and kind == :voided { place.void(reading, "a mistake") }
   }
 
   (place, at)
@@ -266,7 +266,7 @@ test "a loss is sudden just if it's out of line with what the schedule showed" (
   for lost in 0..=min(60, trend.thinnest.mils) {
     found = Reading { date: on(taken), thousandths: trend.thinnest.mils - lost }
     var measured = copy place
-    _ = measured.add(found)
+    _ = measured.add([found])
     expect suspicion.find(measured).any(one => one.reading == found and one.doubt == :sudden_loss)
       == ((lost - 5) * rate.days > 2 * foretold)
   }
@@ -306,7 +306,7 @@ test "a thicker reading slows no rate, and thickening gains no time, even if the
   }
 
   var thickened = copy place
-  _ = thickened.add(thicker)
+  _ = thickened.add([thicker])
   expect day_by_rates(thickened) <= day_by_rates(place)
   if readings.any(
     one => one.date == thicker.date
@@ -325,7 +325,7 @@ test "a sound wall that's measured on time is never flagged, whatever the gauge'
 ) {
   var place = Spot.new(Limits { ..roadside, longest_interval: interval }), today = day("2020-01-15")
   for noise in noises {
-    _ = place.add(Reading { date: on(today), thousandths: 900 + noise })
+    _ = place.add([Reading { date: on(today), thousandths: 900 + noise }])
     expect suspicion.find(place) == []
     :visit(next) = place.plan(today + 2).action else panic("it's flagged")
     expect on(next) >= (on(today).plus_months(min(interval, 12)) else panic("it's in the calendar"))
@@ -346,7 +346,7 @@ test "finding less metal never gives a later deadline, even if the reading arriv
     found = Reading { date: taken, thousandths: thinnest - lost }
     if place.is_void(found) { continue }  // It wouldn't be a new reading, and would stay void.
     var measured = copy place
-    _ = measured.add(found)
+    _ = measured.add([found])
     expect deadline_of(measured) <= previous
     previous = deadline_of(measured)
   }

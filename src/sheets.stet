@@ -2,7 +2,7 @@
 import csv
 import time { Date }
 import unicode
-import ./history { History }
+import ./history { History, UnknownSpot }
 import ./schedule { Limits, Months }
 import ./season { MonthDay, Season, all_year }
 import ./spot { Reading }
@@ -35,13 +35,20 @@ pub fn set_spots(edit pipeline: History, text: Str) -> Int {
 pub fn add_readings(edit pipeline: History, text: Str, today: Date) -> Added {
   claim pipeline.keeps_readings_of(old pipeline)
 
-  var added = Added {}
+  var by_spot = Map<Text, List<Reading>>()
   each_row(text, ["spot", "date", "thickness"], row => {
     name = spot_name(row)
     reading = reading_in(row, today)
-    is_new = pipeline.add(name, reading) catch e { fail BadRow { why: "{e}" } }
-    if is_new { added.new += 1 } else { added.repeated += 1 }
+    if not pipeline.spots.has(name) { fail BadRow { why: "{UnknownSpot { name }}" } }
+    by_spot.get_or_insert(name, []).push(reading)
   })
+
+  var added = Added {}
+  for name, batch in by_spot {
+    new = pipeline.add(name, batch) catch _ { panic("each row's spot is in the history") }
+    added.new += new
+    added.repeated += batch.size - new
+  }
 
   added
 }

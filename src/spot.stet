@@ -36,15 +36,28 @@ pub spec fn Spot.is_with(self, was: Spot, added: Reading) -> Bool {
   @readings == was.readings + [added] and @limits == was.limits and @voids == was.voids
 }
 
-// Returns false if the reading was already there, so that a file can safely be added twice.
-pub fn Spot.add(edit self, reading: Reading) -> Bool {
-  claim result == not (old @readings).has(reading)
-  claim @readings == if result { old @readings + [reading] } else { old @readings }
-  claim if result { @is_with(old self, reading) }
+// Skips the readings that are already there, so that a file can safely be added twice, and returns
+// how many were new. Each call goes through all that the spot has, so pass a file's together.
+pub fn Spot.add(edit self, batch: [Reading]) -> Int {
+  spec had = (old @readings).size
+  claim result >= 0 and @readings.size == had + result and @readings[..had] == old @readings
+  claim every reading in batch { @readings.has(reading) }
+  claim every at in had..@readings.size {
+    batch.has(@readings[at]) and not @readings[..at].has(@readings[at])
+  }
 
-  if @readings.has(reading) { return false }
-  @readings.push(reading)
-  true
+  claim if batch.size == 1 and result == 1 { @is_with(old self, batch[0]) }
+
+  var known = Set.of(@readings), added = 0
+  for reading in batch {
+    invariant every one: Reading { known.has(one) == @readings.has(one) }
+
+    if not known.add(reading) { continue }
+    @readings.push(reading)
+    added += 1
+  }
+
+  added
 }
 
 pub table VoidError | message: Str {

@@ -60,7 +60,7 @@ test "a voided reading doesn't count, even if it's added again, until it's resto
   (sound, typo) = (reading("2026-06-01", 500), reading("2027-01-01", 49))
   var place = spot_with([sound, typo])
   place.void(typo, "a digit was dropped")
-  expect not place.add(typo)
+  expect place.add([typo]) == 0
   expect place.plan(day("2027-01-07")) == plan_of([sound])
   expect place.void(typo, "again") fails :already_void
 
