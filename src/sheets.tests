@@ -48,6 +48,16 @@ test "readings are read as a spreadsheet saves them" {
     == [reading("2026-01-01", 375), new_pipe("2027-01-07", 500)]
 }
 
+test "columns that are ignored may share a name" {
+  expect readings_from("spot,date,notes,thickness,notes\nA,2026-01-01,windy,0.375,coated\n")
+    == [reading("2026-01-01", 375)]
+}
+
+test "a no-break space in the header doesn't hide a replacement" {
+  expect readings_from("spot,date,thickness,replaced\u{a0}\nA,2026-01-01,0.375,yes\n")
+    == [new_pipe("2026-01-01", 375)]
+}
+
 test "a repeated reading is counted, and not added" {
   var pipeline = with_spots("A,0.250,0.050,60,,\n")
   text = "spot,date,thickness\nA,2026-01-01,0.5\nA,2026-01-01,0.500\nA,2026-01-01,0.499\n"
