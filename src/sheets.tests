@@ -58,6 +58,70 @@ test "a no-break space in the header doesn't hide a replacement" {
     == [new_pipe("2026-01-01", 375)]
 }
 
+table Padding | text: Str {
+  bare        | ""
+  space       | " "
+  tab         | "\t"
+  no_break    | "\u{a0}"
+}
+
+table Extra | heading: Str {
+  unnamed   | ""
+  notes     | "notes"
+  shouted   | "NOTES"
+  nominal   | "nominal thickness"
+}
+
+// How someone has laid out a sheet. Each extra column comes with its position.
+data Layout { padding: Padding, is_upper: Bool, is_reversed: Bool, extras: List<(Extra, u8)> }
+
+// Writes a file of one row, from each column's heading and cell.
+fn Layout.sheet(self, needed: [(Text, Text)]) -> Text {
+  var columns = if @is_reversed { needed.reversed() } else { copy needed }
+  for (extra, at) in @extras {
+    columns.insert(Int(at) % (columns.size + 1), (extra.heading, "1"))
+  }
+
+  header = columns.map(column => "{@padding.text}{column.0}{@padding.text}").join(",")
+  row = columns.map(column => "{@padding.text}{column.1}{@padding.text}").join(",")
+  "{if @is_upper { header.upper_ascii() } else { header }}\n{row}\n"
+}
+
+const reading_columns: List<(Text, Text)> = [
+  ("spot", "A"),
+  ("date", "2026-01-01"),
+  ("thickness", "0.375"),
+  ("replaced", "yes"),
+]
+
+const spot_columns: List<(Text, Text)> = [
+  ("spot", "A"),
+  ("minimum", "0.250"),
+  ("margin", "0.050"),
+  ("interval_months", "60"),
+  ("opens", "12-01"),
+  ("closes", "03-31"),
+]
+
+test "a file means the same however it's laid out, and whatever else it has" (layout: Layout) {
+  expect readings_from(layout.sheet(reading_columns)) == [new_pipe("2026-01-01", 375)]
+
+  var pipeline = History.new()
+  expect set_spots(edit pipeline, layout.sheet(spot_columns)) == 1
+  expect pipeline.spots.get("A")?.limits == Limits { ..roadside, season: between("12-01", "03-31") }
+}
+
+test "a column that's read is never chosen from two" (layout: Layout) {
+  for column in reading_columns {
+    expect readings_from(layout.sheet(reading_columns + [column])) fails Refused { .. }
+  }
+
+  var pipeline = History.new()
+  for column in spot_columns {
+    expect set_spots(edit pipeline, layout.sheet(spot_columns + [column])) fails Refused { .. }
+  }
+}
+
 test "a repeated reading is counted, and not added" {
   var pipeline = with_spots("A,0.250,0.050,60,,\n")
   text = "spot,date,thickness\nA,2026-01-01,0.5\nA,2026-01-01,0.500\nA,2026-01-01,0.499\n"
