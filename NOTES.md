@@ -18,6 +18,7 @@ None.
 ## Other rules
 - A thickness of 10 in or more is refused as being in the wrong unit. So are one that would need
   rounding, a date after today and an unknown spot. One bad row refuses the file.
+- Columns may come in any order and case. A file with two of a column that's read is refused.
 - A reading with the same spot, date, thickness and `replaced` mark as a stored one is skipped. If
   that one is void, it stays void.
 - Of one day's readings at a spot, the thinnest counts.

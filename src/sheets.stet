@@ -16,13 +16,15 @@ pub data Added { new: Int = 0, repeated: Int = 0 }
 
 data BadRow { why: Text }
 
+data Row { header: [Text], cells: [Text] } where cells.size == header.size
+
 // Adds the spots that are new, and updates the limits of the others. Returns how many are listed.
 pub fn set_spots(edit pipeline: History, text: Str) -> Int {
   claim pipeline.keeps_readings_of(old pipeline)
 
   columns: [Str] = ["spot", "minimum", "margin", "interval_months", "opens", "closes"]
   var listed = Set<Text>()
-  each_row(text, columns, row => {
+  each_row(text, columns, [], row => {
     name = spot_name(row)
     if listed.has(name) { fail BadRow { why: "{name} is listed twice" } }
     listed.add(name)
@@ -36,7 +38,7 @@ pub fn add_readings(edit pipeline: History, text: Str, today: Date) -> Added {
   claim pipeline.keeps_readings_of(old pipeline)
 
   var by_spot = Map<Text, List<Reading>>()
-  each_row(text, ["spot", "date", "thickness"], row => {
+  each_row(text, ["spot", "date", "thickness"], ["replaced"], row => {
     name = spot_name(row)
     reading = reading_in(row, today)
     if not pipeline.spots.has(name) { fail BadRow { why: "{UnknownSpot { name }}" } }
@@ -53,19 +55,29 @@ pub fn add_readings(edit pipeline: History, text: Str, today: Date) -> Added {
   added
 }
 
-fn each_row(text: Str, columns: [Str], handle: fn(csv.Reader) fails BadRow) {
+fn each_row(text: Str, required: [Str], optional: [Str], handle: fn(Row) fails BadRow) {
   var problems = List<Text>()
   {
-    var row = csv.named_reader(text, ',')
-    row.rename_columns(name => name.trim().lower_ascii())
-    missing = columns.filter(column => not row.names.any(name => name == column))
-    if not missing.is_empty() {
-      fail Refused { problems: ["the header lacks these columns: {missing.join(", ")}"] }
+    // `csv.named_reader` would refuse two columns of the same name, even if both are ignored.
+    var reader = csv.reader(text, ',')
+    header = if reader.next() {
+      reader.row.map(name => unicode.trim(name).lower_ascii())
+    } else {
+      []
     }
 
-    while row.next() {
-      if row.row.all(each_cell => each_cell.is_blank()) { continue }  // Spreadsheets leave these.
-      handle(row) catch e { problems.push("line {row.line}: {e.why}") }
+    check_header(header, required, optional)
+
+    while reader.next() {
+      if reader.row.size != header.size {
+        fail csv.ParseError { line: reader.line, kind: :wrong_cell_count }
+      }
+
+      // Spreadsheets leave these.
+      if reader.row.all(each_cell => each_cell.is_blank()) { continue }
+      handle(Row { header, cells: reader.row }) catch e {
+        problems.push("line {reader.line}: {e.why}")
+      }
     }
   } catch csv.ParseError(e) {
     problems.push("line {e.line}: {e.kind.message()}")
@@ -74,14 +86,29 @@ fn each_row(text: Str, columns: [Str], handle: fn(csv.Reader) fails BadRow) {
   if not problems.is_empty() { fail Refused { problems } }
 }
 
-// A column that may be left out reads as blank.
-fn cell(row: csv.Reader, column: Str) -> Str { unicode.trim(row.get(column) else "") }
+fn check_header(header: [Text], required: [Str], optional: [Str]) {
+  missing = required.filter(column => not header.any(name => name == column))
+  if not missing.is_empty() {
+    fail Refused { problems: ["the header lacks these columns: {missing.join(", ")}"] }
+  }
 
-fn bad_cell(row: csv.Reader, column: Str, expected: Str) -> BadRow {
+  repeated = (required + optional).filter(column => header.count(name => name == column) > 1)
+  if not repeated.is_empty() {
+    fail Refused { problems: ["the header repeats these columns: {repeated.join(", ")}"] }
+  }
+}
+
+// A column that may be left out reads as blank.
+fn cell(row: Row, column: Str) -> Str {
+  at = row.header.find_where(name => name == column) else return ""
+  unicode.trim(row.cells[at])
+}
+
+fn bad_cell(row: Row, column: Str, expected: Str) -> BadRow {
   BadRow { why: "{column} is \"{cell(row, column)}\", but must be {expected}" }
 }
 
-fn spot_name(row: csv.Reader) -> Text {
+fn spot_name(row: Row) -> Text {
   name = cell(row, "spot")
   if name.is_empty() or name.chars.any(char => char.is_unsafe_to_print() or char is '\n' | '\t') {
     fail bad_cell(row, "spot", "a name, on one line")
@@ -90,11 +117,11 @@ fn spot_name(row: csv.Reader) -> Text {
   name
 }
 
-fn mils_in(row: csv.Reader, column: Str) -> Mils {
+fn mils_in(row: Row, column: Str) -> Mils {
   thickness.parse_inches(cell(row, column)) else fail bad_cell(row, column, thickness.expected)
 }
 
-fn limits_in(row: csv.Reader) -> Limits {
+fn limits_in(row: Row) -> Limits {
   minimum = mils_in(row, "minimum")
   margin = mils_in(row, "margin")
   longest_interval = parse_months(cell(row, "interval_months"))
@@ -104,16 +131,16 @@ fn limits_in(row: csv.Reader) -> Limits {
 
 fn parse_months(text: Str) -> Months? { Months.of(try text.to_int()) }
 
-fn season_in(row: csv.Reader) -> Season {
+fn season_in(row: Row) -> Season {
   if cell(row, "opens").is_empty() and cell(row, "closes").is_empty() { return all_year }
   Season { opens: month_day_in(row, "opens"), closes: month_day_in(row, "closes") }
 }
 
-fn month_day_in(row: csv.Reader, column: Str) -> MonthDay {
+fn month_day_in(row: Row, column: Str) -> MonthDay {
   MonthDay.read(cell(row, column)) else fail bad_cell(row, column, "a month and day, such as 12-01")
 }
 
-fn reading_in(row: csv.Reader, today: Date) -> Reading {
+fn reading_in(row: Row, today: Date) -> Reading {
   date = Date.parse(cell(row, "date")) else fail bad_cell(row, "date", "a date, such as 2027-01-31")
   if date > today { fail bad_cell(row, "date", "no later than today, {today}") }
   replaced = match cell(row, "replaced").lower_ascii() {

@@ -113,7 +113,9 @@ test "a file means the same however it's laid out, and whatever else it has" (la
 
 test "a column that's read is never chosen from two" (layout: Layout) {
   for column in reading_columns {
-    expect readings_from(layout.sheet(reading_columns + [column])) fails Refused { .. }
+    expect readings_from(layout.sheet(reading_columns + [column])) fails Refused {
+      problems: ["the header repeats these columns: {column.0}"],
+    }
   }
 
   var pipeline = History.new()
