@@ -15,6 +15,11 @@ pub spec fn History.keeps_readings_of(self, earlier: History) -> Bool {
   }
 }
 
+// Says that each spot has just the voids that it had.
+pub spec fn History.keeps_voids_of(self, earlier: History) -> Bool {
+  every name, was in earlier.spots { @spots.get(name) is some(now) and now.voids == was.voids }
+}
+
 History is Json { is_saved = true }
 
 pub data UnknownSpot { name: Text }
@@ -31,11 +36,14 @@ pub fn History.encode(self) -> Text { json.pretty(json.encode(self)) + "\n" }
 
 // Adds a spot, or changes its limits and keeps its readings.
 pub fn History.set_limits(edit self, name: Str, limits: Limits) {
+  claim @keeps_voids_of(old self)
+
   @spots.get_or_insert(name, Spot.new(limits)).limits = limits
 }
 
 // Returns how many of the readings weren't already there.
 pub fn History.add(edit self, name: Str, batch: [Reading]) -> Int {
+  claim @keeps_voids_of(old self)
   claim succeeds == (old @spots).has(name)
   claim if succeeds {
     @spots.get(name) is some(now) and every reading in batch { now.readings.has(reading) }

@@ -46,6 +46,7 @@ pub fn Spot.add(edit self, batch: [Reading]) -> Int {
     batch.has(@readings[at]) and not @readings[..at].has(@readings[at])
   }
 
+  claim @limits == old @limits and @voids == old @voids
   claim if batch.size == 1 and result == 1 { @is_with(old self, batch[0]) }
 
   var known = Set.of(@readings), added = 0
