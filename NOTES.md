@@ -1,7 +1,26 @@
 # Notes
 
 ## Open questions about the spec
-None.
+The spots below have a minimum of 0.250, a margin of 0.050 and a 60-month interval.
+1. **Should a fall of over 0.005 in count even if it took under 180 days?** 0.400 on 2026-10-05 and
+   0.340 on 2027-01-05 give a visit on 2027-03-07. With an old 0.345 from 2015 as well, they give
+   2032-01-05, and only the 0.400 is called suspicious. Counting it would let one iced reading bring
+   a visit forward.
+2. **Should level readings ever retire a rate that's within the gauge's noise?** 0.340 in 2014, 0.335
+   in 2015, 0.338 in 2020 and 0.337 on its due date in 2022 leave the spot OVERDUE, until it reads
+   0.335 or less. Retiring the rate would break rule 3.
+3. **Should an unmarked reading on the day of a replacement be reported?** It's taken to be of the old
+   pipe. So 0.500 marked `replaced` and 0.240 unmarked raise no flag, even if both are of new pipe.
+4. **Should a reading that's allowed but implausible be refused or reported?** These pass in silence:
+   - A year of 1026 for 2026. It flattens the rates, and in one case moved a visit from 2028 to 2032.
+   - Millimeters under 10, such as 6.3, as a spot's first reading.
+   - A future date, if it was added under a later `--today`. It counts as a visit already made.
+5. **Should a cell that spans lines be refused?** Two stray quotes in a notes column, such as ditto
+   marks typed by hand, make the rows between them part of one note. Those readings aren't added,
+   and only the count shows it. Refusing would also turn away a spreadsheet's notes of two lines.
+6. **Should level readings count as a rate of zero when a loss is judged?** After 0.500 in 2020 and
+   0.501 in 2026 there's no rate, so 0.455 in 2027 isn't suspicious. After 0.500 twice, it is. The
+   visit is brought forward either way.
 
 ## Rules that must always hold
 1. No visit is planned for after the day on which any credible rate, whether long-term, recent or a

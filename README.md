@@ -55,7 +55,7 @@ Both are CSV with a header. Thicknesses are in inches, to a thousandth. Other co
 | Readings | |
 |-|-|
 | `spot`, `date`, `thickness` | Dates are YYYY-MM-DD. Rows may come in any order, or late. |
-| `replaced` | Optional. `yes` marks the first reading of new pipe, which starts the spot afresh. |
+| `replaced` | Optional. `yes` marks new pipe, which starts the spot afresh. Mark all of its first day's readings, since an unmarked one from that day is taken to be of the old pipe. Mark none after that day. |
 
 ## How a date is set
 
@@ -90,7 +90,8 @@ Proved of every plan (src/rules.stet has the rules that compare two plans):
   exact.
 - While a spot has spare metal, its deadline is the last day that every credible rate, the longest
   interval and a short history's 12 months all allow. Months are the calendar's, so a month after
-  January 31 is the end of February.
+  January 31 is the end of February. A loss that's above the thinnest reading counts only as a fall,
+  so not if it took under 180 days.
 - A season covers just the days from its opening to its next closing, with both ends.
 - A visit is on the last day in season up to a deadline that no season can change. If there's no
   such day, the spot is flagged.
@@ -113,12 +114,13 @@ Proved of the commands, and where each proof stops:
   picks none that the command left alone. Listing those spots, and what each row says, are only
   tested.
 - A history that's saved has every spot and reading of the one that was read, unaltered, and nothing
-  else writes a file. No reading is added to a spot twice. That the file's JSON reads back exactly is
-  only tested.
+  else writes a file. No reading is added to a spot twice, and a CSV file voids and restores
+  nothing. That each row of the CSV is added, and that the JSON reads back exactly, are only tested.
 
 Also only tested, by examples, a slow model and simulated faults:
-- That the gauge's noise doesn't get a sound spot flagged.
+- That the gauge's noise doesn't get a sound spot flagged, if it has plenty of spare metal. With
+  little to spare it can, since a loss of 0.005 in or less over 180 days is a credible rate.
 - Which rate is shown as the recent one, what's said to set a deadline, and the reports' wording.
 - Reading the command line, the local date and CSV, with no thickness rounded.
 - That a file is added whole or not at all despite a crash, and that two runs can share a history.
-- That half a million readings can be handled. They take about a second.
+- That half a million readings can be handled, at however few spots. They take a second or two.
