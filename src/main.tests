@@ -356,6 +356,30 @@ test "one bad row refuses the whole file" with scenarios {
   })
 }
 
+test "ditto marks refuse a file, and don't swallow the reading between them" with scenarios {
+  with_history(() => {
+    saved = read_file("h")
+    write_file(
+      "ditto.csv",
+      """
+        spot,date,thickness,notes
+        road,2027-01-03,0.494,frost
+        road,2027-01-04,0.493,"
+        tundra,2027-01-04,0.240,"
+        road,2027-01-05,0.492,dry
+        """,
+    )
+
+    expect pipewall("add h ditto.csv") == CommandResult {
+      exit_code: 1,
+      stderr: "pipewall: ditto.csv: line 3: a row spans lines and may have swallowed another, "
+        + "so look for a stray quote\npipewall: the history wasn't changed\n",
+    }
+
+    expect read_file("h") == saved
+  })
+}
+
 test "one bad row refuses a whole list of spots" with scenarios {
   with_history(() => {
     saved = read_file("h")
