@@ -162,3 +162,62 @@ test "a damaged file is read or refused, with no panic" (position: u16, byte: As
     return
   }
 }
+
+// A sheet with one row to a line, and commas only between columns. Notes may go on either side.
+data Sheet { more_rows: Few, notes_before: Few, notes_after: Few, ending: Ending }
+type Few = Int where 0 <= it <= 2
+
+table Ending | text: Str {
+  lf         | "\n"
+  crlf       | "\r\n"
+  cr         | "\r"
+}
+
+fn Sheet.text(self, heading: Str, row: fn(Int) -> Text) -> Text {
+  var text = "{"crew,".repeat(@notes_before)}{heading}{",notes".repeat(@notes_after)}{@ending.text}"
+  for at in 0..=@more_rows {
+    text.add("{",".repeat(@notes_before)}{row(at)}{",".repeat(@notes_after)}{@ending.text}")
+  }
+
+  text
+}
+
+// Tries the text with a quote at every two edges of its cells, and perhaps two more anywhere.
+fn with_stray_quotes(text: Str, more: (u8, u8)?, try_file: fn(Str)) {
+  breaks = ascii_set(",\r\n")
+  var edges: List<Int> = [0]
+  for at in 1..text.size {
+    if breaks.has(text[at - 1]) or breaks.has(text[at]) { edges.push(at) }
+  }
+
+  for at, first in edges {
+    for second in edges[at..] {
+      var typed: Text = text, places: List<Int> = [first, second]
+      if more is some((third, fourth)) {
+        places += [Int(third) % text.size, Int(fourth) % text.size]
+      }
+
+      for place in places.sorted().reversed() { typed.insert(place, "\"") }
+      try_file(typed)
+    }
+  }
+}
+
+test "no stray quote loses a reading" (sheet: Sheet, more: (u8, u8)?) {
+  text = sheet.text("spot,date,thickness", at => "A,2026-01-01,0.{300 + at}")
+  written = List.filled_by(sheet.more_rows + 1, at => reading("2026-01-01", 300 + at))
+  if sheet.ending != :cr { expect readings_from(text) == written }
+  with_stray_quotes(text, more, typed => {
+    read = readings_from(typed) catch Refused(_) { return }
+    expect (typed, read) == (typed, written)
+  })
+}
+
+test "no stray quote loses a spot's limits" (sheet: Sheet, more: (u8, u8)?) {
+  text = sheet.text(spots_header.trim(), at => "S{at},0.250,0.050,60,,")
+  with_stray_quotes(text, more, typed => {
+    var pipeline = History.new()
+    listed = set_spots(edit pipeline, typed) catch Refused(_) { return }
+    expect (typed, listed) == (typed, sheet.more_rows + 1)
+  })
+}
