@@ -15,10 +15,7 @@ The spots below have a minimum of 0.250, a margin of 0.050 and a 60-month interv
    - A year of 1026 for 2026. It flattens the rates, and in one case moved a visit from 2028 to 2032.
    - Millimeters under 10, such as 6.3, as a spot's first reading.
    - A future date, if it was added under a later `--today`. It counts as a visit already made.
-5. **Should a cell that spans lines be refused?** Two stray quotes in a notes column, such as ditto
-   marks typed by hand, make the rows between them part of one note. Those readings aren't added,
-   and only the count shows it. Refusing would also turn away a spreadsheet's notes of two lines.
-6. **Should level readings count as a rate of zero when a loss is judged?** After 0.500 in 2020 and
+5. **Should level readings count as a rate of zero when a loss is judged?** After 0.500 in 2020 and
    0.501 in 2026 there's no rate, so 0.455 in 2027 isn't suspicious. After 0.500 twice, it is. The
    visit is brought forward either way.
 
@@ -33,11 +30,16 @@ The spots below have a minimum of 0.250, a margin of 0.050 and a 60-month interv
 6. No reading is ever lost, rounded or counted twice. A file is added whole or not at all.
 7. Once a new reading is no thicker than the thinnest, finding still less metal never gives a later
    deadline.
+8. In a file with one reading to a line, and commas only between columns, no stray quote loses a
+   reading. Each is added or already there, or the whole file is refused.
 
 ## Other rules
 - A thickness of 10 in or more is refused as being in the wrong unit. So are one that would need
   rounding, a date after today and an unknown spot. One bad row refuses the file.
 - Columns may come in any order and case. A file with two of a column that's read is refused.
+- A header that spans lines is also refused if one of its later lines has as many commas as its
+  first, and inches under `thickness` or `minimum`. Rule 8 needs that, since such a header can take a
+  row's cells as more columns, and so hold too few commas to be refused as README.md says.
 - A reading with the same spot, date, thickness and `replaced` mark as a stored one is skipped. If
   that one is void, it stays void.
 - Of one day's readings at a spot, the thinnest counts.

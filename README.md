@@ -45,6 +45,10 @@ failed, and 2 for a wrong command line. `show` only looks at its own spot.
 
 Both are CSV with a header. Thicknesses are in inches, to a thousandth. Other columns are ignored.
 
+Two stray quotes, such as ditto marks, would make one note of the rows between them. So a file is
+refused if a row, or the header, spans lines and its cells hold enough commas for another row: the
+number of columns less one, or more. Give every line all its columns, or a row could still be hidden.
+
 | Spots | |
 |-|-|
 | `spot` | Its name. Listing it in a later file changes its limits and keeps its readings. |
@@ -121,6 +125,7 @@ Also only tested, by examples, a slow model and simulated faults:
 - That the gauge's noise doesn't get a sound spot flagged, if it has plenty of spare metal. With
   little to spare it can, since a loss of 0.005 in or less over 180 days is a credible rate.
 - Which rate is shown as the recent one, what's said to set a deadline, and the reports' wording.
-- Reading the command line, the local date and CSV, with no thickness rounded.
+- Reading the command line, the local date and CSV, with no thickness rounded and no row lost to a
+  stray quote.
 - That a file is added whole or not at all despite a crash, and that two runs can share a history.
 - That half a million readings can be handled, at however few spots. They take a second or two.

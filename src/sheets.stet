@@ -18,6 +18,9 @@ data BadRow { why: Text }
 
 data Row { header: [Text], cells: [Text] } where cells.size == header.size
 
+const line_breaks = ascii_set("\r\n")
+const stray_quote = "a row spans lines and may have swallowed another, so look for a stray quote"
+
 // Adds the spots that are new, and updates the limits of the others. Returns how many are listed.
 pub fn set_spots(edit pipeline: History, text: Str) -> Int {
   claim pipeline.keeps_readings_of(old pipeline) and pipeline.keeps_voids_of(old pipeline)
@@ -60,15 +63,19 @@ fn each_row(text: Str, required: [Str], optional: [Str], handle: fn(Row) fails B
   {
     // `csv.named_reader` would refuse two columns of the same name, even if both are ignored.
     var reader = csv.reader(text, ',')
-    header = if reader.next() {
-      reader.row.map(name => unicode.trim(name).lower_ascii())
-    } else {
-      []
+    header = if reader.next() { reader.row.map(heading) } else { [] }
+    if may_hide_a_row(reader.row, header.size) or runs_into_a_row(reader.row) {
+      fail Refused { problems: ["line {reader.line}: {stray_quote}"] }
     }
 
     check_header(header, required, optional)
 
     while reader.next() {
+      if may_hide_a_row(reader.row, header.size) {
+        problems.push("line {reader.line}: {stray_quote}")
+        continue
+      }
+
       if reader.row.size != header.size {
         fail csv.ParseError { line: reader.line, kind: :wrong_cell_count }
       }
@@ -85,6 +92,26 @@ fn each_row(text: Str, required: [Str], optional: [Str], handle: fn(Row) fails B
 
   if not problems.is_empty() { fail Refused { problems } }
 }
+
+// Two stray quotes, such as ditto marks, make one cell of all that's between them.
+fn may_hide_a_row(cells: [Text], columns: Int) -> Bool {
+  cells.any(text => text.find_in(line_breaks) is not none)
+    and cells.sum(text => text.count(",")) >= columns - 1
+}
+
+// A header that swallows a row can take its cells as more columns, and then the commas aren't in
+// any cell. So this reads its lines without quotes, and looks for a row under the first of them.
+fn runs_into_a_row(header: [Text]) -> Bool {
+  unquoted = header.join(",").replace("\"", "")
+  lines = unquoted.split_in(line_breaks).map(line => line.split(',').map(heading))
+  lines[1..].any(cells => {
+    if cells.size != lines[0].size { return false }
+    row = Row { header: lines[0], cells }
+    ["thickness", "minimum"].any(column => thickness.parse_inches(cell(row, column)) is not none)
+  })
+}
+
+fn heading(text: Str) -> Text { unicode.trim(text).lower_ascii() }
 
 fn check_header(header: [Text], required: [Str], optional: [Str]) {
   missing = required.filter(column => not header.any(name => name == column))

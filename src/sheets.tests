@@ -163,6 +163,52 @@ test "a damaged file is read or refused, with no panic" (position: u16, byte: As
   }
 }
 
+test "a note may span lines, or have a row's worth of commas, but not both" (columns_more: Few) {
+  header = "spot,date,thickness,notes{",more".repeat(columns_more)}\n"
+  (commas, line_break) = (each(0..8), each("", "\n", "\r\n", "\r"))
+  note = "{"wind,".repeat(commas)}{line_break}dark"
+  text = "{header}\nA,2026-01-01,0.375,\"{note}\"{",".repeat(columns_more)}\n"
+  if line_break == "" or commas < 3 + columns_more {
+    expect readings_from(text) == [reading("2026-01-01", 375)]
+  } else {
+    expect readings_from(text) fails Refused { problems: ["line 3: {stray_quote}"] }
+  }
+}
+
+test "a row's commas are counted over all its cells, and other mistakes are still reported" {
+  text = """
+    spot,date,thickness,notes,crew
+    A,2026-01-01,0.375,"wind,
+    dark, cold","Lee, Kim, Ash"
+    A,2026-01-02,0.375,"
+    A,2026-01-03,0.375,,"
+    B,2026-01-04,0.375,,
+    """
+  expect readings_from(text) fails Refused {
+    problems: [
+      "line 2: {stray_quote}",
+      "line 4: {stray_quote}",
+      "line 6: there's no spot named B in the history",
+    ],
+  }
+}
+
+test "a header that swallows a row is refused, even if it takes the row's cells as columns" {
+  text = each(
+    "spot,date,thickness,\"notes\nA,2026-01-01,0.240,\"\nA,2026-01-02,0.375,\n",
+    "spot,date,thickness,\"notes\nA,2026-01-01,0.240\",dry\n",
+    "crew,spot,date,thickness,\"notes\n\",A,2026-01-01,0.240,dry\n",
+  )
+
+  expect readings_from(text) fails Refused { problems: ["line 1: {stray_quote}"] }
+}
+
+test "a heading may span lines" {
+  others = each("\"notes,\nif any\",a,b,c", "\"notes\n(free text)\",a,b,c", "\"probe\n2\",a,b,c")
+  expect readings_from("spot,date,thickness,{others}\nA,2026-01-01,0.375,,,,\n")
+    == [reading("2026-01-01", 375)]
+}
+
 // A sheet with one row to a line, and commas only between columns. Notes may go on either side.
 data Sheet { more_rows: Few, notes_before: Few, notes_after: Few, ending: Ending }
 type Few = Int where 0 <= it <= 2
@@ -173,8 +219,8 @@ table Ending | text: Str {
   cr         | "\r"
 }
 
-fn Sheet.text(self, heading: Str, row: fn(Int) -> Text) -> Text {
-  var text = "{"crew,".repeat(@notes_before)}{heading}{",notes".repeat(@notes_after)}{@ending.text}"
+fn Sheet.text(self, header: Str, row: fn(Int) -> Text) -> Text {
+  var text = "{"crew,".repeat(@notes_before)}{header}{",notes".repeat(@notes_after)}{@ending.text}"
   for at in 0..=@more_rows {
     text.add("{",".repeat(@notes_before)}{row(at)}{",".repeat(@notes_after)}{@ending.text}")
   }
