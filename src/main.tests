@@ -380,6 +380,20 @@ test "ditto marks refuse a file, and don't swallow the reading between them" wit
   })
 }
 
+test "a mistyped year refuses a file, and doesn't flatten the rates" with scenarios {
+  with_history(() => {
+    saved = read_file("h")
+    write_file("year.csv", season_csv + "\ntundra,1026-01-05,0.360\n")
+    expect pipewall("add h year.csv") == CommandResult {
+      exit_code: 1,
+      stderr: `pipewall: year.csv: line 3: date is "1026-01-05", but must be no earlier than `
+        + "1950-01-01\npipewall: the history wasn't changed\n",
+    }
+
+    expect read_file("h") == saved
+  })
+}
+
 test "one bad row refuses a whole list of spots" with scenarios {
   with_history(() => {
     saved = read_file("h")
