@@ -267,3 +267,11 @@ test "no stray quote loses a spot's limits" (sheet: Sheet, more: (u8, u8)?) {
     expect (typed, listed) == (typed, sheet.more_rows + 1)
   })
 }
+
+test "a reading is added just if it's dated from 1950 up to today" (drawn: Date, today: Date) {
+  taken = each(drawn, today, date("1949-12-31"), date("1950-01-01"))
+  var pipeline = with_spots("A,0.250,0.050,60,,\n")
+  text = "spot,date,thickness,replaced\nA,{taken},0.375,{each("no", "yes")}\n"
+  added = add_readings(edit pipeline, text, today) catch Refused(_) { Added {} }
+  expect added.new == if taken.year >= 1950 and taken <= today { 1 } else { 0 }
+}
