@@ -12,7 +12,6 @@ The spots below have a minimum of 0.250, a margin of 0.050 and a 60-month interv
 3. **Should an unmarked reading on the day of a replacement be reported?** It's taken to be of the old
    pipe. So 0.500 marked `replaced` and 0.240 unmarked raise no flag, even if both are of new pipe.
 4. **Should a reading that's allowed but implausible be refused or reported?** These pass in silence:
-   - A year of 1026 for 2026. It flattens the rates, and in one case moved a visit from 2028 to 2032.
    - Millimeters under 10, such as 6.3, as a spot's first reading.
    - A future date, if it was added under a later `--today`. It counts as a visit already made.
 5. **Should level readings count as a rate of zero when a loss is judged?** After 0.500 in 2020 and
@@ -35,7 +34,9 @@ The spots below have a minimum of 0.250, a margin of 0.050 and a 60-month interv
 
 ## Other rules
 - A thickness of 10 in or more is refused as being in the wrong unit. So are one that would need
-  rounding, a date after today and an unknown spot. One bad row refuses the file.
+  rounding and an unknown spot. One bad row refuses the file.
+- A saved reading from before 1950 counts like any other, and can be voided and restored. A file
+  that repeats it is refused.
 - Columns may come in any order and case. A file with two of a column that's read is refused.
 - A header that spans lines is also refused if one of its later lines has as many commas as its
   first, and inches under `thickness` or `minimum`. Rule 8 needs that, since such a header can take a

@@ -58,7 +58,7 @@ number of columns less one, or more. Give every line all its columns, or a row c
 
 | Readings | |
 |-|-|
-| `spot`, `date`, `thickness` | Dates are YYYY-MM-DD. Rows may come in any order, or late. |
+| `spot`, `date`, `thickness` | Dates are YYYY-MM-DD, from 1950-01-01 up to today. Rows may come in any order, or late. |
 | `replaced` | Optional. `yes` marks new pipe, which starts the spot afresh. Mark all of its first day's readings, since an unmarked one from that day is taken to be of the old pipe. Mark none after that day. |
 
 ## How a date is set

@@ -394,6 +394,33 @@ test "a mistyped year refuses a file, and doesn't flatten the rates" with scenar
   })
 }
 
+test "a saved reading from before 1950 still counts, and can be voided and restored"
+    with scenarios {
+  scenarios.run(main, autostart: false, () => {
+    write_file(
+      "h",
+      `{"spots":{"bend":{"limits":{"minimum":250,"margin":50,"longest_interval":60,`
+        + `"season":{"opens":"01-01","closes":"12-31"}},"readings":[`
+        + `{"date":"1026-01-05","thousandths":360,"replaced":false},`
+        + `{"date":"2027-01-05","thousandths":335,"replaced":false}],"voids":[]}}}`,
+    )
+
+    expect pipewall("void h bend 1026-01-05 0.360 --reason typo") == CommandResult {
+      stdout: """
+        Voided 1 reading.
+
+        Changed dates
+          Spot  Was         Now         Moved    Why
+          bend  2032-01-05  2028-01-05  EARLIER  short history
+
+        """,
+    }
+
+    expect pipewall("restore h bend 1026-01-05 0.360").stdout
+      .ends_with("bend  2028-01-05  2032-01-05  later  longest interval\n")
+  })
+}
+
 test "one bad row refuses a whole list of spots" with scenarios {
   with_history(() => {
     saved = read_file("h")

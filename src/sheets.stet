@@ -18,6 +18,9 @@ data BadRow { why: Text }
 
 data Row { header: [Text], cells: [Text] } where cells.size == header.size
 
+// An earlier date is taken for a mistyped year. A saved history may still have one.
+const earliest_date = Date { year: 1950, month: 1, day: 1 }
+
 const line_breaks = ascii_set("\r\n")
 const stray_quote = "a row spans lines and may have swallowed another, so look for a stray quote"
 
@@ -169,6 +172,10 @@ fn month_day_in(row: Row, column: Str) -> MonthDay {
 
 fn reading_in(row: Row, today: Date) -> Reading {
   date = Date.parse(cell(row, "date")) else fail bad_cell(row, "date", "a date, such as 2027-01-31")
+  if date < earliest_date {
+    fail bad_cell(row, "date", "no earlier than {earliest_date}")
+  }
+
   if date > today { fail bad_cell(row, "date", "no later than today, {today}") }
   replaced = match cell(row, "replaced").lower_ascii() {
     "yes" => true
