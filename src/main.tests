@@ -99,6 +99,35 @@ test "a thin wall is flagged until it's replaced" with scenarios {
   })
 }
 
+test "a thin reading that lacks its mark is suspicious until it's added again, marked"
+    with scenarios {
+  with_history(() => {
+    doubt = "unmarked on the day of a replacement, so it's taken to be of the old pipe"
+    warning = "Suspicious readings\n  road  2027-01-05  0.240  {doubt}\n\n"
+    header = "spot,date,thickness,replaced\n"
+    write_file("new.csv", "{header}road,2027-01-05,0.500,yes\nroad,2027-01-05,0.240,\n")
+    expect pipewall("add h new.csv") == CommandResult {
+      stdout: "Added 2 readings.\n\n{warning}Changed dates\n"
+        + "  Spot  Was         Now         Moved    Why\n"
+        + "  road  2031-01-01  2028-01-05  EARLIER  new pipe; short history\n",
+    }
+
+    expect pipewall("status h").stdout.contains(warning)
+    expect pipewall("show h road").stdout
+      .ends_with("0.240  old pipe; suspicious: {doubt}\n  2027-01-05  0.500  replaced\n")
+
+    // It's no news that it's thinner than another marked reading too.
+    write_file("more.csv", "{header}road,2027-01-05,0.498,yes\n")
+    expect pipewall("add h more.csv")
+      == CommandResult { stdout: "Added 1 reading.\n\nNo dates changed.\n" }
+
+    write_file("marked.csv", "{header}road,2027-01-05,0.240,yes\n")
+    marked = pipewall("add h marked.csv")
+    expect marked.exit_code == 3 and marked.stdout.contains("road  AT MINIMUM")
+    expect not pipewall("show h road").stdout.contains(doubt)
+  })
+}
+
 test "thickening moves no date, and is reported until the spot is measured again" with scenarios {
   with_history(() => {
     warning = "Suspicious readings\n"
