@@ -31,6 +31,16 @@ pub fn find(place: Spot) -> List<Suspicion> {
     }
   }
 
+  // From the day of a replacement on, no reading is passed over in silence, unless one from its day
+  // counts that's about as thin.
+  claim every reading in place.readings {
+    if not place.is_void(reading) and place.replaced_on() is some(laid) and reading.date >= laid {
+      any one in result { one.reading == reading } or any other in pipe {
+        other.date == reading.date and other.thousandths <= reading.thousandths + 5
+      }
+    }
+  }
+
   var found = List<Suspicion>()
   readings = place.current_pipe()
   first = readings.first() else return found
