@@ -9,12 +9,10 @@ The spots below have a minimum of 0.250, a margin of 0.050 and a 60-month interv
 2. **Should level readings ever retire a rate that's within the gauge's noise?** 0.340 in 2014, 0.335
    in 2015, 0.338 in 2020 and 0.337 on its due date in 2022 leave the spot OVERDUE, until it reads
    0.335 or less. Retiring the rate would break rule 3.
-3. **Should an unmarked reading on the day of a replacement be reported?** It's taken to be of the old
-   pipe. So 0.500 marked `replaced` and 0.240 unmarked raise no flag, even if both are of new pipe.
-4. **Should a reading that's allowed but implausible be refused or reported?** These pass in silence:
+3. **Should a reading that's allowed but implausible be refused or reported?** These pass in silence:
    - Millimeters under 10, such as 6.3, as a spot's first reading.
    - A future date, if it was added under a later `--today`. It counts as a visit already made.
-5. **Should level readings count as a rate of zero when a loss is judged?** After 0.500 in 2020 and
+4. **Should level readings count as a rate of zero when a loss is judged?** After 0.500 in 2020 and
    0.501 in 2026 there's no rate, so 0.455 in 2027 isn't suspicious. After 0.500 twice, it is. The
    visit is brought forward either way.
 
@@ -52,12 +50,16 @@ The spots below have a minimum of 0.250, a margin of 0.050 and a 60-month interv
 - A reading is suspicious if it's over 0.005 in thicker than one from an earlier day, or from the
   same day. So is new pipe that's no more than 0.005 in thicker than the pipe that it replaced was
   on the last day that it was measured.
+- An unmarked reading from the day of the last replacement is suspicious if it's over 0.005 in
+  thinner than that day's thinnest marked reading, leaving out void ones. It's listed before the
+  marked ones, moves no date and raises no flag. Its reason names no other reading, so it isn't
+  listed again when the marked ones change.
 - A loss below the thinnest reading is also suspicious if it's over twice what the long-term rate
   foretold since the Measured date, plus 0.005 in. With no rate yet, it's suspicious if it's over a
   tenth of the wall. It's believed until it's voided.
 - A command that changes the history lists the readings that have just become suspicious, or are
   now so for another reason. `status` lists those from the day of each spot's last reading, and
-  `show` lists all of the present pipe's. They don't affect the exit code.
+  `show` lists all since the pipe was laid. They don't affect the exit code.
 - A date is reported as changed when the visit or the flag changes, and not when only the deadline
   does, or when time passes. "Was" is what was set when the spot was last measured, even if that date
   has gone by. If that's unchanged, or is what "Now" says, it's the flag that the spot had today.

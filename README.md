@@ -61,6 +61,10 @@ number of columns less one, or more. Give every line all its columns, or a row c
 | `spot`, `date`, `thickness` | Dates are YYYY-MM-DD, from 1950-01-01 up to today. Rows may come in any order, or late. |
 | `replaced` | Optional. `yes` marks new pipe, which starts the spot afresh. Mark all of its first day's readings, since an unmarked one from that day is taken to be of the old pipe. Mark none after that day. |
 
+An unmarked reading from the day of the last replacement is listed as suspicious if it's over
+0.005 in thinner than that day's thinnest marked one, but it moves no date and raises no flag. If it
+was of the new pipe, put that right by adding the reading again, marked.
+
 ## How a date is set
 
 1. The wall is as thick as the pipe's thinnest reading. A later one that's thicker by 0.005 in or
@@ -114,6 +118,9 @@ Proved of the commands, and where each proof stops:
 - A reading of the present pipe that isn't void is found suspicious if it's over 0.005 in thicker
   than another such from that day or earlier, and no other is said to be thicker. Sudden losses,
   thin new pipe, and which suspicious readings each report lists are only tested.
+- A reading from the day of the last replacement that isn't void is found suspicious if it's over
+  0.005 in thinner than all of that day's that count. That no other is said to lack a mark is only
+  tested.
 - The rule that picks changed dates misses no spot whose visit or flag for today has changed, and
   picks none that the command left alone. Listing those spots, and what each row says, are only
   tested.

@@ -226,8 +226,20 @@ fn model_suspicion(place: Spot, reading: Reading) -> Suspicion? {
   Suspicion { reading, doubt: :sudden_loss, against: before }
 }
 
+fn model_unmarked(live: [Reading]) -> List<Suspicion> {
+  laid = live.filter(one => one.replaced).map(one => one.date).max() else return []
+  of_that_day = live.filter(one => one.date == laid).sorted_by(one => one.thousandths)
+  marked = of_that_day.filter(one => one.replaced)
+  of_that_day
+    .filter(
+      one => not one.replaced and marked.all(other => other.thousandths - one.thousandths > 5)
+    )
+    .map(reading => Suspicion { reading, doubt: :unmarked, against: none })
+}
+
 pub fn model_suspicions(place: Spot) -> List<Suspicion> {
-  model_pipe(model_live(place)).filter_map(reading => model_suspicion(place, reading))
+  live = model_live(place)
+  model_unmarked(live) + model_pipe(live).filter_map(reading => model_suspicion(place, reading))
 }
 
 fn deadline_of(place: Spot) -> Int {

@@ -4,16 +4,18 @@ import time { Date }
 import ./spot { Reading, Spot }
 import ./thinning { gauge_noise }
 
-pub type Doubt = thickening | same_day_mismatch | sudden_loss | no_thicker_than_old_pipe
+pub type Doubt = thickening | same_day_mismatch | sudden_loss | no_thicker_than_old_pipe | unmarked
 
-// `against` is the reading that this one doesn't fit with.
-pub data Suspicion { reading: Reading, doubt: Doubt, against: Reading }
+// `against` is the reading that this one doesn't fit with. An unmarked one names none, so it isn't
+// reported anew when the day's marked readings change.
+pub data Suspicion { reading: Reading, doubt: Doubt, against: Reading? }
 
 spec fn is_too_thick(reading: Reading, against: Reading) -> Bool {
   against.date <= reading.date and reading.thousandths > against.thousandths + 5
 }
 
-// Returns the suspicious readings of the pipe that's there now, by date.
+// Returns the suspicious readings of the pipe that's there now, by date, after any unmarked ones
+// that may be of it.
 pub fn find(place: Spot) -> List<Suspicion> {
   // No apparent thickening goes unreported, and none is made up.
   spec pipe = place.current_pipe()
@@ -27,7 +29,10 @@ pub fn find(place: Spot) -> List<Suspicion> {
 
   claim every one in result {
     if one.doubt is :thickening | :same_day_mismatch {
-      pipe.has(one.reading) and pipe.has(one.against) and is_too_thick(one.reading, one.against)
+      pipe.has(one.reading)
+        and one.against is some(other)
+        and pipe.has(other)
+        and is_too_thick(one.reading, other)
     }
   }
 
@@ -44,6 +49,10 @@ pub fn find(place: Spot) -> List<Suspicion> {
   var found = List<Suspicion>()
   readings = place.current_pipe()
   first = readings.first() else return found
+  for reading in thinner_unmarked(place, first) {
+    found.push(Suspicion { reading, doubt: :unmarked, against: none })
+  }
+
   if last_of_old_pipe(place) is some(worn) and first.thousandths <= worn.thousandths + gauge_noise {
     found.push(Suspicion { reading: first, doubt: :no_thicker_than_old_pipe, against: worn })
   }
@@ -89,6 +98,18 @@ pub fn find(place: Spot) -> List<Suspicion> {
   }
 
   found
+}
+
+// `first` is the thinnest reading of the pipe's first day. So any from that day that's thinner, and
+// isn't void, was left out for want of a mark.
+fn thinner_unmarked(place: Spot, first: Reading) -> List<Reading> {
+  place.readings
+    .filter(
+      reading => reading.date == first.date
+        and reading.thousandths < first.thousandths - gauge_noise
+        and not place.is_void(reading)
+    )
+    .sorted_by(reading => reading.thousandths)
 }
 
 fn last_of_old_pipe(place: Spot) -> Reading? {

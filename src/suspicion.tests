@@ -78,3 +78,26 @@ test "new pipe is set beside the pipe that it replaced, and not the one before t
   expect doubts(first_replacement + [new_pipe("2027-01-01", 456)]) == []
   expect doubts(first_replacement + [new_pipe("2027-01-01", 455)]) == [:no_thicker_than_old_pipe]
 }
+
+test "an unmarked reading is set beside the thinnest that's marked on its day" {
+  marked = [new_pipe("2027-01-01", 504), new_pipe("2027-01-01", 500)]
+  expect not doubts(marked + [reading("2027-01-01", each(495, 500, 520))]).has(:unmarked)
+  expect doubts(marked + [reading("2027-01-01", 494)]) == [:unmarked]
+  expect doubts(marked + [reading("2026-12-31", 240)]) == []
+}
+
+test "unmarked readings come before the marked ones, with the thinnest first" {
+  (thin, thinner) = (reading("2027-01-01", 400), reading("2027-01-01", 240))
+  (laid, thick) = (new_pipe("2027-01-01", 500), new_pipe("2027-01-01", 520))
+  expect find(spot_with([thick, thin, laid, thinner])).map(found => found.reading)
+    == [thinner, thin, thick]
+}
+
+test "a void reading isn't suspicious for lacking a mark, and doesn't clear one that does" {
+  (unmarked, marked) = (reading("2027-01-01", 240), new_pipe("2027-01-01", 240))
+  var place = spot_with([unmarked, marked, new_pipe("2027-01-01", 500)])
+  place.void(marked, "that was the old pipe")
+  expect find(place) == [Suspicion { reading: unmarked, doubt: :unmarked, against: none }]
+  place.void(unmarked, "that was the next spot")
+  expect find(place) == []
+}

@@ -63,11 +63,12 @@ pub fn reason(place: Spot, plan: Plan) -> Text {
 }
 
 pub fn doubt(found: Suspicion) -> Text {
-  other = "{inches(found.against.thousandths)} in on {found.against.date}"
+  other = found.against.map(one => "{inches(one.thousandths)} in on {one.date}") else ""
   match found.doubt {
     :thickening => "thicker than {other}, so it gains no time"
     :same_day_mismatch => "disagrees with {other}, which is thinner and counts"
     :sudden_loss => "a sudden loss from {other}, which is believed"
     :no_thicker_than_old_pipe => "marked as new pipe, but hardly thicker than the old, at {other}"
+    :unmarked => "unmarked on the day of a replacement, so it's taken to be of the old pipe"
   }
 }
