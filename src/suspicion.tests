@@ -56,6 +56,12 @@ test "years of level readings don't excuse a sudden loss" {
     == [Suspicion { reading: thin, doubt: :sudden_loss, against: two_a_year[1] }]
 }
 
+test "a level reading doesn't hide a sudden loss" {
+  steady = [reading("2020-01-05", 500), reading("2026-01-05", each(500, 501, 505))]
+  expect doubts(steady + [reading("2027-01-05", each(455, 494))]) == [:sudden_loss]
+  expect doubts(steady + [reading("2027-01-05", 495)]) == []
+}
+
 test "measuring again after a reading that's too thick shows no sudden loss" {
   two_a_year: List<Reading> = [reading("2012-01-05", 500), reading("2022-01-05", 480)]
   expect doubts(two_a_year + [reading("2027-01-04", 520), reading("2027-01-05", 470)])
