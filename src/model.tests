@@ -1,6 +1,6 @@
 // Compares plans with a slow model that's written from README.md, and tries them for harm.
 import time { Date }
-import ./helpers { between, day, roadside }
+import ./helpers { between, day, roadside, spot_with }
 import ./schedule { Action, Limits }
 import ./spot { Reading, Spot }
 import ./suspicion { Suspicion }
@@ -272,16 +272,36 @@ test "a loss is sudden just if it's out of line with what the schedule showed" (
 ) {
   (place, last) = build(case)
   trend = place.plan(last).trend else return
-  rate = trend.rates?.long_term else return
   taken = last + 1 + gap.days
-  foretold = rate.loss * (taken - trend.last_visit)  // This is in mils, times `rate.days`.
   for lost in 0..=min(60, trend.thinnest.mils) {
     found = Reading { date: on(taken), thousandths: trend.thinnest.mils - lost }
     var measured = copy place
     _ = measured.add([found])
     expect suspicion.find(measured).any(one => one.reading == found and one.doubt == :sudden_loss)
-      == ((lost - 5) * rate.days > 2 * foretold)
+      == match trend.rates?.long_term {
+        some(rate) => (lost - 5) * rate.days > 2 * rate.loss * (taken - trend.last_visit)
+        none if trend.last_visit - trend.first_visit >= 180 => lost > 5
+        none => lost * 10 > trend.thinnest.mils
+      }
   }
+}
+
+type Noise = Int where 0 <= it <= 5
+type Visits = List<(Gap, Noise)> where it.size <= 6
+
+test "a loss is judged the same, whatever noise the level readings before it had" (visits: Visits) {
+  var at: Int = day("2020-01-15")
+  var exact = spot_with([Reading { date: on(at), thousandths: 500 }]), noisy = copy exact
+  for (gap, noise) in visits {
+    at += gap.days
+    _ = exact.add([Reading { date: on(at), thousandths: 500 }])
+    _ = noisy.add([Reading { date: on(at), thousandths: 500 + noise }])
+  }
+
+  found = Reading { date: on(at + 365), thousandths: each(495, 494, 450, 449) }
+  _ = exact.add([found])
+  _ = noisy.add([found])
+  expect suspicion.find(noisy).map(one => one.doubt) == suspicion.find(exact).map(one => one.doubt)
 }
 
 test "a wall that goes on thinning as it did between two visits is seen in time" (case: Case) {
@@ -328,7 +348,6 @@ test "a thicker reading slows no rate, and thickening gains no time, even if the
   }
 }
 
-type Noise = Int where 0 <= it <= 5
 type Noises = List<Noise> where 2 <= it.size <= 12
 
 test "a sound wall that's measured on time is never flagged, whatever the gauge's noise" (
