@@ -12,9 +12,6 @@ The spots below have a minimum of 0.250, a margin of 0.050 and a 60-month interv
 3. **Should a reading that's allowed but implausible be refused or reported?** These pass in silence:
    - Millimeters under 10, such as 6.3, as a spot's first reading.
    - A future date, if it was added under a later `--today`. It counts as a visit already made.
-4. **Should level readings count as a rate of zero when a loss is judged?** After 0.500 in 2020 and
-   0.501 in 2026 there's no rate, so 0.455 in 2027 isn't suspicious. After 0.500 twice, it is. The
-   visit is brought forward either way.
 
 ## Rules that must always hold
 1. No visit is planned for after the day on which any credible rate, whether long-term, recent or a
@@ -55,8 +52,9 @@ The spots below have a minimum of 0.250, a margin of 0.050 and a 60-month interv
   marked ones, moves no date and raises no flag. Its reason names no other reading, so it isn't
   listed again when the marked ones change.
 - A loss below the thinnest reading is also suspicious if it's over twice what the long-term rate
-  foretold since the Measured date, plus 0.005 in. With no rate yet, it's suspicious if it's over a
-  tenth of the wall. It's believed until it's voided.
+  foretold since the Measured date, plus 0.005 in. With no rate yet, the rate is taken as zero if
+  that date is 180 days or more after the pipe's first reading, though none is shown. Otherwise the
+  loss is suspicious if it's over a tenth of the wall. It's believed until it's voided.
 - A command that changes the history lists the readings that have just become suspicious, or are
   now so for another reason. `status` lists those from the day of each spot's last reading, and
   `show` lists all since the pipe was laid. They don't affect the exit code.

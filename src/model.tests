@@ -193,10 +193,14 @@ fn model_is_sudden(pipe: [Reading], before: Reading, reading: Reading) -> Bool {
   loss = before.thousandths - reading.thousandths
   past_loss = first.thousandths - before.thousandths
   past_days = before.date.day_number() - first.date.day_number()
-  if past_days < 180 and past_loss <= 5 { return 10 * loss > before.thousandths }
   visit = pipe.last_where(
     one => one.date < reading.date and one.thousandths <= before.thousandths + 5
   ) else panic("the thinnest is one")
+  if past_days < 180 and past_loss <= 5 {
+    watched = visit.date.day_number() - first.date.day_number()
+    return if watched >= 180 { loss > 5 } else { 10 * loss > before.thousandths }
+  }
+
   days = reading.date.day_number() - visit.date.day_number()
   loss * past_days > 2 * past_loss * days + 5 * past_days
 }

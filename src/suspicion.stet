@@ -121,11 +121,15 @@ fn last_of_old_pipe(place: Spot) -> Reading? {
 }
 
 // A loss is sudden if, beyond the gauge's noise, it's over twice what the long-term rate foretold
-// since the last visit. With no rate to go by, it's sudden if it takes over a tenth of the wall.
+// since the last visit. With no rate, visits that span `credible_days` show that it's zero. Before
+// then, a loss is sudden if it takes over a tenth of the wall.
 fn is_sudden_loss(first: Reading, thinnest: Reading, last_visit: Date, reading: Reading) -> Bool {
   loss = thinnest.thousandths - reading.thousandths
-  rate = thinning.credible_rate(first.point(), thinnest.point())
-    else return loss * 10 > thinnest.thousandths
+  rate = thinning.credible_rate(first.point(), thinnest.point()) else {
+    is_established = last_visit.day_number() - first.date.day_number() >= thinning.credible_days
+    return if is_established { loss > gauge_noise } else { loss * 10 > thinnest.thousandths }
+  }
+
   days = reading.date.day_number() - last_visit.day_number()
   (loss - gauge_noise) * rate.days > 2 * rate.loss * days
 }

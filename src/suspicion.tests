@@ -73,6 +73,13 @@ test "with no rate, a loss is sudden beyond a tenth of the wall" {
   expect doubts([reading("2026-01-01", 500), reading("2027-01-01", 449)]) == [:sudden_loss]
 }
 
+test "the rate is only taken as zero after 180 days of visits" {
+  (first, thin) = (reading("2026-01-01", 500), reading("2027-01-01", 455))
+  expect doubts([first, reading("2026-06-30", 501), thin]) == [:sudden_loss]
+  expect doubts([first, reading("2026-06-29", 501), thin]) == []
+  expect doubts([first, reading("2026-06-30", 506), thin]) == [:thickening]
+}
+
 test "new pipe should be thicker than the old" {
   expect doubts([reading("2026-01-01", 400), new_pipe("2027-01-01", 406)]) == []
   expect doubts([reading("2026-01-01", 400), new_pipe("2027-01-01", 405)])
