@@ -679,6 +679,176 @@ test "a winter's readings uncover hidden losses, and clear the sound spots" with
   })
 }
 
+test "a winter's slips are refused or reported, and none passes in silence" with scenarios {
+  scenarios.run(main, autostart: false, () => {
+    write_file(
+      "spots.csv",
+      """
+        spot,minimum,margin,interval_months,opens,closes
+        bend,0.250,0.050,60,,
+        elbow,0.250,0.050,60,,
+        tee,0.250,0.050,60,,
+        valve,0.250,0.050,60,,
+        weld,0.250,0.050,60,,
+        """,
+    )
+
+    expect pipewall("spots h spots.csv") == CommandResult {
+      exit_code: 3,
+      stdout: """
+        Set the limits of 5 spots.
+
+        Needs attention now
+          bend   NEVER MEASURED  it has no readings
+          elbow  NEVER MEASURED  it has no readings
+          tee    NEVER MEASURED  it has no readings
+          valve  NEVER MEASURED  it has no readings
+          weld   NEVER MEASURED  it has no readings
+
+        No dates changed.
+
+        """,
+    }
+
+    write_file(
+      "past.csv",
+      """
+        spot,date,thickness
+        bend,1950-01-01,0.500
+        bend,2025-01-05,0.480
+        elbow,2020-01-05,0.500
+        elbow,2026-01-05,0.501
+        tee,2020-01-05,0.400
+        tee,2025-01-05,0.395
+        valve,2020-01-05,0.500
+        valve,2026-01-05,0.501
+        weld,2020-01-05,0.400
+        weld,2025-01-05,0.395
+        """,
+    )
+
+    expect pipewall("add h past.csv") == CommandResult {
+      stdout: """
+        Added 10 readings.
+
+        Changed dates
+          Spot   Was   Now         Moved  Why
+          bend   none  2030-01-05         longest interval
+          tee    none  2030-01-05         longest interval
+          weld   none  2030-01-05         longest interval
+          elbow  none  2031-01-05         longest interval
+          valve  none  2031-01-05         longest interval
+
+        """,
+    }
+
+    write_file(
+      "ditto.csv",
+      """
+        spot,date,thickness,notes
+        bend,2027-01-04,0.480,frost
+        elbow,2027-01-04,0.500,"
+        tee,2027-01-04,0.240,"
+        weld,2027-01-04,0.395,dry
+        """,
+    )
+
+    ditto = pipewall("add h ditto.csv")
+    expect ditto.exit_code == 1 and ditto.stdout == "" and ditto.stderr.contains("line 3")
+
+    write_file(
+      "year.csv",
+      """
+        spot,date,thickness
+        weld,2027-01-04,0.395
+        bend,1949-12-31,0.500
+        """,
+    )
+
+    year = pipewall("add h year.csv")
+    expect year.exit_code == 1 and year.stdout == "" and year.stderr.contains("1950-01-01")
+
+    write_file(
+      "winter.csv",
+      """
+        spot,date,thickness,replaced,notes
+        bend,2027-01-05,0.480,,"frost, wind, dark,
+        probe warmed"
+        elbow,2027-01-05,0.455,,
+        tee,2027-01-05,0.500,yes,
+        tee,2027-01-05,0.240,,
+        valve,2027-01-05,0.495,,"north, top, outer, by the flange, dry"
+        weld,2027-01-05,0.500,yes,
+        weld,2027-01-05,0.495,,
+        """,
+    )
+
+    expect pipewall("add h winter.csv") == CommandResult {
+      stdout: """
+        Added 7 readings.
+
+        Suspicious readings
+          tee    2027-01-05  0.240  unmarked on the day of a replacement, so it's taken to be of the old pipe
+          weld   2027-01-05  0.500  marked as new pipe, but hardly thicker than the old, at 0.495 in on 2027-01-05
+          elbow  2027-01-05  0.455  a sudden loss from 0.500 in on 2020-01-05, which is believed
+
+        Changed dates
+          Spot   Was         Now         Moved    Why
+          tee    2030-01-05  2028-01-05  EARLIER  new pipe; short history
+          weld   2030-01-05  2028-01-05  EARLIER  new pipe; short history
+          elbow  2031-01-05  2030-05-18  EARLIER  thinning has sped up to 46.0 mils/yr
+          bend   2030-01-05  2032-01-05  later    longest interval
+          valve  2031-01-05  2032-01-05  later    longest interval
+
+        """,
+    }
+
+    expect pipewall("show h tee") == CommandResult {
+      stdout: """
+        tee: minimum 0.250 in, margin 0.050 in, at least every 60 months, open all year.
+
+        Schedule (rates are in mils/yr)
+          Spot  Next visit  Deadline    Set by         Inches  Measured    Long-term  Recent
+          tee   2028-01-05  2028-01-05  short history  0.500   2027-01-05
+
+        Readings
+          2020-01-05  0.400  old pipe
+          2025-01-05  0.395  old pipe
+          2027-01-05  0.240  old pipe; suspicious: unmarked on the day of a replacement, so it's taken to be of the old pipe
+          2027-01-05  0.500  replaced
+
+        """,
+    }
+
+    write_file(
+      "marked.csv",
+      """
+        spot,date,thickness,replaced
+        tee,2027-01-05,0.240,yes
+        """,
+    )
+
+    expect pipewall("add h marked.csv") == CommandResult {
+      exit_code: 3,
+      stdout: """
+        Added 1 reading.
+
+        Needs attention now
+          tee  AT MINIMUM  0.240 in on 2027-01-05 is at or below the minimum of 0.250 in
+
+        Suspicious readings
+          tee  2027-01-05  0.240  marked as new pipe, but hardly thicker than the old, at 0.240 in on 2027-01-05
+          tee  2027-01-05  0.500  disagrees with 0.240 in on 2027-01-05, which is thinner and counts
+
+        Changed dates
+          Spot  Was         Now         Moved  Why
+          tee   2028-01-05  AT MINIMUM         0.240 in on 2027-01-05 is at or below the minimum of 0.250 in
+
+        """,
+    }
+  })
+}
+
 const readme: [u8] = embed "../README.md"
 const example = embed "../example/"
 
