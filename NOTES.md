@@ -1,17 +1,7 @@
 # Notes
 
 ## Open questions about the spec
-The spots below have a minimum of 0.250, a margin of 0.050 and a 60-month interval.
-1. **Should a fall of over 0.005 in count even if it took under 180 days?** 0.400 on 2026-10-05 and
-   0.340 on 2027-01-05 give a visit on 2027-03-07. With an old 0.345 from 2015 as well, they give
-   2032-01-05, and only the 0.400 is called suspicious. Counting it would let one iced reading bring
-   a visit forward.
-2. **Should level readings ever retire a rate that's within the gauge's noise?** 0.340 in 2014, 0.335
-   in 2015, 0.338 in 2020 and 0.337 on its due date in 2022 leave the spot OVERDUE, until it reads
-   0.335 or less. Retiring the rate would break rule 3.
-3. **Should a reading that's allowed but implausible be refused or reported?** These pass in silence:
-   - Millimeters under 10, such as 6.3, as a spot's first reading.
-   - A future date, if it was added under a later `--today`. It counts as a visit already made.
+None.
 
 ## Rules that must always hold
 1. No visit is planned for after the day on which any credible rate, whether long-term, recent or a

@@ -89,6 +89,24 @@ was of the new pipe, put that right by adding the reading again, marked.
 A spot needs attention if it's AT MINIMUM, INSIDE MARGIN, OVERDUE or NEVER MEASURED, or has NO ACCESS
 before its deadline. NOTES.md has the finer rules.
 
+## Limits
+
+The spots here have a minimum of 0.250, a margin of 0.050 and a 60-month interval.
+
+- **A fall above the thinnest reading needs 180 days,** or remeasuring an iced spot would raise a
+  false alarm. After 0.345 in 2015, readings of 0.400 on 2026-10-05 and 0.340 on 2027-01-05 give a
+  visit in 2032, and only the 0.400 is suspicious. If the old reading was wrong, void it, and the
+  visit moves to March 2027. If you can't tell, measure again 180 days after the thicker reading, or
+  shorten the spot's interval.
+- **Level readings retire no rate.** 0.340 in 2014 and 0.335 in 2015 leave a spot OVERDUE from 2022,
+  though it has read 0.338 and 0.337 since. A new reading of 0.335 or less gives a new rate. If the
+  low reading was the gauge's error, void it.
+- **Millimeters under 10 are taken as inches,** so 6.3 is accepted as a spot's first reading. Check
+  the Inches column of `status`. Void such a reading, and add it again in inches.
+- **A date that was added under a later `--today` is taken as given,** and counts as a visit already
+  made. Leave `--today` out when you add real readings, and try future ones on a copy of the history.
+  `show` lists a spot's dates. Void a wrong one, and add the reading again with the right date.
+
 ## What's proved, and what's only tested
 
 Proved of every plan (src/rules.stet has the rules that compare two plans):
