@@ -15,7 +15,13 @@ None.
 7. Once a new reading is no thicker than the thinnest, finding still less metal never gives a later
    deadline.
 8. In a file with one reading to a line, and commas only between columns, no stray quote loses a
-   reading. Each is added or already there, or the whole file is refused.
+   reading. Each is added or already there, or the whole file is refused. That holds with blank rows
+   among them too.
+9. Every spot is on exactly one trip, is listed as having none, or has its visit after `--until`. It
+   has none only if no trip has a usable day.
+10. No day from From to By is out of season or, for an unflagged spot, past its deadline.
+11. `add` accepts any crew's sheet as printed, whatever the spots' names.
+12. Neither a trip nor a blank row moves a date or clears a flag.
 
 ## Other rules
 - A thickness of 10 in or more is refused as being in the wrong unit. So are one that would need
@@ -24,8 +30,12 @@ None.
   that repeats it is refused.
 - Columns may come in any order and case. A file with two of a column that's read is refused.
 - A header that spans lines is also refused if one of its later lines has as many commas as its
-  first, and inches under `thickness` or `minimum`. Rule 8 needs that, since such a header can take a
-  row's cells as more columns, and so hold too few commas to be refused as README.md says.
+  first, and reads as a row. That means inches under `thickness` or `minimum`, or for `add` also a
+  known spot's blank row, or for `trips` just a date under `first`. Rule 8 needs that, since such a
+  header can take a row's cells as more columns, and so hold too few commas to be refused as
+  README.md says.
+- A blank row may say `no` under `replaced`. A reading elsewhere in the file keeps its spot out of
+  "Not measured" even if that reading was already stored, or is void.
 - A reading with the same spot, date, thickness and `replaced` mark as a stored one is skipped. If
   that one is void, it stays void.
 - Of one day's readings at a spot, the thinnest counts.
@@ -51,6 +61,9 @@ None.
 - A date is reported as changed when the visit or the flag changes, and not when only the deadline
   does, or when time passes. "Was" is what was set when the spot was last measured, even if that date
   has gone by. If that's unchanged, or is what "Now" says, it's the flag that the spot had today.
-- Spot names are case-sensitive. A spot can't be renamed or removed.
+- `--until` only decides which spots wait. A trip that runs past it, or starts after it, is used like
+  any other. A trip's dates may be of any year.
+- `recheck_over` is never over 9.999, since a thicker reading would be refused.
+- The names of spots and trips are case-sensitive. A spot can't be renamed or removed.
 - Only `spots` starts a new history.
 - `--today` sets the date to plan from. It doesn't hide stored readings that are dated after it.
