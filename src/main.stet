@@ -5,7 +5,7 @@ import system
 import time { Date }
 import zone
 import ./history { History }
-import ./report { Report }
+import ./report { Done, Report }
 import ./sheets
 import ./spot { Reading }
 import ./thickness
@@ -65,12 +65,12 @@ fn load(file: cli.File) -> History { decode(file, io.read(file.path())) }
 claim before report.after_change(_, was, now, _) { now.keeps_readings_of(was) }
 
 // Every command that saves goes through here. Other runs wait their turn, and if `change` fails,
-// nothing is saved. `change` returns the first line of the report.
+// nothing is saved.
 fn update<E>(
   file: cli.File,
   today: Date,
   may_create: Bool,
-  change: pure fn(edit History) -> Text fails E,
+  change: pure fn(edit History) -> Done fails E,
 ) -> Report {
   // The report flags the spots of the history that's saved.
   claim if succeeds {
@@ -88,8 +88,8 @@ fn update<E>(
     if saved is none and not may_create { fail io.error(file.path(), :missing) }
     was = if saved is some(bytes) { decode(file, bytes) } else { History.new() }
     var now = copy was
-    summary = change(edit now)
-    outcome = report.after_change(summary, was, now, today.day_number())
+    done = change(edit now)
+    outcome = report.after_change(done, was, now, today.day_number())
     now.encode().into_bytes()
   })
 
@@ -105,7 +105,7 @@ fn set_spots(file: cli.File, sheet: cli.File, today: Date) -> Report {
   text = io.read_text(sheet.path())
   update(file, today, true, (edit pipeline) => {
     listed = sheets.set_spots(edit pipeline, text) catch e { fail refusal(sheet, e) }
-    "Set the limits of {listed.with_noun("spot", "spots")}."
+    Done { summary: "Set the limits of {listed.with_noun("spot", "spots")}." }
   })
 }
 
@@ -119,7 +119,10 @@ fn add_readings(file: cli.File, sheet: cli.File, today: Date) -> Report {
       ", and skipped {added.repeated.with_commas()} already there"
     }
 
-    "Added {added.new.with_noun("reading", "readings")}{skipped}."
+    Done {
+      summary: "Added {added.new.with_noun("reading", "readings")}{skipped}.",
+      not_measured: added.not_measured,
+    }
   })
 }
 
@@ -147,11 +150,11 @@ fn run(command: Command, today: Date) -> Report {
     :show(file, name) => report.show(load(file), name, today.day_number())
     :void(file, name, date, inches, voiding) => update(file, today, false, (edit pipeline) => {
       pipeline.void(name, named_reading(date, inches, voiding.replaced), voiding.reason)
-      "Voided 1 reading."
+      Done { summary: "Voided 1 reading." }
     })
     :restore(file, name, date, inches, restoring) => update(file, today, false, (edit pipeline) => {
       pipeline.restore(name, named_reading(date, inches, restoring.replaced))
-      "Restored 1 reading."
+      Done { summary: "Restored 1 reading." }
     })
   }
 }

@@ -371,6 +371,31 @@ test "adding a file again changes nothing" with scenarios {
   })
 }
 
+test "blank rows change nothing, and their spots are listed once, by date" with scenarios {
+  with_history(() => {
+    expect pipewall("add h season.csv").exit_code == 0
+    saved = read_file("h")
+    write_file("blank.csv", "spot,date,thickness\nroad,,\ntundra,,\nroad,,\n")
+    expect pipewall("add h blank.csv") == CommandResult {
+      stdout: """
+        Added 0 readings.
+
+        No dates changed.
+
+        Not measured
+          tundra  2027-03-31
+          road    2031-01-01
+
+        """,
+    }
+
+    expect read_file("h") == saved
+
+    write_file("both.csv", "{earlier_csv}\nroad,,\ntundra,,\n")
+    expect pipewall("add h both.csv").stdout.ends_with("already there.\n\nNo dates changed.\n")
+  })
+}
+
 test "one bad row refuses the whole file" with scenarios {
   with_history(() => {
     saved = read_file("h")

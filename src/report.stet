@@ -217,7 +217,15 @@ fn changed_dates(was: History, all: [Entry], today: DayNumber) -> Text {
   section("Changed dates", [header] + rows)
 }
 
-pub fn after_change(summary: Str, was: History, now: History, today: DayNumber) -> Report {
+// Lists spots with their next visits or flags.
+fn action_rows(all: [Entry]) -> List<List<Text>> {
+  all.map(entry => [entry.name, wording.action_label(entry.plan.action)])
+}
+
+// What a command that changed the history has to say for itself.
+pub data Done { summary: Text, not_measured: Set<Text> = Set() }
+
+pub fn after_change(done: Done, was: History, now: History, today: DayNumber) -> Report {
   claim result.flags_exactly(now, today)
 
   all = entries(now, today)
@@ -226,10 +234,13 @@ pub fn after_change(summary: Str, was: History, now: History, today: DayNumber) 
     found.filter(one => not known.has(one))
   })
 
+  not_measured = action_rows(all.filter(entry => done.not_measured.has(entry.name)))
   Report {
-    summary,
+    summary: done.summary,
     flags: flags_of(all),
-    details: newly_suspicious + changed_dates(was, all, today),
+    details: newly_suspicious
+      + changed_dates(was, all, today)
+      + section("Not measured", not_measured),
   }
 }
 

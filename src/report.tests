@@ -6,7 +6,7 @@ import ./schedule { Limits }
 fn history_of(place: Spot) -> History { helpers.history_of([("A", place)]) }
 
 fn report_of(was: Spot, now: Spot, today: DayNumber) -> Text {
-  after_change("Done.", history_of(was), history_of(now), today).text()
+  after_change(Done { summary: "Done." }, history_of(was), history_of(now), today).text()
 }
 
 // Returns the rows under "Changed dates", without their header.

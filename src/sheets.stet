@@ -12,7 +12,8 @@ import ./thickness { Mils }
 // file's other rows by then, and mustn't be saved.
 pub data Refused { problems: List<Text> }
 
-pub data Added { new: Int = 0, repeated: Int = 0 }
+// `not_measured` names the spots that have only blank rows.
+pub data Added { new: Int = 0, repeated: Int = 0, not_measured: Set<Text> = Set() }
 
 data BadRow { why: Text }
 
@@ -48,11 +49,17 @@ pub fn add_readings(edit pipeline: History, text: Str, today: Date) -> Added {
     name = spot_name(row)
     reading = reading_in(row, today)
     if not pipeline.spots.has(name) { fail BadRow { why: "{UnknownSpot { name }}" } }
-    by_spot.get_or_insert(name, []).push(reading)
+    edit batch = by_spot.get_or_insert(name, [])
+    if reading is some(taken) { batch.push(taken) }
   })
 
   var added = Added {}
   for name, batch in by_spot {
+    if batch.is_empty() {
+      added.not_measured.add(name)
+      continue
+    }
+
     new = pipeline.add(name, batch) catch _ { panic("each row's spot is in the history") }
     added.new += new
     added.repeated += batch.size - new
@@ -170,18 +177,34 @@ fn month_day_in(row: Row, column: Str) -> MonthDay {
   MonthDay.read(cell(row, column)) else fail bad_cell(row, column, "a month and day, such as 12-01")
 }
 
-fn reading_in(row: Row, today: Date) -> Reading {
+fn is_unmeasured(row: Row) -> Bool {
+  cell(row, "date").is_empty() and cell(row, "thickness").is_empty()
+}
+
+// Returns none for the blank row of a spot that the crew didn't reach.
+fn reading_in(row: Row, today: Date) -> Reading? {
+  if is_unmeasured(row) {
+    if is_marked(row) {
+      fail bad_cell(row, "replaced", "no or blank in a row with no reading")
+    }
+
+    return none
+  }
+
   date = Date.parse(cell(row, "date")) else fail bad_cell(row, "date", "a date, such as 2027-01-31")
   if date < earliest_date {
     fail bad_cell(row, "date", "no earlier than {earliest_date}")
   }
 
   if date > today { fail bad_cell(row, "date", "no later than today, {today}") }
-  replaced = match cell(row, "replaced").lower_ascii() {
+  replaced = is_marked(row)
+  Reading { date, thousandths: mils_in(row, "thickness"), replaced }
+}
+
+fn is_marked(row: Row) -> Bool {
+  match cell(row, "replaced").lower_ascii() {
     "yes" => true
     "no" | "" => false
     else => fail bad_cell(row, "replaced", "yes, no or blank")
   }
-
-  Reading { date, thousandths: mils_in(row, "thickness"), replaced }
 }
