@@ -31,7 +31,7 @@ pub fn set_spots(edit pipeline: History, text: Str) -> Int {
 
   columns: [Str] = ["spot", "minimum", "margin", "interval_months", "opens", "closes"]
   var listed = Set<Text>()
-  each_row(text, columns, [], row => {
+  each_row(text, columns, [], has_inches, row => {
     name = spot_name(row)
     if listed.has(name) { fail BadRow { why: "{name} is listed twice" } }
     listed.add(name)
@@ -44,14 +44,21 @@ pub fn set_spots(edit pipeline: History, text: Str) -> Int {
 pub fn add_readings(edit pipeline: History, text: Str, today: Date) -> Added {
   claim pipeline.keeps_readings_of(old pipeline) and pipeline.keeps_voids_of(old pipeline)
 
+  columns: [Str] = ["spot", "date", "thickness"]
   var by_spot = Map<Text, List<Reading>>()
-  each_row(text, ["spot", "date", "thickness"], ["replaced"], row => {
-    name = spot_name(row)
-    reading = reading_in(row, today)
-    if not pipeline.spots.has(name) { fail BadRow { why: "{UnknownSpot { name }}" } }
-    edit batch = by_spot.get_or_insert(name, [])
-    if reading is some(taken) { batch.push(taken) }
-  })
+  each_row(
+    text,
+    columns,
+    ["replaced"],
+    line => is_reading_row(line, pipeline),
+    row => {
+      name = spot_name(row)
+      reading = reading_in(row, today)
+      if not pipeline.spots.has(name) { fail BadRow { why: "{UnknownSpot { name }}" } }
+      edit batch = by_spot.get_or_insert(name, [])
+      if reading is some(taken) { batch.push(taken) }
+    },
+  )
 
   var added = Added {}
   for name, batch in by_spot {
@@ -68,13 +75,20 @@ pub fn add_readings(edit pipeline: History, text: Str, today: Date) -> Added {
   added
 }
 
-fn each_row(text: Str, required: [Str], optional: [Str], handle: fn(Row) fails BadRow) {
+// `is_row` says whether a later line of the header looks like one of this file's rows.
+fn each_row(
+  text: Str,
+  required: [Str],
+  optional: [Str],
+  is_row: fn(Row) -> Bool,
+  handle: fn(Row) fails BadRow,
+) {
   var problems = List<Text>()
   {
     // `csv.named_reader` would refuse two columns of the same name, even if both are ignored.
     var reader = csv.reader(text, ',')
     header = if reader.next() { reader.row.map(heading) } else { [] }
-    if may_hide_a_row(reader.row, header.size) or runs_into_a_row(reader.row) {
+    if may_hide_a_row(reader.row, header.size) or runs_into_a_row(reader.row, is_row) {
       fail Refused { problems: ["line {reader.line}: {stray_quote}"] }
     }
 
@@ -111,14 +125,19 @@ fn may_hide_a_row(cells: [Text], columns: Int) -> Bool {
 
 // A header that swallows a row can take its cells as more columns, and then the commas aren't in
 // any cell. So this reads its lines without quotes, and looks for a row under the first of them.
-fn runs_into_a_row(header: [Text]) -> Bool {
+fn runs_into_a_row(header: [Text], is_row: fn(Row) -> Bool) -> Bool {
   unquoted = header.join(",").replace("\"", "")
-  lines = unquoted.split_in(line_breaks).map(line => line.split(',').map(heading))
-  lines[1..].any(cells => {
-    if cells.size != lines[0].size { return false }
-    row = Row { header: lines[0], cells }
-    ["thickness", "minimum"].any(column => thickness.parse_inches(cell(row, column)) is not none)
-  })
+  lines = unquoted.split_in(line_breaks).map(line => line.split(',').map(text => "{text}"))
+  first = lines[0].map(heading)
+  lines[1..].any(cells => cells.size == first.size and is_row(Row { header: first, cells }))
+}
+
+fn has_inches(row: Row) -> Bool {
+  ["thickness", "minimum"].any(column => thickness.parse_inches(cell(row, column)) is not none)
+}
+
+fn is_reading_row(row: Row, pipeline: History) -> Bool {
+  has_inches(row) or (is_unmeasured(row) and pipeline.spots.has(cell(row, "spot")))
 }
 
 fn heading(text: Str) -> Text { unicode.trim(text).lower_ascii() }

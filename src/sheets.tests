@@ -248,8 +248,23 @@ test "a header that swallows a row is refused, even if it takes the row's cells 
   expect readings_from(text) fails Refused { problems: ["line 1: {stray_quote}"] }
 }
 
+test "a header that swallows a blank row is refused, since a later row could then hide a reading" {
+  text = """
+    spot,date,thickness,"notes
+    A",,,
+    A,2026-01-01,0.375,"
+    A",2026-01-02,0.240,
+    """
+  expect readings_from(text) fails Refused { problems: ["line 1: {stray_quote}"] }
+}
+
 test "a heading may span lines" {
-  others = each("\"notes,\nif any\",a,b,c", "\"notes\n(free text)\",a,b,c", "\"probe\n2\",a,b,c")
+  others = each(
+    "\"notes,\nif any\",a,b,c",
+    "\"notes\n(free text)\",a,b,c",
+    "\"probe\n2\",a,b,c",
+    "\"notes\n(free text)\",,,",
+  )
   expect readings_from("spot,date,thickness,{others}\nA,2026-01-01,0.375,,,,\n")
     == [reading("2026-01-01", 375)]
 }
@@ -298,6 +313,22 @@ test "no stray quote loses a reading" (sheet: Sheet, more: (u8, u8)?) {
   text = sheet.text("spot,date,thickness", at => "A,2026-01-01,0.{300 + at}")
   written = List.filled_by(sheet.more_rows + 1, at => reading("2026-01-01", 300 + at))
   if sheet.ending != :cr { expect readings_from(text) == written }
+  with_stray_quotes(text, more, typed => {
+    read = readings_from(typed) catch Refused(_) { return }
+    expect (typed, read) == (typed, written)
+  })
+}
+
+test "no stray quote loses a reading among blank rows" (sheet: Sheet, blank: Few, more: (u8, u8)?) {
+  text = sheet.text("spot,date,thickness", at => if at == blank {
+    "A,,"
+  } else {
+    "A,2026-01-01,0.{300 + at}"
+  })
+
+  written = List
+    .filled_by(sheet.more_rows + 1, at => reading("2026-01-01", 300 + at))
+    .filter(one => one.thousandths != 300 + blank)
   with_stray_quotes(text, more, typed => {
     read = readings_from(typed) catch Refused(_) { return }
     expect (typed, read) == (typed, written)
