@@ -1,6 +1,7 @@
 // Compares plans with a slow model that's written from README.md, and tries them for harm.
 import time { Date }
 import ./helpers { between, day, roadside, spot_with }
+import ./itinerary { Assignment, Slot, Trip }
 import ./schedule { Action, Limits }
 import ./spot { Reading, Spot }
 import ./suspicion { Suspicion }
@@ -181,6 +182,70 @@ pub fn model_action(place: Spot, access: Access, today: Int) -> Action {
   }
 
   action
+}
+
+// These make trips that are over, that tie, and that span a closed season.
+pub table Start  | days: Int {
+  long_ago       | -400
+  lately         | -19
+  at_once        | 0
+  soon           | 10
+  in_half_a_year | 180
+  next_year      | 366
+}
+
+pub table Length | days: Int {
+  one_day        | 1
+  ten_days       | 10
+  twenty_days    | 20
+  leap_year      | 366
+}
+
+pub type Outings = List<(Start, Length)> where it.size <= 5
+
+// The trips are in no order, and their names run backward.
+pub fn trips_from(outings: Outings, base: Int) -> List<Trip> {
+  List.filled_by(outings.size, at => {
+    (start, length) = outings[at]
+    first = base + start.days
+    Trip { name: "T{9 - at}", first, last: first + length.days - 1 }
+  })
+}
+
+// Lists every usable day of every trip, and picks from those.
+pub fn model_assignment(
+  place: Spot,
+  access: Access,
+  trips: [Trip],
+  today: Int,
+  until: Int,
+) -> Assignment {
+  action = model_action(place, access, today)
+  if action is :visit(visit) and visit > until { return :waits }
+
+  is_flagged = action is :attend(_)
+  due = if is_flagged {
+    Int.max_value()
+  } else {
+    model_deadline(place.limits, model_readings(place))
+  }
+
+  live = model_live(place)
+  usable = trips.map(
+    trip => on(trip.first)
+      .through(on(trip.last))
+      .filter(date => model_is_open(access, date) and live.all(one => one.date < date))
+      .map(date => Int(date.day_number()))
+      .filter(at => today <= at <= due)
+  )
+
+  all_days = usable.flat_map(days => copy days)
+  chosen = (if is_flagged { all_days.min() } else { all_days.max() }) else return :no_trip
+  trip = usable.find_where(days => days.has(chosen)) else panic("it's one of theirs")
+  days = usable[trip]
+  from = days.last_where(at => at <= chosen and not days.has(at - 1)) else panic("a run starts")
+  by = days.first_where(at => at >= chosen and not days.has(at + 1)) else panic("a run ends")
+  :on_trip(Slot { trip, from, by })
 }
 
 // Returns the thinnest, and the last of any that tie.

@@ -65,6 +65,22 @@ pub fn Season.is_open(self, day: DayNumber) -> Bool {
   }
 }
 
+// Returns the first day from `first` to `last` on which the spot can be reached.
+pub fn Season.first_open_day(self, first: DayNumber, last: DayNumber) -> DayNumber? {
+  claim match result {
+    some(found) => first <= found <= last
+      and @is_open(found)
+      and every day in first..found { not @is_open(day) }
+    none => every day in first..last + 1 { not @is_open(day) }
+  }
+
+  for day in first..last + 1 {
+    if @is_open(day) { return day }
+  }
+
+  none
+}
+
 // Returns the last day from `first` to `last` on which the spot can be reached.
 pub fn Season.last_open_day(self, first: DayNumber, last: DayNumber) -> DayNumber? {
   claim match result {
