@@ -1,8 +1,9 @@
-// Reads the engineers' CSV files into a history.
+// Reads the engineers' CSV files of spots, readings and trips.
 import csv
 import time { Date }
 import unicode
 import ./history { History, UnknownSpot }
+import ./itinerary { Trip }
 import ./schedule { Limits, Months }
 import ./season { MonthDay, Season, all_year }
 import ./spot { Reading }
@@ -22,6 +23,8 @@ data Row { header: [Text], cells: [Text] } where cells.size == header.size
 // An earlier date is taken for a mistyped year. A saved history may still have one.
 const earliest_date = Date { year: 1950, month: 1, day: 1 }
 
+const max_trip_days = 366
+
 const line_breaks = ascii_set("\r\n")
 const stray_quote = "a row spans lines and may have swallowed another, so look for a stray quote"
 
@@ -32,7 +35,7 @@ pub fn set_spots(edit pipeline: History, text: Str) -> Int {
   columns: [Str] = ["spot", "minimum", "margin", "interval_months", "opens", "closes"]
   var listed = Set<Text>()
   each_row(text, columns, [], has_inches, row => {
-    name = spot_name(row)
+    name = name_in(row, "spot")
     if listed.has(name) { fail BadRow { why: "{name} is listed twice" } }
     listed.add(name)
     pipeline.set_limits(name, limits_in(row))
@@ -52,7 +55,7 @@ pub fn add_readings(edit pipeline: History, text: Str, today: Date) -> Added {
     ["replaced"],
     line => is_reading_row(line, pipeline),
     row => {
-      name = spot_name(row)
+      name = name_in(row, "spot")
       reading = reading_in(row, today)
       if not pipeline.spots.has(name) { fail BadRow { why: "{UnknownSpot { name }}" } }
       edit batch = by_spot.get_or_insert(name, [])
@@ -73,6 +76,24 @@ pub fn add_readings(edit pipeline: History, text: Str, today: Date) -> Added {
   }
 
   added
+}
+
+// Returns the trips by their first days, and then by name.
+pub fn read_trips(text: Str) -> List<Trip> {
+  claim if succeeds {
+    every at in 1..result.size {
+      (result[at - 1].first, result[at - 1].name) <= (result[at].first, result[at].name)
+    }
+  }
+
+  var listed = Set<Text>(), trips = List<Trip>()
+  each_row(text, ["trip", "first", "last"], [], is_trip_row, row => {
+    name = name_in(row, "trip")
+    if not listed.add(name) { fail BadRow { why: "{name} is listed twice" } }
+    trips.push(trip_in(row, name))
+  })
+
+  trips.sorted_by(trip => (trip.first, trip.name))
 }
 
 // `is_row` says whether a later line of the header looks like one of this file's rows.
@@ -140,6 +161,8 @@ fn is_reading_row(row: Row, pipeline: History) -> Bool {
   has_inches(row) or (is_unmeasured(row) and pipeline.spots.has(cell(row, "spot")))
 }
 
+fn is_trip_row(row: Row) -> Bool { Date.parse(cell(row, "first")) is not none }
+
 fn heading(text: Str) -> Text { unicode.trim(text).lower_ascii() }
 
 fn check_header(header: [Text], required: [Str], optional: [Str]) {
@@ -164,10 +187,10 @@ fn bad_cell(row: Row, column: Str, expected: Str) -> BadRow {
   BadRow { why: "{column} is \"{cell(row, column)}\", but must be {expected}" }
 }
 
-fn spot_name(row: Row) -> Text {
-  name = cell(row, "spot")
+fn name_in(row: Row, column: Str) -> Text {
+  name = cell(row, column)
   if name.is_empty() or name.chars.any(char => char.is_unsafe_to_print() or char is '\n' | '\t') {
-    fail bad_cell(row, "spot", "a name, on one line")
+    fail bad_cell(row, column, "a name, on one line")
   }
 
   name
@@ -175,6 +198,10 @@ fn spot_name(row: Row) -> Text {
 
 fn mils_in(row: Row, column: Str) -> Mils {
   thickness.parse_inches(cell(row, column)) else fail bad_cell(row, column, thickness.expected)
+}
+
+fn date_in(row: Row, column: Str) -> Date {
+  Date.parse(cell(row, column)) else fail bad_cell(row, column, "a date, such as 2027-01-31")
 }
 
 fn limits_in(row: Row) -> Limits {
@@ -196,6 +223,20 @@ fn month_day_in(row: Row, column: Str) -> MonthDay {
   MonthDay.read(cell(row, column)) else fail bad_cell(row, column, "a month and day, such as 12-01")
 }
 
+fn trip_in(row: Row, name: Str) -> Trip {
+  (first, last) = (date_in(row, "first"), date_in(row, "last"))
+  if last < first {
+    fail bad_cell(row, "last", "no earlier than the first day, {first}")
+  }
+
+  days = time.days_between(first, last) + 1
+  if days > max_trip_days {
+    fail BadRow { why: "{name} lasts {days.with_commas()} days, but the most is {max_trip_days}" }
+  }
+
+  Trip { name, first: first.day_number(), last: last.day_number() }
+}
+
 fn is_unmeasured(row: Row) -> Bool {
   cell(row, "date").is_empty() and cell(row, "thickness").is_empty()
 }
@@ -210,7 +251,7 @@ fn reading_in(row: Row, today: Date) -> Reading? {
     return none
   }
 
-  date = Date.parse(cell(row, "date")) else fail bad_cell(row, "date", "a date, such as 2027-01-31")
+  date = date_in(row, "date")
   if date < earliest_date {
     fail bad_cell(row, "date", "no earlier than {earliest_date}")
   }
