@@ -20,6 +20,10 @@ pub fn between(opens: Str, closes: Str) -> Season {
   }
 }
 
+pub fn open(opens: Str, closes: Str) -> Limits {
+  Limits { ..roadside, season: between(opens, closes) }
+}
+
 pub fn reading(on: Str, thousandths: Mils) -> Reading { Reading { date: date(on), thousandths } }
 
 pub fn new_pipe(on: Str, thousandths: Mils) -> Reading {

@@ -1,4 +1,4 @@
-import ./helpers { between, day, reading, roadside, spot_with }
+import ./helpers { day, open, reading, roadside, spot_with }
 import ./model { Case, Outings, build, model_assignment, trips_from }
 import ./schedule { Limits }
 
@@ -16,8 +16,6 @@ fn assigned(
 ) -> Assignment {
   assign(place, place.plan(day(today)), trips, day(today), day(until))
 }
-
-fn open(opens: Str, closes: Str) -> Limits { Limits { ..roadside, season: between(opens, closes) } }
 
 // Its deadline is 2028-02-03.
 fn sound(limits: Limits = roadside) -> Spot {

@@ -23,6 +23,7 @@ type Command =
   | show(history: cli.File, spot: Text)  // list one spot's limits and readings
   | void(history: cli.File, spot: Text, date: Date, inches: Text, Voiding)  // set a reading aside
   | restore(history: cli.File, spot: Text, date: Date, inches: Text, Restoring)  // undo a void
+  | trips(history: cli.File, csv: cli.File, Planning)  // put each spot on a crew's trip
 
 data Voiding {
   reason: Reason,  // why it's a mistake
@@ -33,11 +34,16 @@ data Restoring {
   replaced: Bool,  // the reading is marked as new pipe
 }
 
+data Planning {
+  until: Date,  // the CSV lists every trip up to this date, and later visits wait
+}
+
 type Reason = Text where not it.is_blank(), "can't be blank"
 
 Options is cli.Cli { today as "--today DATE", command as "COMMAND" }
 Voiding is cli.Cli { reason as "--reason TEXT" }
 Restoring is cli.Cli
+Planning is cli.Cli { until as "--until DATE" }
 
 // Each line is a message for the user.
 data Failure { lines: List<Text> }
@@ -126,6 +132,20 @@ fn add_readings(file: cli.File, sheet: cli.File, today: Date) -> Report {
   })
 }
 
+fn plan_trips(file: cli.File, sheet: cli.File, planning: Planning, today: Date) -> Report {
+  if planning.until < today {
+    fail Failure {
+      lines: ["--until is {planning.until}, but must be no earlier than today, {today}"],
+    }
+  }
+
+  trips = sheets.read_trips(io.read_text(sheet.path())) catch sheets.Refused(e) {
+    fail refusal(sheet, e)
+  }
+
+  report.trip_plan(load(file), trips, today.day_number(), planning.until.day_number())
+}
+
 fn named_reading(date: Date, inches: Str, replaced: Bool) -> Reading {
   thousandths = thickness.parse_inches(inches)
     else fail Failure { lines: ["the thickness must be {thickness.expected}"] }
@@ -137,11 +157,25 @@ fn run(command: Command, today: Date) -> Report {
   spec day = today.day_number()
   claim if succeeds {
     match command {
-      :status(_) => last load returned pipeline and result.flags_exactly(pipeline, day)
+      :status(_) | :trips(_, _, _) =>
+        last load returned pipeline and result.flags_exactly(pipeline, day)
       :show(_, name) => last load returned pipeline and result.flags_one(pipeline, name, day)
       else => last History.encode(saved) returned _ and result.flags_exactly(saved, day)
     }
   }
+
+  // Only `trips` finds a trip lacking, and it changes no history.
+  claim if succeeds {
+    if command is :trips(_, _, planning) {
+      last load returned pipeline
+        and last sheets.read_trips returned trips
+        and result.lacks_trip_exactly(pipeline, trips, day, planning.until.day_number())
+    } else {
+      not result.lacks_trip
+    }
+  }
+
+  claim if command is :trips(_, _, _) { update never called }
 
   match command {
     :spots(file, sheet) => set_spots(file, sheet, today)
@@ -156,6 +190,7 @@ fn run(command: Command, today: Date) -> Report {
       pipeline.restore(name, named_reading(date, inches, restoring.replaced))
       Done { summary: "Restored 1 reading." }
     })
+    :trips(file, sheet, planning) => plan_trips(file, sheet, planning, today)
   }
 }
 
@@ -165,11 +200,12 @@ fn complain(lines: [Text]) -> u8 {
 }
 
 fn main() -> u8 {
-  // Once a command has worked, it prints its report, and exits with 3 just if that flags a spot.
+  // Once a command has worked, it prints its report, and exits with 3 just if that flags a spot
+  // or finds one with no trip.
   claim every run(_, _) returned outcome {
     if io.with_stdout returned _ {
       io.printed() == outcome.text().bytes
-        and result == if outcome.flags.is_empty() { 0 } else { 3 }
+        and result == if outcome.flags.is_empty() and not outcome.lacks_trip { 0 } else { 3 }
     } else {
       result == 1
     }
@@ -191,5 +227,5 @@ fn main() -> u8 {
     return complain(["the command was carried out, but its report was cut short: {e}"])
   }
 
-  if outcome.flags.is_empty() { 0 } else { exit_needs_attention }
+  if outcome.flags.is_empty() and not outcome.lacks_trip { 0 } else { exit_needs_attention }
 }

@@ -2,7 +2,7 @@
 import server/scenarios {
   CommandResult, check_all_or_nothing, check_concurrent, read_file, run_command, write_file,
 }
-import ./helpers { day, history_of, rows_under }
+import ./helpers { day, history_of, open, reading, rows_under, spot_with }
 import ./model { Case, build, model_action }
 import ./spot { Spot }
 
@@ -871,6 +871,168 @@ test "a winter's slips are refused or reported, and none passes in silence" with
 
         """,
     }
+  })
+}
+
+const trips_csv = """
+  trip,first,last
+  july,2027-07-05,2027-07-30
+  feb,2027-02-01,2027-02-20
+  freeze-up,2027-11-20,2027-12-10
+  past,2026-12-01,2026-12-20
+  """
+
+const plan_trips_to_june = "trips h trips.csv --until 2028-06-30"
+
+// Runs a test on a machine that has trips.csv, and a history, h, with a spot of every kind.
+fn with_trips(scene: fn()) {
+  pipeline = history_of([
+    ("bend", spot_with([reading("2021-07-01", 340), reading("2026-12-18", 298)])),
+    ("elbow, north", spot_with([reading("2017-02-10", 480), reading("2022-02-10", 475)])),
+    (
+      "ford",
+      spot_with([reading("2016-07-01", 500), reading("2022-04-01", 495)], open("06-01", "07-20")),
+    ),
+    ("inlet", spot_with([reading("2018-06-30", 500), reading("2023-06-30", 495)])),
+    ("marsh", spot_with([], open("08-01", "09-15"))),
+    ("outlet", spot_with([])),
+    (
+      "river",
+      spot_with([reading("2018-02-03", 500), reading("2023-02-03", 492)], open("12-01", "03-31")),
+    ),
+    (
+      "tee",
+      spot_with([
+        reading("2016-01-01", 360),
+        reading("2025-06-01", 350),
+        reading("2026-06-01", 320),
+      ]),
+    ),
+    (
+      "tundra",
+      spot_with(
+        [reading("2021-01-05", 360), reading("2026-01-05", 350), reading("2027-01-05", 320)],
+        open("12-01", "03-31"),
+      ),
+    ),
+    ("valve", spot_with([reading("2017-07-05", 500), reading("2022-07-05", 495)])),
+    ("weld", spot_with([reading("2018-07-01", 500), reading("2023-07-01", 495)])),
+  ])
+
+  scenarios.run(main, autostart: false, () => {
+    write_file("h", pipeline.encode())
+    write_file("trips.csv", trips_csv)
+    scene()
+  })
+}
+
+test "each spot goes on a trip, has none or waits, and the history is left alone" with scenarios {
+  with_trips(() => {
+    saved = read_file("h")
+    expect pipewall(plan_trips_to_june) == CommandResult {
+      exit_code: 3,
+      stdout: """
+        11 spots, as of 2027-01-07: 8 on trips, 2 with no trip, 1 due after 2028-06-30.
+
+        Needs attention now
+          bend    INSIDE MARGIN   0.298 in on 2026-12-18 is within 0.050 in of the minimum of 0.250 in
+          ford    NO ACCESS       due by 2027-04-01 (longest interval), and its season (06-01 to 07-20) has no day left before then
+          marsh   NEVER MEASURED  it has no readings
+          outlet  NEVER MEASURED  it has no readings
+
+        No trip fits
+          marsh  NEVER MEASURED
+          tee    2027-01-30
+
+        past, 2026-12-01 to 2026-12-20: 0 spots
+
+        feb, 2027-02-01 to 2027-02-20: 4 spots
+          Spot          From        By          Next visit
+          bend          2027-02-01  2027-02-20  INSIDE MARGIN
+          outlet        2027-02-01  2027-02-20  NEVER MEASURED
+          elbow, north  2027-02-01  2027-02-10  2027-02-10
+          tundra        2027-02-01  2027-02-20  2027-03-31
+
+        july, 2027-07-05 to 2027-07-30: 2 spots
+          Spot   From        By          Next visit
+          ford   2027-07-05  2027-07-20  NO ACCESS
+          valve  2027-07-05  2027-07-05  2027-07-05
+
+        freeze-up, 2027-11-20 to 2027-12-10: 2 spots
+          Spot   From        By          Next visit
+          river  2027-12-01  2027-12-10  2028-02-03
+          inlet  2027-11-20  2027-12-10  2028-06-30
+
+        """,
+    }
+
+    expect read_file("h") == saved
+  })
+}
+
+test "a tie goes to the trip that starts first, and having no trip needs attention" with scenarios {
+  with_trips(() => {
+    river =
+      spot_with([reading("2018-02-03", 500), reading("2023-02-03", 492)], open("12-01", "03-31"))
+    write_file("h", history_of([("river", river)]).encode())
+    write_file(
+      "trips.csv",
+      "Last,crew,TRIP,first\n2027-12-05,B,airlift,2027-12-03\n2027-12-05,A,contract,2026-12-05\n",
+    )
+    expect pipewall(plan_trips_to_june) == CommandResult {
+      stdout: """
+        1 spot, as of 2027-01-07: 1 on trips, 0 with no trip, 0 due after 2028-06-30.
+
+        contract, 2026-12-05 to 2027-12-05: 1 spot
+          Spot   From        By          Next visit
+          river  2027-12-01  2027-12-05  2028-02-03
+
+        airlift, 2027-12-03 to 2027-12-05: 0 spots
+
+        """,
+    }
+
+    expect pipewall(plan_trips_to_june, "2027-12-06") == CommandResult {
+      exit_code: 3,
+      stdout: """
+        1 spot, as of 2027-12-06: 0 on trips, 1 with no trip, 0 due after 2028-06-30.
+
+        No trip fits
+          river  2028-02-03
+
+        contract, 2026-12-05 to 2027-12-05: 0 spots
+
+        airlift, 2027-12-03 to 2027-12-05: 0 spots
+
+        """,
+    }
+  })
+}
+
+test "a plan of trips needs a sound list, a history and a last date that hasn't gone by"
+    with scenarios {
+  with_trips(() => {
+    write_file(
+      "typo.csv",
+      "trip,first,last\njuly,2027-07-05,2027-07-30\nfeb,2027-02-01,2028-02-02\n",
+    )
+    expect pipewall("trips h typo.csv --until 2028-06-30") == CommandResult {
+      exit_code: 1,
+      stderr: "pipewall: typo.csv: line 3: feb lasts 367 days, but the most is 366\n"
+        + "pipewall: the history wasn't changed\n",
+    }
+
+    expect pipewall("trips h trips.csv --until 2027-01-06") == CommandResult {
+      exit_code: 1,
+      stderr: "pipewall: --until is 2027-01-06, but must be no earlier than today, 2027-01-07\n",
+    }
+
+    expect pipewall("trips h trips.csv --until 2027-01-07").stdout.starts_with(
+      "11 spots, as of 2027-01-07: 3 on trips, 1 with no trip, 7 due after 2027-01-07.\n"
+    )
+    expect pipewall("trips h trips.csv").exit_code == 2
+    expect pipewall("trips typo trips.csv --until 2028-06-30")
+      == CommandResult { exit_code: 1, stderr: "pipewall: typo: no such file or folder\n" }
   })
 }
 

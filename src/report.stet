@@ -2,6 +2,7 @@
 import time { DayNumber }
 import unicode
 import ./history { History }
+import ./itinerary { Assignment, Slot, Trip }
 import ./schedule { Action, Alert }
 import ./spot { Plan, Spot }
 import ./suspicion { Suspicion }
@@ -11,7 +12,12 @@ import ./wording
 // A spot that needs attention.
 pub data Flag { name: Text, alert: Alert, why: Text }
 
-pub data Report { summary: Text, flags: List<Flag>, details: Text }
+pub data Report {
+  summary: Text,
+  flags: List<Flag>,
+  details: Text,
+  lacks_trip: Bool = false,  // Some spot needs a trip, and none fits.
+}
 
 // Says that the report has each spot that's flagged today, with its alert, and no others.
 pub spec fn Report.flags_exactly(self, pipeline: History, today: DayNumber) -> Bool {
@@ -32,6 +38,19 @@ pub spec fn Report.flags_one(self, pipeline: History, name: Str, today: DayNumbe
     :attend(alert) => @flags.size > 0
       and every flag in @flags { flag.name == name and flag.alert == alert }
     :visit(_) => @flags.size == 0
+  }
+}
+
+// Says that a trip is reported as lacking just if some spot has none.
+pub spec fn Report.lacks_trip_exactly(
+  self,
+  pipeline: History,
+  trips: [Trip],
+  today: DayNumber,
+  until: DayNumber,
+) -> Bool {
+  @lacks_trip == any _, place in pipeline.spots {
+    itinerary.assign(place, place.plan(today), trips, today, until) == :no_trip
   }
 }
 
@@ -217,10 +236,7 @@ fn changed_dates(was: History, all: [Entry], today: DayNumber) -> Text {
   section("Changed dates", [header] + rows)
 }
 
-// Lists spots with their next visits or flags.
-fn action_rows(all: [Entry]) -> List<List<Text>> {
-  all.map(entry => [entry.name, wording.action_label(entry.plan.action)])
-}
+fn action_row(entry: Entry) -> List<Text> { [entry.name, wording.action_label(entry.plan.action)] }
 
 // What a command that changed the history has to say for itself.
 pub data Done { summary: Text, not_measured: Set<Text> = Set() }
@@ -234,7 +250,7 @@ pub fn after_change(done: Done, was: History, now: History, today: DayNumber) ->
     found.filter(one => not known.has(one))
   })
 
-  not_measured = action_rows(all.filter(entry => done.not_measured.has(entry.name)))
+  not_measured = all.filter(entry => done.not_measured.has(entry.name)).map(action_row)
   Report {
     summary: done.summary,
     flags: flags_of(all),
@@ -271,4 +287,56 @@ pub fn show(pipeline: History, name: Str, today: DayNumber) -> Report {
   all = [Entry { name, place, plan: place.plan(today) }]
   details = schedule_section(all) + section("Readings", reading_rows(place))
   Report { summary, flags: flags_of(all), details }
+}
+
+data Assigned { entry: read Entry, assignment: Assignment }
+
+data Stop { entry: read Entry, slot: Slot }
+
+// Returns the spots that go on the trip at this position.
+fn stops_of(assigned: [Assigned], trip: Int) -> List<Stop> {
+  assigned.filter_map(one => match one.assignment {
+    :on_trip(slot) if slot.trip == trip => Stop { entry: one.entry, slot }
+    else => none
+  })
+}
+
+fn trip_section(trip: Trip, stops: [Stop]) -> Text {
+  title = "{trip.name}, {wording.date(trip.first)} to {wording.date(trip.last)}: "
+    + stops.size.with_noun("spot", "spots")
+  if stops.is_empty() { return "\n{title}\n" }
+
+  header: List<Text> = ["Spot", "From", "By", "Next visit"]
+  rows: List<List<Text>> = stops.map(stop => [
+    stop.entry.name,
+    wording.date(stop.slot.from),
+    wording.date(stop.slot.by),
+    wording.action_label(stop.entry.plan.action),
+  ])
+
+  section(title, [header] + rows)
+}
+
+// Puts each spot that's due by `until` on one of the trips, which are listed in the order given.
+pub fn trip_plan(pipeline: History, trips: [Trip], today: DayNumber, until: DayNumber) -> Report {
+  claim result.flags_exactly(pipeline, today)
+  claim result.lacks_trip_exactly(pipeline, trips, today, until)
+
+  all = entries(pipeline, today)
+  assigned = all.map(entry => Assigned {
+    entry,
+    assignment: itinerary.assign(entry.place, entry.plan, trips, today, until),
+  })
+
+  without_trip =
+    assigned.filter(one => one.assignment == :no_trip).map(one => action_row(one.entry))
+  on_trips = assigned.count(one => one.assignment is :on_trip(_))
+  waiting = assigned.count(one => one.assignment == :waits)
+  summary = "{all.size.with_noun("spot", "spots")}, as of {wording.date(today)}: "
+    + "{on_trips.with_commas()} on trips, {without_trip.size.with_commas()} with no trip, "
+    + "{waiting.with_commas()} due after {wording.date(until)}."
+
+  var details = section("No trip fits", without_trip)
+  for at, trip in trips { details.add(trip_section(trip, stops_of(assigned, at))) }
+  Report { summary, flags: flags_of(all), details, lacks_trip: not without_trip.is_empty() }
 }
