@@ -50,6 +50,7 @@ pub fn spot_with(readings: [Reading], limits: Limits = roadside) -> Spot {
 // Returns the rows under a report's title, each split into its cells that aren't blank.
 pub fn rows_under(title: Str, report: Str) -> List<List<Text>> {
   (_, some(rest)) = report.cut_text("\n{title}\n") else return []
+  if rest.starts_with("\n") { return [] }
   rest.cut_text("\n\n").0
     .lines()
     .map(line => line.split_text("  ").map(cell => "{cell.trim()}").filter(cell => cell != ""))

@@ -35,7 +35,8 @@ data Restoring {
 }
 
 data Planning {
-  until: Date,  // the CSV lists every trip up to this date, and later visits wait
+  until: Date,   // the CSV lists every trip up to this date, and later visits wait
+  sheet: Text?,  // print only this trip's spots, as CSV for its crew
 }
 
 type Reason = Text where not it.is_blank(), "can't be blank"
@@ -43,7 +44,7 @@ type Reason = Text where not it.is_blank(), "can't be blank"
 Options is cli.Cli { today as "--today DATE", command as "COMMAND" }
 Voiding is cli.Cli { reason as "--reason TEXT" }
 Restoring is cli.Cli
-Planning is cli.Cli { until as "--until DATE" }
+Planning is cli.Cli { until as "--until DATE", sheet as "--sheet TRIP" }
 
 // Each line is a message for the user.
 data Failure { lines: List<Text> }
@@ -143,7 +144,13 @@ fn plan_trips(file: cli.File, sheet: cli.File, planning: Planning, today: Date) 
     fail refusal(sheet, e)
   }
 
-  report.trip_plan(load(file), trips, today.day_number(), planning.until.day_number())
+  var sheet_for: Int? = none
+  if planning.sheet is some(name) {
+    sheet_for = trips.find_where(trip => trip.name == name)
+      else fail Failure { lines: ["there's no trip named {name} in {sheet.text()}"] }
+  }
+
+  report.trip_plan(load(file), trips, today.day_number(), planning.until.day_number(), sheet_for)
 }
 
 fn named_reading(date: Date, inches: Str, replaced: Bool) -> Reading {
@@ -164,14 +171,15 @@ fn run(command: Command, today: Date) -> Report {
     }
   }
 
-  // Only `trips` finds a trip lacking, and it changes no history.
+  // Only `trips` finds a trip lacking or prints a sheet, and it changes no history.
   claim if succeeds {
     if command is :trips(_, _, planning) {
       last load returned pipeline
         and last sheets.read_trips returned trips
         and result.lacks_trip_exactly(pipeline, trips, day, planning.until.day_number())
+        and (result.sheet is none) == (planning.sheet is none)
     } else {
-      not result.lacks_trip
+      not result.lacks_trip and result.sheet is none
     }
   }
 

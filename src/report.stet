@@ -7,6 +7,7 @@ import ./schedule { Action, Alert }
 import ./spot { Plan, Spot }
 import ./suspicion { Suspicion }
 import ./thickness { inches }
+import ./thinning
 import ./wording
 
 // A spot that needs attention.
@@ -17,6 +18,7 @@ pub data Report {
   flags: List<Flag>,
   details: Text,
   lacks_trip: Bool = false,  // Some spot needs a trip, and none fits.
+  sheet: Text? = none,       // A crew's sheet is printed in place of the rest.
 }
 
 // Says that the report has each spot that's flagged today, with its alert, and no others.
@@ -114,14 +116,20 @@ fn Flag.row(self) -> List<Text> {
   [@name, wording.action_label(:attend(@alert)), @why]
 }
 
-// Every report begins with the spots that need attention, whatever the command was about.
+// Every report but a crew's sheet begins with the spots that need attention, whatever the command
+// was about.
 pub fn Report.text(self) -> Text {
-  claim any section(title, rows) returned listing {
-    title == "Needs attention now"
-      and rows == @flags.map(flag => flag.row())
-      and result == "{@summary}\n{listing}{@details}"
+  claim if @sheet is some(sheet) {
+    result == sheet
+  } else {
+    any section(title, rows) returned listing {
+      title == "Needs attention now"
+        and rows == @flags.map(flag => flag.row())
+        and result == "{@summary}\n{listing}{@details}"
+    }
   }
 
+  if @sheet is some(sheet) { return sheet }
   "{@summary}\n{section("Needs attention now", @flags.map(flag => flag.row()))}{@details}"
 }
 
@@ -317,8 +325,37 @@ fn trip_section(trip: Trip, stops: [Stop]) -> Text {
   section(title, [header] + rows)
 }
 
+// The csv library would also quote a name that starts with a byte-order mark.
+fn csv_cell(name: Str) -> Text {
+  if name.has(',') or name.has('"') { "\"{name.replace("\"", "\"\"")}\"" } else { name }
+}
+
+// `add` reads this back, once the crew has filled in the three blank columns.
+fn crew_sheet(stops: [Stop]) -> Text {
+  var sheet = "spot,date,thickness,replaced,from,by,flag,thinnest,recheck_over\n"
+  for stop in stops {
+    plan = stop.entry.plan
+    flag = if plan.action is :attend(_) { wording.action_label(plan.action) } else { "" }
+    thinnest = plan.trend?.thinnest.mils
+    sheet.add("{csv_cell(stop.entry.name)},,,,")
+    sheet.add("{wording.date(stop.slot.from)},{wording.date(stop.slot.by)},{flag},")
+    sheet.add("{thinnest.map(mils => inches(mils)) else ""},")
+    sheet.add("{thinnest.map(mils => inches(thinning.thickest_level(mils))) else ""}\n")
+  }
+
+  sheet
+}
+
 // Puts each spot that's due by `until` on one of the trips, which are listed in the order given.
-pub fn trip_plan(pipeline: History, trips: [Trip], today: DayNumber, until: DayNumber) -> Report {
+// `sheet_for` is the position of a trip whose crew's sheet is wanted.
+pub fn trip_plan(
+  pipeline: History,
+  trips: [Trip],
+  today: DayNumber,
+  until: DayNumber,
+  sheet_for: Int?,
+) -> Report {
+  claim (result.sheet is none) == (sheet_for is none)
   claim result.flags_exactly(pipeline, today)
   claim result.lacks_trip_exactly(pipeline, trips, today, until)
 
@@ -338,5 +375,11 @@ pub fn trip_plan(pipeline: History, trips: [Trip], today: DayNumber, until: DayN
 
   var details = section("No trip fits", without_trip)
   for at, trip in trips { details.add(trip_section(trip, stops_of(assigned, at))) }
-  Report { summary, flags: flags_of(all), details, lacks_trip: not without_trip.is_empty() }
+  Report {
+    summary,
+    flags: flags_of(all),
+    details,
+    lacks_trip: not without_trip.is_empty(),
+    sheet: sheet_for.map(at => crew_sheet(stops_of(assigned, at))),
+  }
 }

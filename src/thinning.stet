@@ -33,6 +33,13 @@ pub data Trend {
 // A reading that's above the thinnest by no more than the gauge's noise is only level with it.
 pub fn is_thickening(thinnest: Mils, later: Mils) -> Bool { later > thinnest + gauge_noise }
 
+// Returns the thickest reading that would still count as a visit.
+pub fn thickest_level(thinnest: Mils) -> Mils {
+  claim every later: Mils { (later <= result) == not is_thickening(thinnest, later) }
+
+  min(thinnest + gauge_noise, 9_999)  // `add` refuses a reading that's thicker still.
+}
+
 pub fn Rate.is_faster_than(self, other: Rate) -> Bool { @loss * other.days > other.loss * @days }
 
 pub fn Rates.is_speeding_up(self) -> Bool { @recent.is_faster_than(@long_term) }
