@@ -22,6 +22,13 @@ pub spec fn is_usable(place: Spot, today: DayNumber, day: DayNumber) -> Bool {
     }
 }
 
+// Says that a spot doesn't wait, and that no trip has a usable day for it.
+pub spec fn lacks_trip(place: Spot, trips: [Trip], today: DayNumber, until: DayNumber) -> Bool {
+  not (place.plan(today).action is :visit(visit) and visit > until) and every trip in trips {
+    every day in trip.first..trip.last + 1 { not is_usable(place, today, day) }
+  }
+}
+
 // The days on which a spot may be measured. A flagged spot has no deadline to keep.
 data Window { season: Season, earliest: Int, deadline: DayNumber? }
 
@@ -29,15 +36,29 @@ fn Window.has(self, day: DayNumber) -> Bool {
   @earliest <= day <= (@deadline else day) and @season.is_open(day)
 }
 
+// Going back on the day of the last reading would show nothing new.
+fn earliest_day(place: Spot, today: DayNumber) -> Int {
+  claim result >= today
+  claim every reading in place.readings {
+    if not place.is_void(reading) { reading.date.day_number() < result }
+  }
+
+  claim result == today or any reading in place.readings {
+    not place.is_void(reading) and reading.date.day_number() == result - 1
+  }
+
+  last_read = place.counted().map(reading => reading.date.day_number()).max() else return today
+  max(today, last_read + 1)
+}
+
 fn window_of(place: Spot, plan: Plan, today: DayNumber) -> Window {
   proved require plan == place.plan(today)
 
   claim every day: DayNumber { result.has(day) == is_usable(place, today, day) }
 
-  last_read = place.counted().map(reading => reading.date.day_number()).max()
   Window {
     season: place.limits.season,
-    earliest: if last_read is some(day) { max(today, day + 1) } else { today },
+    earliest: earliest_day(place, today),
     deadline: if plan.action is :visit(_) { plan.deadline?.day } else { none },
   }
 }
@@ -59,6 +80,43 @@ fn Window.best_day(self, trip: Trip, is_flagged: Bool) -> DayNumber? {
   last = min(trip.last, @deadline else trip.last)
   if first > last { return none }
   if is_flagged { @season.first_open_day(first, last) } else { @season.last_open_day(first, last) }
+}
+
+// Returns the best day of any trip, after the position of the first trip that has it.
+fn Window.best_trip(self, trips: [Trip], is_flagged: Bool) -> (Int, DayNumber)? {
+  claim @is_best(result, trips, trips.size, is_flagged)
+
+  var best: (Int, DayNumber)? = none
+  for at, trip in trips {
+    invariant @is_best(best, trips, at, is_flagged)
+
+    day = @best_day(trip, is_flagged) else continue
+    if best is some((_, other)) and not is_better(day, other, is_flagged) { continue }
+    best = (at, day)
+  }
+
+  best
+}
+
+// Says that `best` is the choice among the trips before `end`.
+spec fn Window.is_best(
+  self,
+  best: (Int, DayNumber)?,
+  trips: [Trip],
+  end: Int,
+  is_flagged: Bool,
+) -> Bool {
+  (if best is some((at, day)) {
+    0 <= at < end and trips[at].first <= day <= trips[at].last and @has(day)
+  })
+    and every other in 0..end {
+      every day in trips[other].first..trips[other].last + 1 {
+        if @has(day) {
+          best is some((at, chosen))
+            and (is_better(chosen, day, is_flagged) or (chosen == day and at <= other))
+        }
+      }
+    }
 }
 
 // Returns the ends of the trip's unbroken run of usable days that includes `chosen`.
@@ -87,11 +145,7 @@ pub fn assign(
   proved require plan == place.plan(today)
 
   claim (result == :waits) == (plan.action is :visit(visit) and visit > until)
-  claim if result == :no_trip {
-    every trip in trips {
-      every day in trip.first..trip.last + 1 { not is_usable(place, today, day) }
-    }
-  }
+  claim (result == :no_trip) == lacks_trip(place, trips, today, until)
 
   // From and By are the ends of a run of usable days.
   claim if result is :on_trip(slot) {
@@ -123,14 +177,7 @@ pub fn assign(
 
   window = window_of(place, plan, today)
   is_flagged = plan.action is :attend(_)
-  var best: (Int, DayNumber)? = none
-  for at, trip in trips {
-    day = window.best_day(trip, is_flagged) else continue
-    if best is some((_, other)) and not is_better(day, other, is_flagged) { continue }
-    best = (at, day)
-  }
-
-  (trip, chosen) = best else return :no_trip
+  (trip, chosen) = window.best_trip(trips, is_flagged) else return :no_trip
   (from, by) = window.run_around(trips[trip], chosen)
   :on_trip(Slot { trip, from, by })
 }

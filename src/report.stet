@@ -51,9 +51,7 @@ pub spec fn Report.lacks_trip_exactly(
   today: DayNumber,
   until: DayNumber,
 ) -> Bool {
-  @lacks_trip == any _, place in pipeline.spots {
-    itinerary.assign(place, place.plan(today), trips, today, until) == :no_trip
-  }
+  @lacks_trip == any _, place in pipeline.spots { itinerary.lacks_trip(place, trips, today, until) }
 }
 
 data Entry { name: Str, place: read Spot, plan: Plan }
@@ -61,11 +59,15 @@ data Entry { name: Str, place: read Spot, plan: Plan }
 // Flagged spots come first, with the most urgent at the top, and then the rest by date.
 fn entries(pipeline: History, today: DayNumber) -> List<Entry> {
   claim every name, place in pipeline.spots {
-    any entry in result { entry.name == name and entry.plan == place.plan(today) }
+    any entry in result {
+      entry.name == name and entry.place == place and entry.plan == place.plan(today)
+    }
   }
 
   claim every entry in result {
-    pipeline.spots.get(entry.name) is some(place) and entry.plan == place.plan(today)
+    pipeline.spots.get(entry.name) is some(place)
+      and entry.place == place
+      and entry.plan == place.plan(today)
   }
 
   claim every entry in result { entry.plan == entry.place.plan(today) }
@@ -301,6 +303,18 @@ data Assigned { entry: read Entry, assignment: Assignment }
 
 data Stop { entry: read Entry, slot: Slot }
 
+fn assign_all(all: [Entry], trips: [Trip], today: DayNumber, until: DayNumber) -> List<Assigned> {
+  proved require every entry in all { entry.plan == entry.place.plan(today) }
+
+  claim result.any(one => one.assignment == :no_trip)
+    == any entry in all { itinerary.lacks_trip(entry.place, trips, today, until) }
+
+  all.map(entry => Assigned {
+    entry,
+    assignment: itinerary.assign(entry.place, entry.plan, trips, today, until),
+  })
+}
+
 // Returns the spots that go on the trip at this position.
 fn stops_of(assigned: [Assigned], trip: Int) -> List<Stop> {
   assigned.filter_map(one => match one.assignment {
@@ -360,11 +374,7 @@ pub fn trip_plan(
   claim result.lacks_trip_exactly(pipeline, trips, today, until)
 
   all = entries(pipeline, today)
-  assigned = all.map(entry => Assigned {
-    entry,
-    assignment: itinerary.assign(entry.place, entry.plan, trips, today, until),
-  })
-
+  assigned = assign_all(all, trips, today, until)
   without_trip =
     assigned.filter(one => one.assignment == :no_trip).map(one => action_row(one.entry))
   on_trips = assigned.count(one => one.assignment is :on_trip(_))

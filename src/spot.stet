@@ -206,6 +206,9 @@ pub fn Spot.plan(self, today: DayNumber) -> Plan {
 
   claim result.deadline == result.trend.map(trend => schedule.deadline(@limits, trend))
   claim if result.action is :visit(day) { result.deadline is some(last) and day <= last.day }
+  claim if result.action is :visit(day) and result.deadline is some(last) {
+    every later in day + 1..last.day + 1 { not @limits.season.is_open(later) }
+  }
 
   points = @points()
   trend = thinning.trend_of(points)
