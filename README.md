@@ -2,6 +2,7 @@
 
 Keeps a pipeline's wall thickness readings, and sets each spot's next inspection. It brings a visit
 forward when metal loss speeds up, and keeps it within the season in which the spot can be reached.
+It also puts each visit on a crew's trip, and prints the crew's sheet.
 
 ## Try it
 
@@ -27,7 +28,7 @@ The last command prints this:
       tundra-12     2031-01-05  2027-03-31     EARLIER  due by 2027-09-05 (thinning has sped up to 30.0 mils/yr), but its season closes on 03-31
       pump-4-inlet  2027-02-09  2027-12-15     later    new pipe; short history
 
-Without `--today`, it uses the local date. There are four more commands:
+Without `--today`, it uses the local date. Four more commands look at a history or correct it:
 
     tmp/pipewall status tmp/line.json
     tmp/pipewall show tmp/line.json river-crossing
@@ -38,12 +39,64 @@ Without `--today`, it uses the local date. There are four more commands:
 reading from counting, though it stays in the history, and `restore` undoes that. Add `--replaced` to
 name a reading that's marked as new pipe.
 
-The exit code is 0 if all is well, 3 if the command worked and a spot needs attention, 1 if it
-failed, and 2 for a wrong command line. `show` only looks at its own spot.
+The exit code is 0 if all is well, 3 if the command worked and a spot needs attention or has no trip,
+1 if it failed, and 2 for a wrong command line. `show` only looks at its own spot.
+
+## A trip, from plan to returned sheet
+
+List every trip up to some date, which can't be before today, and give that date as `--until`. This
+never changes the history.
+
+    tmp/pipewall trips tmp/line.json example/trips.csv --until 2027-12-31 --today 2027-01-07
+
+    4 spots, as of 2027-01-07: 3 on trips, 0 with no trip, 1 due after 2027-12-31.
+
+    Needs attention now
+      road-bend  INSIDE MARGIN  0.298 in on 2026-12-18 is within 0.050 in of the minimum of 0.250 in
+
+    feb, 2027-02-01 to 2027-02-20: 2 spots
+      Spot       From        By          Next visit
+      road-bend  2027-02-01  2027-02-20  INSIDE MARGIN
+      tundra-12  2027-02-01  2027-02-20  2027-03-31
+
+    july, 2027-07-05 to 2027-07-30: 0 spots
+
+    freeze-up, 2027-11-20 to 2027-12-20: 1 spot
+      Spot          From        By          Next visit
+      pump-4-inlet  2027-11-20  2027-12-15  2027-12-15
+
+**Only each spot's next visit is placed.** A spot may be due again before `--until`, so plan again
+whenever you add readings. `--sheet` prints one trip's spots as CSV, with the same exit code:
+
+    tmp/pipewall trips tmp/line.json example/trips.csv --until 2027-12-31 --sheet feb --today 2027-01-07
+
+    spot,date,thickness,replaced,from,by,flag,thinnest,recheck_over
+    road-bend,,,,2027-02-01,2027-02-20,INSIDE MARGIN,0.298,0.303
+    tundra-12,,,,2027-02-01,2027-02-20,,0.320,0.325
+
+The crew fills in `date`, `thickness` and `replaced`, on any day from `from` to `by`. `thinnest` is
+the Inches of `status`. A reading of the same pipe that's over `recheck_over` wouldn't count as a
+visit, so the crew should try again before leaving. Here they replace road-bend, and weather keeps
+them from tundra-12, whose row stays blank:
+
+    tmp/pipewall add tmp/line.json example/feb.csv --today 2027-02-05
+
+    Added 1 reading.
+
+    Changed dates
+      Spot       Was            Now         Moved  Why
+      road-bend  INSIDE MARGIN  2028-02-03         new pipe; short history
+
+    Not measured
+      tundra-12  2027-03-31
+
+"Not measured" lists the spots that have only blank rows in the file. They keep their dates and
+flags.
 
 ## The files
 
-Both are CSV with a header. Thicknesses are in inches, to a thousandth. Other columns are ignored.
+All three are CSV with a header. Thicknesses are in inches, to a thousandth. Other columns are
+ignored.
 
 Two stray quotes, such as ditto marks, would make one note of the rows between them. So a file is
 refused if a row, or the header, spans lines and its cells hold enough commas for another row: the
@@ -58,12 +111,17 @@ number of columns less one, or more. Give every line all its columns, or a row c
 
 | Readings | |
 |-|-|
-| `spot`, `date`, `thickness` | Dates are YYYY-MM-DD, from 1950-01-01 up to today. Rows may come in any order, or late. |
+| `spot`, `date`, `thickness` | Dates are YYYY-MM-DD, from 1950-01-01 up to today. Rows may come in any order, or late. A row whose date and thickness are both blank stores nothing, and can't be marked `replaced`. |
 | `replaced` | Optional. `yes` marks new pipe, which starts the spot afresh. Mark all of its first day's readings, since an unmarked one from that day is taken to be of the old pipe. Mark none after that day. |
 
 An unmarked reading from the day of the last replacement is listed as suspicious if it's over
 0.005 in thinner than that day's thinnest marked one, but it moves no date and raises no flag. If it
 was of the new pipe, put that right by adding the reading again, marked.
+
+| Trips | |
+|-|-|
+| `trip` | Its name, which no other trip has. |
+| `first`, `last` | Its first and last days, both included, and 366 days at most. Trips may overlap, be over already, or come in any order. |
 
 ## How a date is set
 
@@ -89,6 +147,18 @@ was of the new pipe, put that right by adding the reading again, marked.
 A spot needs attention if it's AT MINIMUM, INSIDE MARGIN, OVERDUE or NEVER MEASURED, or has NO ACCESS
 before its deadline. NOTES.md has the finer rules.
 
+## How a trip is chosen
+
+A trip's day is **usable** for a spot if it's in season, isn't before today, and is after the spot's
+last reading that isn't void. Unless the spot is flagged, it also isn't past the deadline.
+
+1. A spot whose next visit is after `--until` waits, and is only counted.
+2. A flagged spot goes on the trip with its earliest usable day, and any other on the trip with its
+   latest. Trips are ordered by first day, then name, and the first wins a tie.
+3. **From** and **By** are the ends of that trip's unbroken run of usable days that includes that
+   day.
+4. A spot with no usable day is listed under "No trip fits".
+
 ## Limits
 
 The spots here have a minimum of 0.250, a margin of 0.050 and a 60-month interval.
@@ -106,6 +176,8 @@ The spots here have a minimum of 0.250, a margin of 0.050 and a 60-month interva
 - **A date that was added under a later `--today` is taken as given,** and counts as a visit already
   made. Leave `--today` out when you add real readings, and try future ones on a copy of the history.
   `show` lists a spot's dates. Void a wrong one, and add the reading again with the right date.
+- **A sheet has the spots' names unaltered,** so that `add` knows them. A spreadsheet may take `=A1`
+  for a formula, or `007` for a number, and may rewrite the dates. Import the columns as text.
 
 ## What's proved, and what's only tested
 
@@ -129,10 +201,19 @@ Proved of every plan (src/rules.stet has the rules that compare two plans):
   wouldn't have given a later deadline. That's unless either reading is void.
 - Planning always ends, and never panics.
 
+Proved of each spot's trip:
+- A spot waits just if its visit is after `--until`. Otherwise it has no trip just if none has a
+  usable day, or else it's on the one that the rules above choose.
+- Every day from From to By is a usable day of that trip, and the run can't be made longer. So none
+  is out of season, and for an unflagged spot none is past its deadline or its visit.
+- Printing each spot under the right heading, the counts and the cells of a sheet are only tested.
+
 Proved of the commands, and where each proof stops:
 - The rows for "Needs attention now" are those of just the flagged spots, each with its flag, in the
-  history that was read or saved. If the report is printed, the exit code is 3 if there are any, and
-  otherwise 0. Laying the rows out as a table is only tested.
+  history that was read or saved. A crew's sheet is printed in their place. If the report is printed,
+  the exit code is 3 if there are any, or if `trips` finds a spot with no trip, and otherwise 0.
+  Laying the rows out as a table is only tested.
+- `trips` writes no file, so it moves no date and clears no flag.
 - A reading of the present pipe that isn't void is found suspicious if it's over 0.005 in thicker
   than another such from that day or earlier, and no other is said to be thicker. Sudden losses,
   thin new pipe, and which suspicious readings each report lists are only tested.
@@ -152,5 +233,8 @@ Also only tested, by examples, a slow model and simulated faults:
 - Which rate is shown as the recent one, what's said to set a deadline, and the reports' wording.
 - Reading the command line, the local date and CSV, with no thickness rounded and no row lost to a
   stray quote.
+- That `add` accepts a sheet as printed, whatever the spots' names, that a blank row stores nothing,
+  and which spots are listed as not measured.
 - That a file is added whole or not at all despite a crash, and that two runs can share a history.
 - That half a million readings can be handled, at however few spots. They take a second or two.
+- That 20,000 spots can be put on 50 trips. That takes about three seconds at worst.

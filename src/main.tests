@@ -1287,13 +1287,15 @@ test "README.md's example runs as shown" with scenarios {
       .lines()
       .filter_map(line => line.strip_prefix("    tmp/pipewall ").map(rest => "{rest}"))
       .map(command => command.replace("tmp/", "").replace("example/", ""))
-    expect commands.size == 7
+    expect commands.size == 10
     for command in commands {
       outcome = run_command(command)
       expect outcome.stderr == ""
+      shown = outcome.stdout.lines().map(line => if line == "" { "" } else { "    {line}" })
       if command.contains("winter.csv") {
-        shown = outcome.stdout.lines().map(line => if line == "" { "" } else { "    {line}" })
         expect readme.contains("prints this:\n\n{shown.join("\n")}\n\nWithout")
+      } else if command.contains("trips.csv") or command.contains("feb.csv") {
+        expect readme.contains("{command.cut_text(".csv").1 else ""}\n\n{shown.join("\n")}\n\n")
       }
     }
   })
