@@ -1,15 +1,20 @@
 # Notes
 
 ## Open questions about the spec
-None.
+- **Should retiring a spot silence a wall that's too thin?** The ticket for `retire` leaves a retired
+  spot out of the reports and the exit code, but doesn't mention rule 4. A late sheet could then
+  show a wall below its minimum, and `add` would say that all is well. So rule 4 is kept: a retired
+  spot that's AT MINIMUM or INSIDE MARGIN stays under "Needs attention now", with exit code 3. It's
+  left out of all else, as the ticket asks, so no crew is sent until it's resumed.
 
 ## Rules that must always hold
 1. No visit is planned for after the day on which any credible rate, whether long-term, recent or a
    fall, would use up the spare metal.
-2. An access season only ever moves a visit earlier. If no day is left, the spot is flagged.
+2. An access season only ever moves a visit earlier. If no day is left, the spot is flagged. A
+   retired spot needs no visit, so only `show` gives it that flag.
 3. A thicker reading, on a day that had none, never puts off the day that the rates give, even if it
    arrives late. If it's thicker by more than 0.005 in, it puts off no deadline at all.
-4. A spot that has measured at or inside its safety margin is always flagged.
+4. A spot that has measured at or inside its safety margin is always flagged, even if it's retired.
 5. Replaced pipe starts afresh: nothing that was measured on the old pipe affects its dates.
 6. No reading is ever lost, rounded or counted twice. A file is added whole or not at all.
 7. Once a new reading is no thicker than the thinnest, finding still less metal never gives a later
@@ -17,11 +22,15 @@ None.
 8. In a file with one reading to a line, and commas only between columns, no stray quote loses a
    reading. Each is added or already there, or the whole file is refused. That holds with blank rows
    among them too.
-9. Every spot is on exactly one trip, is listed as having none, or has its visit after `--until`. It
-   has none only if no trip has a usable day.
+9. Every spot that isn't retired is on exactly one trip, is listed as having none, or has its visit
+   after `--until`. It has none only if no trip has a usable day.
 10. No day from From to By is out of season or, for an unflagged spot, past its deadline.
 11. `add` accepts any crew's sheet as printed, whatever the spots' names.
 12. Neither a trip nor a blank row moves a date or clears a flag.
+13. Retiring a spot loses no reading, and changes no other spot's visit or trip.
+14. A spot stays retired until it's resumed, and then has just the dates that it would have if it had
+    never been retired.
+15. A history from before `retire` opens with no spot retired, and gives the same reports as it did.
 
 ## Other rules
 - A thickness of 10 in or more is refused as being in the wrong unit. So are one that would need
@@ -64,6 +73,9 @@ None.
 - `--until` only decides which spots wait. A trip that runs past it, or starts after it, is used like
   any other. A trip's dates may be of any year.
 - `recheck_over` is never over 9.999, since a thicker reading would be refused.
+- "Retired" is in the order of the names' characters, so `Z` is before `a`, and `KP-10` before `KP-2`.
+- `resume` doesn't list the dates that moved, or the readings that became suspicious, while its spot
+  was retired. `show` gives its visit and its suspicious readings.
 - The names of spots and trips are case-sensitive. A spot can't be renamed or removed.
 - Only `spots` starts a new history.
 - `--today` sets the date to plan from. It doesn't hide stored readings that are dated after it.
