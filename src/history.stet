@@ -62,3 +62,13 @@ pub fn History.restore(edit self, name: Str, reading: Reading) {
   edit found = @spots.get(name) else fail UnknownSpot { name }
   found.restore(reading)
 }
+
+pub fn History.retire(edit self, name: Str, reason: Str) {
+  edit found = @spots.get(name) else fail UnknownSpot { name }
+  found.retire(reason)
+}
+
+pub fn History.resume(edit self, name: Str) {
+  edit found = @spots.get(name) else fail UnknownSpot { name }
+  found.resume()
+}

@@ -22,6 +22,8 @@ pub type Spot {
   pub limits: Limits,
   pub readonly readings: List<Reading>,
   pub readonly voids: List<Void> = [],
+  // Why it's no longer visited. Its plan doesn't depend on this.
+  pub readonly retired: Text? = none,
 }
 
 pub Spot is Json
@@ -79,6 +81,23 @@ pub fn Spot.restore(edit self, reading: Reading) {
   if not @readings.has(reading) { fail VoidError.no_such_reading }
   if not @is_void(reading) { fail VoidError.not_void }
   @voids.retain(void => void.reading != reading)
+}
+
+pub table RetireError | message: Str {
+  already_retired     | "that spot is already retired"
+  not_retired         | "that spot isn't retired"
+}
+
+pub fn Spot.is_retired(self) -> Bool { @retired is not none }
+
+pub fn Spot.retire(edit self, reason: Str) {
+  if @is_retired() { fail RetireError.already_retired }
+  @retired = reason
+}
+
+pub fn Spot.resume(edit self) {
+  if not @is_retired() { fail RetireError.not_retired }
+  @retired = none
 }
 
 // Returns the readings that aren't void.
