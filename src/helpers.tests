@@ -36,6 +36,7 @@ pub fn history_of(spots: [(Text, Spot)]) -> History {
     pipeline.set_limits(name, place.limits)
     _ = pipeline.add(name, place.readings)
     for void in place.voids { pipeline.void(name, void.reading, void.reason) }
+    if place.retired is some(reason) { pipeline.retire(name, reason) }
   }
 
   pipeline
@@ -45,6 +46,11 @@ pub fn spot_with(readings: [Reading], limits: Limits = roadside) -> Spot {
   var made = Spot.new(limits)
   _ = made.add(readings)
   made
+}
+
+pub fn retired(take place: Spot, reason: Str = "dropped") -> Spot {
+  place.retire(reason)
+  place
 }
 
 // Returns the rows under a report's title, each split into its cells that aren't blank.

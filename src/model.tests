@@ -2,7 +2,7 @@
 import time { Date }
 import ./helpers { between, day, roadside, spot_with }
 import ./itinerary { Assignment, Slot, Trip }
-import ./schedule { Action, Limits }
+import ./schedule { Action, Alert, Limits }
 import ./spot { Reading, Spot }
 import ./suspicion { Suspicion }
 
@@ -182,6 +182,12 @@ pub fn model_action(place: Spot, access: Access, today: Int) -> Action {
   }
 
   action
+}
+
+// A retired spot is only flagged for its wall.
+pub fn model_retired_alert(place: Spot) -> Alert? {
+  thinnest = try model_readings(place).map(one => one.1).min()
+  if thinnest <= 320 { :at_minimum } else if thinnest <= 350 { :inside_margin } else { none }
 }
 
 // These make trips that are over, that tie, and that span a closed season.

@@ -21,16 +21,21 @@ pub data Report {
   sheet: Text? = none,       // A crew's sheet is printed in place of the rest.
 }
 
+// Says that a spot needs attention for this reason. A retired one only does for a thin wall.
+spec fn is_flagged(place: Spot, alert: Alert, today: DayNumber) -> Bool {
+  place.plan(today).action == :attend(alert)
+    and (place.retired is none or alert is :at_minimum | :inside_margin)
+}
+
 // Says that the report has each spot that's flagged today, with its alert, and no others.
 pub spec fn Report.flags_exactly(self, pipeline: History, today: DayNumber) -> Bool {
   every name, place in pipeline.spots {
-    if place.plan(today).action is :attend(alert) {
+    if place.plan(today).action is :attend(alert) and is_flagged(place, alert, today) {
       any flag in @flags { flag.name == name and flag.alert == alert }
     }
   }
     and every flag in @flags {
-      pipeline.spots.get(flag.name) is some(place)
-        and place.plan(today).action == :attend(flag.alert)
+      pipeline.spots.get(flag.name) is some(place) and is_flagged(place, flag.alert, today)
     }
 }
 
@@ -43,7 +48,7 @@ pub spec fn Report.flags_one(self, pipeline: History, name: Str, today: DayNumbe
   }
 }
 
-// Says that a trip is reported as lacking just if some spot has none.
+// Says that a trip is reported as lacking just if some spot that isn't retired has none.
 pub spec fn Report.lacks_trip_exactly(
   self,
   pipeline: History,
@@ -51,7 +56,9 @@ pub spec fn Report.lacks_trip_exactly(
   today: DayNumber,
   until: DayNumber,
 ) -> Bool {
-  @lacks_trip == any _, place in pipeline.spots { itinerary.lacks_trip(place, trips, today, until) }
+  @lacks_trip == any _, place in pipeline.spots {
+    place.retired is none and itinerary.lacks_trip(place, trips, today, until)
+  }
 }
 
 data Entry { name: Str, place: read Spot, plan: Plan }
@@ -108,6 +115,19 @@ fn flags_of(all: [Entry]) -> List<Flag> {
   }
 
   flags
+}
+
+// Returns the spots that are still visited, and the flags for a report on the whole pipeline.
+// A retired spot can't miss a visit, but a wall that's too thin is always flagged.
+fn survey(pipeline: History, today: DayNumber) -> (List<Entry>, List<Flag>) {
+  var all = entries(pipeline, today)
+  all.retain(
+    entry => not entry.place.is_retired()
+      or entry.plan.action is :attend(:at_minimum | :inside_margin)
+  )
+  flags = flags_of(all)
+  all.retain(entry => not entry.place.is_retired())
+  (all, flags)
 }
 
 fn Flag.row(self) -> List<Text> {
@@ -180,14 +200,14 @@ fn suspicious(all: [Entry], choose: fn(Entry, List<Suspicion>) -> List<Suspicion
 pub fn status(pipeline: History, today: DayNumber) -> Report {
   claim result.flags_exactly(pipeline, today)
 
-  all = entries(pipeline, today)
+  (all, flags) = survey(pipeline, today)
   summary = "{all.size.with_noun("spot", "spots")}, as of {wording.date(today)}."
   from_last_visit = suspicious(all, (entry, found) => {
     last_visit = entry.place.current_pipe().last()?.date
     found.filter(one => one.reading.date == last_visit)
   })
 
-  Report { summary, flags: flags_of(all), details: from_last_visit + schedule_section(all) }
+  Report { summary, flags, details: from_last_visit + schedule_section(all) }
 }
 
 // Returns what was set for the spot when it was last measured, even if that date has gone by.
@@ -254,7 +274,7 @@ pub data Done { summary: Text, not_measured: Set<Text> = Set() }
 pub fn after_change(done: Done, was: History, now: History, today: DayNumber) -> Report {
   claim result.flags_exactly(now, today)
 
-  all = entries(now, today)
+  (all, flags) = survey(now, today)
   newly_suspicious = suspicious(all, (entry, found) => {
     known = Set.of(was.spots.get(entry.name).map(place => suspicion.find(place)) else [])
     found.filter(one => not known.has(one))
@@ -263,7 +283,7 @@ pub fn after_change(done: Done, was: History, now: History, today: DayNumber) ->
   not_measured = all.filter(entry => done.not_measured.has(entry.name)).map(action_row)
   Report {
     summary: done.summary,
-    flags: flags_of(all),
+    flags,
     details: newly_suspicious
       + changed_dates(was, all, today)
       + section("Not measured", not_measured),
@@ -373,7 +393,7 @@ pub fn trip_plan(
   claim result.flags_exactly(pipeline, today)
   claim result.lacks_trip_exactly(pipeline, trips, today, until)
 
-  all = entries(pipeline, today)
+  (all, flags) = survey(pipeline, today)
   assigned = assign_all(all, trips, today, until)
   without_trip =
     assigned.filter(one => one.assignment == :no_trip).map(one => action_row(one.entry))
@@ -387,7 +407,7 @@ pub fn trip_plan(
   for at, trip in trips { details.add(trip_section(trip, stops_of(assigned, at))) }
   Report {
     summary,
-    flags: flags_of(all),
+    flags,
     details,
     lacks_trip: not without_trip.is_empty(),
     sheet: sheet_for.map(at => crew_sheet(stops_of(assigned, at))),

@@ -1,6 +1,9 @@
 // Compares the reports with what the slow model says of each spot, before and after a change.
-import ./helpers { between, day, new_pipe, reading, roadside, rows_under, spot_with }
-import ./model { Access, Case, Interval, build, model_action, model_live, model_suspicions }
+import ./helpers { between, day, new_pipe, reading, retired, roadside, rows_under, spot_with }
+import ./model {
+  Access, Case, Interval, Outings, build, model_action, model_live, model_retired_alert,
+  model_suspicions, trips_from,
+}
 import ./schedule { Limits }
 
 fn history_of(place: Spot) -> History { helpers.history_of([("A", place)]) }
@@ -125,4 +128,56 @@ test "going back to an older pipe isn't called new pipe" {
   now.void(mistake, "that was the next spot")
   expect changes(was, now, day("2027-01-07"))
     == [["A", "2028-01-01", "2027-06-01", "EARLIER", "short history"]]
+}
+
+// Returns each report that's about the whole pipeline.
+fn reports_of(was: History, now: History, trips: [Trip], today: DayNumber) -> List<Report> {
+  done = Done { summary: "Done.", not_measured: Set.of(now.spots.keys()) }
+  var reports: List<Report> = [
+    after_change(done, was, now, today),
+    status(now, today),
+    trip_plan(now, trips, today, today + 400, none),
+  ]
+
+  for at in 0..trips.size { reports.push(trip_plan(now, trips, today, today + 400, at)) }
+  reports
+}
+
+test "the reports are as if a retired spot weren't there, but for a thin wall's flag" (
+  case: Case,
+  other: Case,
+  change: Edit,
+  is_backward: Bool,
+  outings: Outings,
+) {
+  (dropped, kept) = (pair_of(case, change, is_backward), pair_of(other, change, is_backward))
+  today = max(dropped.today, kept.today)
+  trips = trips_from(outings, today)
+  alone = reports_of(history_of(kept.was.place), history_of(kept.now.place), trips, today)
+  was = helpers.history_of([("R", retired(dropped.was.place)), ("A", kept.was.place)])
+  now = helpers.history_of([("R", retired(dropped.now.place)), ("A", kept.now.place)])
+  alerts: List<Alert> = if model_retired_alert(dropped.now.place) is some(alert) {
+    [alert]
+  } else {
+    []
+  }
+
+  for at, beside in reports_of(was, now, trips, today) {
+    expect beside.flags.filter(flag => flag.name == "R").map(flag => flag.alert) == alerts
+    expect Report { ..beside, flags: beside.flags.filter(flag => flag.name != "R") } == alone[at]
+  }
+}
+
+test "retiring a spot never hides a wall that's at or inside its margin" {
+  pipeline = helpers.history_of([
+    ("clear", retired(spot_with([reading("2020-01-01", 301)]))),
+    ("inside", retired(spot_with([reading("2020-01-01", 300)]))),
+    ("visited", spot_with([reading("2020-01-01", 300)])),
+    ("worn", retired(spot_with([reading("2020-01-01", 250)]))),
+  ])
+
+  for one in reports_of(pipeline, pipeline, [], day("2027-01-07")) {
+    expect one.flags.map(flag => "{flag.name} {flag.alert.name}")
+      == ["worn at_minimum", "inside inside_margin", "visited inside_margin"]
+  }
 }
