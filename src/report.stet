@@ -197,6 +197,8 @@ fn suspicious(all: [Entry], choose: fn(Entry, List<Suspicion>) -> List<Suspicion
   section("Suspicious readings", rows)
 }
 
+fn retired_row(name: Str, place: Spot) -> List<Text>? { [name, try place.retired] }
+
 pub fn status(pipeline: History, today: DayNumber) -> Report {
   claim result.flags_exactly(pipeline, today)
 
@@ -207,7 +209,9 @@ pub fn status(pipeline: History, today: DayNumber) -> Report {
     found.filter(one => one.reading.date == last_visit)
   })
 
-  Report { summary, flags, details: from_last_visit + schedule_section(all) }
+  retired = pipeline.spots.filter_map((name, place) => retired_row(name, place)).sorted()
+  details = from_last_visit + schedule_section(all) + section("Retired", retired)
+  Report { summary, flags, details }
 }
 
 // Returns what was set for the spot when it was last measured, even if that date has gone by.
@@ -315,7 +319,8 @@ pub fn show(pipeline: History, name: Str, today: DayNumber) -> Report {
   summary = "{name}: minimum {inches(limits.minimum)} in, margin {inches(limits.margin)} in, "
     + "at least every {limits.longest_interval.with_noun("month", "months")}, open {limits.season}."
   all = [Entry { name, place, plan: place.plan(today) }]
-  details = schedule_section(all) + section("Readings", reading_rows(place))
+  var details = schedule_section(all) + section("Readings", reading_rows(place))
+  if retired_row(name, place) is some(row) { details.add(section("Retired", [row])) }
   Report { summary, flags: flags_of(all), details }
 }
 

@@ -153,7 +153,8 @@ test "the reports are as if a retired spot weren't there, but for a thin wall's 
   (dropped, kept) = (pair_of(case, change, is_backward), pair_of(other, change, is_backward))
   today = max(dropped.today, kept.today)
   trips = trips_from(outings, today)
-  alone = reports_of(history_of(kept.was.place), history_of(kept.now.place), trips, today)
+  var alone = reports_of(history_of(kept.was.place), history_of(kept.now.place), trips, today)
+  alone[1].details.add("\nRetired\n  R  dropped\n")  // Only `status` lists it.
   was = helpers.history_of([("R", retired(dropped.was.place)), ("A", kept.was.place)])
   now = helpers.history_of([("R", retired(dropped.now.place)), ("A", kept.now.place)])
   alerts: List<Alert> = if model_retired_alert(dropped.now.place) is some(alert) {
@@ -180,4 +181,27 @@ test "retiring a spot never hides a wall that's at or inside its margin" {
     expect one.flags.map(flag => "{flag.name} {flag.alert.name}")
       == ["worn at_minimum", "inside inside_margin", "visited inside_margin"]
   }
+}
+
+test "status ends with the retired spots, by name, and each is on one line" {
+  pipeline = helpers.history_of([
+    ("a", retired(spot_with([]), "two\nlines")),
+    ("KP-2", retired(spot_with([reading("2020-01-01", 250)]), "abandoned")),
+    ("KP-3", spot_with([])),
+    ("KP-10", retired(spot_with([reading("2027-01-01", 500)]), "moved")),
+  ])
+
+  expect status(pipeline, day("2027-01-07"))
+    .text()
+    .ends_with("\n\nRetired\n  KP-10  moved\n  KP-2   abandoned\n  a      two\u{fffd}lines\n")
+}
+
+test "show gives all that it did of a retired spot, and then its reason" (case: Case) {
+  (place, last) = build(case)
+  today = last + case.wait
+  shown = show(history_of(place), "A", today)
+  other = retired(spot_with([]), "listed by mistake")
+  expect show(helpers.history_of([("A", place), ("B", other)]), "A", today) == shown
+  expect show(helpers.history_of([("A", retired(place)), ("B", other)]), "A", today)
+    == Report { ..shown, details: shown.details + "\nRetired\n  A  dropped\n" }
 }
