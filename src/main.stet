@@ -23,6 +23,8 @@ type Command =
   | show(history: cli.File, spot: Text)  // list one spot's limits and readings
   | void(history: cli.File, spot: Text, date: Date, inches: Text, Voiding)  // set a reading aside
   | restore(history: cli.File, spot: Text, date: Date, inches: Text, Restoring)  // undo a void
+  | retire(history: cli.File, spot: Text, Retiring)  // stop visiting a spot
+  | resume(history: cli.File, spot: Text)  // undo a retire
   | trips(history: cli.File, csv: cli.File, Planning)  // put each spot on a crew's trip
 
 data Voiding {
@@ -32,6 +34,10 @@ data Voiding {
 
 data Restoring {
   replaced: Bool,  // the reading is marked as new pipe
+}
+
+data Retiring {
+  reason: Reason,  // why it's no longer visited
 }
 
 data Planning {
@@ -44,6 +50,7 @@ type Reason = Text where not it.is_blank(), "can't be blank"
 Options is cli.Cli { today as "--today DATE", command as "COMMAND" }
 Voiding is cli.Cli { reason as "--reason TEXT" }
 Restoring is cli.Cli
+Retiring is cli.Cli { reason as "--reason TEXT" }
 Planning is cli.Cli { until as "--until DATE", sheet as "--sheet TRIP" }
 
 // Each line is a message for the user.
@@ -198,6 +205,14 @@ fn run(command: Command, today: Date) -> Report {
       pipeline.restore(name, named_reading(date, inches, restoring.replaced))
       Done { summary: "Restored 1 reading." }
     })
+    :retire(file, name, retiring) => update(file, today, false, (edit pipeline) => {
+      pipeline.retire(name, retiring.reason)
+      Done { summary: "Retired 1 spot." }
+    })
+    :resume(file, name) => update(file, today, false, (edit pipeline) => {
+      pipeline.resume(name)
+      Done { summary: "Resumed 1 spot." }
+    })
     :trips(file, sheet, planning) => plan_trips(file, sheet, planning, today)
   }
 }
@@ -227,6 +242,7 @@ fn main() -> u8 {
       Failure(failure) => complain(failure.lines)
       history.UnknownSpot(unknown) => complain(["{unknown}"])
       spot.VoidError(problem) => complain([problem.message])
+      spot.RetireError(problem) => complain([problem.message])
       io.Error(problem) => complain([problem.unquoted()])
     }
   }

@@ -39,6 +39,8 @@ try_shape() {
   promptly show history.json S0
   promptly void history.json S0 1997-01-01 0.500 --reason ice
   promptly restore history.json S0 1997-01-01 0.500
+  promptly retire history.json S0 --reason dropped
+  promptly resume history.json S0
   promptly spots history.json spots.csv
 }
 
