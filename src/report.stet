@@ -27,19 +27,23 @@ spec fn is_flagged(place: Spot, alert: Alert, today: DayNumber) -> Bool {
     and (place.retired is none or alert is :at_minimum | :inside_margin)
 }
 
-// Says that the report has each spot that's flagged today, with its alert, and no others.
-pub spec fn Report.flags_exactly(self, pipeline: History, today: DayNumber) -> Bool {
+// Says that the flags have each spot that's flagged today, with its alert, and no others.
+spec fn are_exact(flags: [Flag], pipeline: History, today: DayNumber) -> Bool {
   every name, place in pipeline.spots {
     if place.plan(today).action is :attend(alert) and is_flagged(place, alert, today) {
-      any flag in @flags { flag.name == name and flag.alert == alert }
+      any flag in flags { flag.name == name and flag.alert == alert }
     }
   }
-    and every flag in @flags {
+    and every flag in flags {
       pipeline.spots.get(flag.name) is some(place) and is_flagged(place, flag.alert, today)
     }
 }
 
-// Says the same of just one spot.
+pub spec fn Report.flags_exactly(self, pipeline: History, today: DayNumber) -> Bool {
+  are_exact(@flags, pipeline, today)
+}
+
+// Says that the report has just one spot's alert, if it has one, even if it's retired.
 pub spec fn Report.flags_one(self, pipeline: History, name: Str, today: DayNumber) -> Bool {
   pipeline.spots.get(name) is some(place) and match place.plan(today).action {
     :attend(alert) => @flags.size > 0
@@ -120,6 +124,31 @@ fn flags_of(all: [Entry]) -> List<Flag> {
 // Returns the spots that are still visited, and the flags for a report on the whole pipeline.
 // A retired spot can't miss a visit, but a wall that's too thin is always flagged.
 fn survey(pipeline: History, today: DayNumber) -> (List<Entry>, List<Flag>) {
+  claim are_exact(result.1, pipeline, today)
+
+  // Retiring a spot can't hide a reading that was too thin.
+  claim every name, place in pipeline.spots {
+    every reading in place.readings {
+      if place.is_current(reading)
+          and reading.thousandths <= place.limits.minimum + place.limits.margin {
+        any flag in result.1 { flag.name == name }
+      }
+    }
+  }
+
+  // Each spot that isn't retired is there, with its own plan, and no others are.
+  claim every name, place in pipeline.spots {
+    if place.retired is none {
+      any entry in result.0 { entry.name == name and entry.place == place }
+    }
+  }
+
+  claim every entry in result.0 {
+    pipeline.spots.get(entry.name) is some(place) and entry.place == place and place.retired is none
+  }
+
+  claim every entry in result.0 { entry.plan == entry.place.plan(today) }
+
   var all = entries(pipeline, today)
   all.retain(
     entry => not entry.place.is_retired()

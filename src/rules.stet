@@ -357,3 +357,12 @@ pub proof fn less_metal_gains_no_time(
   (some(first), some(second)) = (trend_of(before), trend_of(after)) else return
   thinner_point_gains_no_time(was.limits, before, after, thick.point(), thin.point(), first, second)
 }
+
+// Rule 14. Whether a spot is retired makes no difference to its dates.
+pub proof fn retirement_moves_no_date(was: Spot, now: Spot, today: DayNumber) {
+  require now.is_like(was)
+
+  claim now.plan(today) == was.plan(today)
+
+  only_the_present_pipe_counts(was, now, today)
+}

@@ -31,6 +31,7 @@ const stray_quote = "a row spans lines and may have swallowed another, so look f
 // Adds the spots that are new, and updates the limits of the others. Returns how many are listed.
 pub fn set_spots(edit pipeline: History, text: Str) -> Int {
   claim pipeline.keeps_readings_of(old pipeline) and pipeline.keeps_voids_of(old pipeline)
+  claim pipeline.keeps_retirements_of(old pipeline)
 
   columns: [Str] = ["spot", "minimum", "margin", "interval_months", "opens", "closes"]
   var listed = Set<Text>()
@@ -46,6 +47,7 @@ pub fn set_spots(edit pipeline: History, text: Str) -> Int {
 
 pub fn add_readings(edit pipeline: History, text: Str, today: Date) -> Added {
   claim pipeline.keeps_readings_of(old pipeline) and pipeline.keeps_voids_of(old pipeline)
+  claim pipeline.keeps_retirements_of(old pipeline)
 
   columns: [Str] = ["spot", "date", "thickness"]
   var by_spot = Map<Text, List<Reading>>()

@@ -90,6 +90,11 @@ pub table RetireError | message: Str {
 
 pub fn Spot.is_retired(self) -> Bool { @retired is not none }
 
+// Says that two spots are the same, apart from whether they're retired.
+pub spec fn Spot.is_like(self, other: Spot) -> Bool {
+  @limits == other.limits and @readings == other.readings and @voids == other.voids
+}
+
 pub fn Spot.retire(edit self, reason: Str) {
   if @is_retired() { fail RetireError.already_retired }
   @retired = reason
