@@ -93,6 +93,34 @@ them from tundra-12, whose row stays blank:
 "Not measured" lists the spots that have only blank rows in the file. They keep their dates and
 flags.
 
+## Retiring a spot
+
+Retire a spot that you listed by mistake, or no longer visit:
+
+    tmp/pipewall retire tmp/line.json river-crossing --reason "covered by tundra-12" --today 2027-02-05
+
+    Retired 1 spot.
+
+    No dates changed.
+
+It's then left out of the reports, their counts, the crews' sheets and the exit code. `status` ends
+with "Retired", which lists each such spot with its reason. `show` gives all that it did, with the
+same exit code, and then that section. `spots`, `add`, `void` and `restore` take the spot as they take
+any other, and it stays retired.
+
+**Retiring never hides a wall that's too thin.** A retired spot that's AT MINIMUM or INSIDE MARGIN is
+still listed under "Needs attention now", with exit code 3, but goes on no trip. That flag clears as
+any spot's does, when the pipe is replaced, the reading is voided or the limits change.
+
+`resume` undoes `retire`. The spot then has just the dates that it would have if it had never been
+retired, so it may be OVERDUE at once.
+
+    tmp/pipewall resume tmp/line.json river-crossing --today 2027-02-05
+
+    Resumed 1 spot.
+
+    No dates changed.
+
 ## The files
 
 All three are CSV with a header. Thicknesses are in inches, to a thousandth. Other columns are
@@ -201,7 +229,7 @@ Proved of every plan (src/rules.stet has the rules that compare two plans):
   wouldn't have given a later deadline. That's unless either reading is void.
 - Planning always ends, and never panics.
 
-Proved of each spot's trip:
+Proved of the trip for each spot that isn't retired:
 - A spot waits just if its visit is after `--until`. Otherwise it has no trip just if none has a
   usable day, or else it's on the one that the rules above choose.
 - Every day from From to By is a usable day of that trip, and the run can't be made longer. So none
@@ -210,9 +238,16 @@ Proved of each spot's trip:
 
 Proved of the commands, and where each proof stops:
 - The rows for "Needs attention now" are those of just the flagged spots, each with its flag, in the
-  history that was read or saved. A crew's sheet is printed in their place. If the report is printed,
-  the exit code is 3 if there are any, or if `trips` finds a spot with no trip, and otherwise 0.
-  Laying the rows out as a table is only tested.
+  history that was read or saved. Except in `show`, a retired spot is among them just if it's AT
+  MINIMUM or INSIDE MARGIN. A crew's sheet is printed in their place. If the report is printed, the
+  exit code is 3 if there are any, or if `trips` finds no trip for a spot that isn't retired, and
+  otherwise 0. Laying the rows out as a table is only tested.
+- Retiring or resuming a spot changes none of its readings, voids, limits or dates, and no other
+  spot. It's refused just if the spot is unknown, or is that way already. Setting limits, and adding,
+  voiding or restoring readings, leave a retired spot retired. That those treat it like any other
+  is only tested.
+- The list of spots that `status`, `trips` and the report after a change work from has just those
+  that aren't retired. What's printed from it, and the "Retired" section, are only tested.
 - `trips` writes no file, so it moves no date and clears no flag.
 - A reading of the present pipe that isn't void is found suspicious if it's over 0.005 in thicker
   than another such from that day or earlier, and no other is said to be thicker. Sudden losses,

@@ -1494,7 +1494,7 @@ test "README.md's example runs as shown" with scenarios {
       .lines()
       .filter_map(line => line.strip_prefix("    tmp/pipewall ").map(rest => "{rest}"))
       .map(command => command.replace("tmp/", "").replace("example/", ""))
-    expect commands.size == 10
+    expect commands.size == 12
     for command in commands {
       outcome = run_command(command)
       expect outcome.stderr == ""
@@ -1503,6 +1503,8 @@ test "README.md's example runs as shown" with scenarios {
         expect readme.contains("prints this:\n\n{shown.join("\n")}\n\nWithout")
       } else if command.contains("trips.csv") or command.contains("feb.csv") {
         expect readme.contains("{command.cut_text(".csv").1 else ""}\n\n{shown.join("\n")}\n\n")
+      } else if command.starts_with("retire") or command.starts_with("resume") {
+        expect readme.contains("{command.cut_text(".json").1 else ""}\n\n{shown.join("\n")}\n\n")
       }
     }
   })
