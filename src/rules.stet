@@ -364,5 +364,6 @@ pub proof fn retirement_moves_no_date(was: Spot, now: Spot, today: DayNumber) {
 
   claim now.plan(today) == was.plan(today)
 
+  // This follows from rule 5, since both have the same limits and count the same readings.
   only_the_present_pipe_counts(was, now, today)
 }
