@@ -108,9 +108,10 @@ with "Retired", which lists each such spot with its reason. `show` gives all tha
 same exit code, and then that section. `spots`, `add`, `void` and `restore` take the spot as they take
 any other, and it stays retired.
 
-**Retiring never hides a wall that's too thin.** A retired spot that's AT MINIMUM or INSIDE MARGIN is
-still listed under "Needs attention now", with exit code 3, but goes on no trip. That flag clears as
-any spot's does, when the pipe is replaced, the reading is voided or the limits change.
+**Retiring never hides a wall that has measured too thin.** A retired spot that's AT MINIMUM or INSIDE
+MARGIN is still listed under "Needs attention now", with exit code 3, but goes on no trip. That flag
+clears as any spot's does, when the pipe is replaced, the reading is voided or the limits change. If
+the wall is only thinning fast, nothing but `show` warns of it.
 
 `resume` undoes `retire`. The spot then has just the dates that it would have if it had never been
 retired, so it may be OVERDUE at once.
@@ -209,65 +210,72 @@ The spots here have a minimum of 0.250, a margin of 0.050 and a 60-month interva
 
 ## What's proved, and what's only tested
 
-Proved of every plan (src/rules.stet has the rules that compare two plans):
-- A plan depends only on the date, the spot's limits, and each day's thinnest reading of those that
-  aren't void and were taken since the last replacement. The order that they came in doesn't matter.
-- The rates, the falls, the credibility test and the Measured date are as described above, and are
-  exact.
-- While a spot has spare metal, its deadline is the last day that every credible rate, the longest
-  interval and a short history's 12 months all allow. Months are the calendar's, so a month after
-  January 31 is the end of February. A loss that's above the thinnest reading counts only as a fall,
-  so not if it took under 180 days.
-- A season covers just the days from its opening to its next closing, with both ends.
-- A visit is on the last day in season up to a deadline that no season can change. If there's no
-  such day, the spot is flagged.
-- If any reading of the present pipe that isn't void is at or inside the margin, the spot is flagged.
-- A reading that's thicker than an earlier one, on a day that had none, never puts off the day that
-  the rates give, even if it arrives late. If it's thicker by over 0.005 in, it puts off no deadline.
-  That's unless it's marked as new pipe.
-- If a new reading of any date is no thicker than the thinnest, finding still less metal that day
-  wouldn't have given a later deadline. That's unless either reading is void.
-- Planning always ends, and never panics.
+Here a reading **counts** if it isn't void and is of the present pipe. On the day of a replacement,
+only the marked readings are of that pipe.
+
+The proofs are about what the program works out. **Getting data in and out is only tested.** That
+means reading the command line, the local date, the CSV files and the saved history, passing the
+right spot and values to each command, and all that's printed, unless a rule below says otherwise.
+
+Proved of each spot's dates:
+- They depend only on today's date, the spot's limits, and each day's thinnest reading that counts.
+  The order that the readings came in doesn't matter, nor whether the spot is retired.
+- The rates, the falls and the Measured date are as "How a date is set" says. Rates are exact, and
+  are only rounded for printing.
+- While a spot has spare metal, its deadline is the last day allowed by all of those rates, the
+  longest interval and a short history's 12 months. A month after January 31 is the end of February.
+  "Limits" describes a fast loss that none of the rates sees.
+- A season runs from its opening day to its next closing day, and includes both. It never changes a
+  deadline.
+- A visit is on the last day in season that isn't past the deadline. It's never before today, and is
+  after the last reading that counts. If there's no such day, the spot is flagged.
+- If any reading that counts is at or inside the margin, the spot is flagged, even if it's retired.
+- A new reading that's over 0.005 in thicker than an earlier one that counts never puts off the
+  deadline, even if it arrives late. One that's thicker by 0.005 in or less never puts off the day
+  that the rates give, but it can restart the interval, and so put off the deadline. Neither rule
+  covers a reading that's marked as new pipe, or one whose day already had a reading that counts.
+- If a new reading is no thicker than the thinnest, a still thinner one in its place wouldn't have
+  given a later deadline. That's unless either is void.
+- Working out a spot's dates always ends, and never crashes.
 
 Proved of the trip for each spot that isn't retired:
-- A spot waits just if its visit is after `--until`. Otherwise it has no trip just if none has a
-  usable day, or else it's on the one that the rules above choose.
+- It waits if its visit is after `--until`, and only then. Otherwise it's on the trip that "How a
+  trip is chosen" gives, and has none only if no trip has a usable day.
 - Every day from From to By is a usable day of that trip, and the run can't be made longer. So none
   is out of season, and for an unflagged spot none is past its deadline or its visit.
-- Printing each spot under the right heading, the counts and the cells of a sheet are only tested.
 
-Proved of the commands, and where each proof stops:
-- The rows for "Needs attention now" are those of just the flagged spots, each with its flag, in the
-  history that was read or saved. Except in `show`, a retired spot is among them just if it's AT
-  MINIMUM or INSIDE MARGIN. A crew's sheet is printed in their place. If the report is printed, the
-  exit code is 3 if there are any, or if `trips` finds no trip for a spot that isn't retired, and
-  otherwise 0. Laying the rows out as a table is only tested.
+Proved of the reports:
+- "Needs attention now" has every flagged spot, with its flag, and no others. A retired spot is there
+  only if it's AT MINIMUM or INSIDE MARGIN. `show` looks at its own spot alone, and gives any flag,
+  even if it's retired. `--sheet` prints the sheet and no report. The table's layout is only tested.
+- Once a report or sheet is printed, the exit code is 3 if a spot needs attention, or if `trips`
+  finds no trip for one that isn't retired. Otherwise it's 0.
+- Apart from those flags, `status`, `trips` and the report after a change start from all the spots
+  that aren't retired, and no others. Listing and counting them is only tested.
+- Among those spots, a change to today's visit or flag is always found, and a spot that the command
+  left alone is never found to have changed. Listing them under "Changed dates" is only tested.
+- A reading that counts is found suspicious if it's over 0.005 in thicker than another that counts,
+  from that day or earlier. No other is said to be thicker.
+- An unmarked reading from the day of the last replacement is found suspicious if it's over 0.005 in
+  thinner than all of that day's that count, unless it's void. The other reasons for suspicion, and
+  which suspicious readings each report lists, are only tested.
+
+Proved of the history:
+- A history that's saved has every spot and reading of the one that was read, with no reading
+  altered. Nothing but saving a history writes a file, and `trips` never saves one.
+- No reading is added to a spot twice, and a CSV file voids and restores nothing.
 - Retiring or resuming a spot changes none of its readings, voids, limits or dates, and no other
-  spot. It's refused just if the spot is unknown, or is that way already. Setting limits, and adding,
-  voiding or restoring readings, leave a retired spot retired. That those treat it like any other
-  is only tested.
-- The list of spots that `status`, `trips` and the report after a change work from has just those
-  that aren't retired. What's printed from it, and the "Retired" section, are only tested.
-- `trips` writes no file, so it moves no date and clears no flag.
-- A reading of the present pipe that isn't void is found suspicious if it's over 0.005 in thicker
-  than another such from that day or earlier, and no other is said to be thicker. Sudden losses,
-  thin new pipe, and which suspicious readings each report lists are only tested.
-- A reading from the day of the last replacement that isn't void is found suspicious if it's over
-  0.005 in thinner than all of that day's that count. That no other is said to lack a mark is only
-  tested.
-- The rule that picks changed dates misses no spot whose visit or flag for today has changed, and
-  picks none that the command left alone. Listing those spots, and what each row says, are only
-  tested.
-- A history that's saved has every spot and reading of the one that was read, unaltered, and nothing
-  else writes a file. No reading is added to a spot twice, and a CSV file voids and restores
-  nothing. That each row of the CSV is added, and that the JSON reads back exactly, are only tested.
+  spot. A known spot can always be retired unless it is already, and a retired one resumed.
+- Setting limits, and adding, voiding or restoring readings, leave a retired spot retired. That they
+  treat it like any other spot is only tested.
 
 Also only tested, by examples, a slow model and simulated faults:
+- That each row of a CSV file is added, with no thickness rounded and no row lost to a stray quote
+  (within the limits under "The files"), and that a saved history reads back exactly.
+- That `void` and `restore` affect the reading that you name, and no other.
 - That the gauge's noise doesn't get a sound spot flagged, if it has plenty of spare metal. With
   little to spare it can, since a loss of 0.005 in or less over 180 days is a credible rate.
-- Which rate is shown as the recent one, what's said to set a deadline, and the reports' wording.
-- Reading the command line, the local date and CSV, with no thickness rounded and no row lost to a
-  stray quote.
+- Which rate is shown as the recent one, and what's said to set a deadline.
 - That `add` accepts a sheet as printed, whatever the spots' names, that a blank row stores nothing,
   and which spots are listed as not measured.
 - That a file is added whole or not at all despite a crash, and that two runs can share a history.
