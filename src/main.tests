@@ -1484,6 +1484,86 @@ test "a resumed spot is as if it had never been retired, whatever came in meanwh
   })
 }
 
+test "a quiet half-year doesn't hide a fast rate, though a quiet year drops it" with scenarios {
+  pipeline = history_of([
+    (
+      "bend",
+      spot_with([
+        reading("2010-01-05", 400),
+        reading("2026-01-05", 390),
+        reading("2026-07-05", 340),
+      ]),
+    ),
+    (
+      "low",
+      spot_with([
+        reading("2015-01-05", 340),
+        reading("2024-07-01", 385),
+        reading("2025-07-01", 360),
+        reading("2026-07-01", 335),
+      ]),
+    ),
+    (
+      "q364",
+      spot_with([
+        reading("2015-01-05", 400),
+        reading("2025-01-03", 390),
+        reading("2026-01-03", 350),
+      ]),
+    ),
+    (
+      "q365",
+      spot_with([
+        reading("2015-01-05", 400),
+        reading("2025-01-02", 390),
+        reading("2026-01-02", 350),
+      ]),
+    ),
+  ])
+
+  scenarios.run(main, autostart: false, () => {
+    write_file("h", pipeline.encode())
+    write_file(
+      "winter.csv",
+      """
+        spot,date,thickness,replaced
+        bend,2027-01-02,0.340,
+        low,2027-01-02,0.335,
+        q364,2027-01-02,0.350,
+        q365,2027-01-02,0.350,
+        """,
+    )
+
+    expect pipewall("add h winter.csv") == CommandResult {
+      stdout: """
+        Added 4 readings.
+
+        Changed dates
+          Spot  Was         Now         Moved  Why
+          bend  2026-11-26  2027-10-18  later  thinning has sped up to 50.4 mils/yr
+          low   2027-11-24  2028-10-03  later  thinning has sped up to 20.0 mils/yr
+          q364  2027-04-04  2029-07-01  later  thinning has sped up to 20.0 mils/yr
+          q365  2027-04-03  2032-01-02  later  longest interval
+
+        """,
+    }
+
+    expect pipewall("status h") == CommandResult {
+      stdout: """
+        4 spots, as of 2027-01-07.
+
+        Schedule (rates are in mils/yr)
+          Spot  Next visit  Deadline    Set by            Inches  Measured    Long-term  Recent
+          bend  2027-10-18  2027-10-18  recent rate       0.340   2027-01-02  3.5        50.4
+          low   2028-10-03  2028-10-03  recent rate       0.335   2027-01-02  0.4        20.0
+          q364  2029-07-01  2029-07-01  recent rate       0.350   2027-01-02  4.2        20.0
+          q365  2032-01-02  2032-01-02  longest interval  0.350   2027-01-02  4.2        0.0
+
+        """,
+    }
+  })
+}
+
 const readme: [u8] = embed "../README.md"
 const example = embed "../example/"
 
