@@ -23,7 +23,7 @@ pub spec fn starts_recent(points: [Point], thinnest: Point, from: Point) -> Bool
   any point in points { point.day == from.day }
     and any point in points { point.day <= from.day and point.mils == from.mils }
     and every point in points {
-      if point.day <= from.day { point.mils >= from.mils } else { thinnest.day - point.day < 180 }
+      if point.day <= from.day { point.mils >= from.mils } else { thinnest.day - point.day < 365 }
     }
 }
 
@@ -39,7 +39,7 @@ pub spec fn is_fall(points: [Point], thinnest: Point, from: Point, to: Point) ->
     and to.day >= thinnest.day
     and to.day - from.day >= 180
     and every point in points {
-      if from.day < point.day <= thinnest.day - 180 { not is_record_low(points, point) }
+      if from.day < point.day <= thinnest.day - 365 { not is_record_low(points, point) }
     }
 }
 
@@ -122,7 +122,7 @@ proof fn rate_survives_thickening(
   } else if starts_long_term(was, from) {
     prove starts_long_term(now, from)
     prove counts(now, thinnest, from, to)
-  } else if now.has(added) and from.day < added.day <= thinnest.day - 180 {
+  } else if now.has(added) and from.day < added.day <= thinnest.day - 365 {
     // The recent rate now starts on the added point's date, with the same loss in fewer days.
     later = Point { day: added.day, mils: from.mils }
     prove starts_recent(now, thinnest, later)

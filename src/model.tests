@@ -6,13 +6,14 @@ import ./schedule { Action, Alert, Limits }
 import ./spot { Reading, Spot }
 import ./suspicion { Suspicion }
 
-// These few values make ties, and land on both sides of the 180 days and the 5 mils of noise.
+// These few values make ties, and land on both sides of 180 days, a year and 5 mils of noise.
 pub table Gap     | days: Int {
   same_day        | 0
   week            | 7
   month           | 30
   under_half_year | 179
   half_year       | 180
+  under_year      | 364
   year            | 365
   years           | 1100
 }
@@ -104,7 +105,7 @@ data ModelRate { from: Int, loss: Int, days: Int }
 fn model_rates_as_read(readings: [(Int, Int)], thinnest: Int) -> List<ModelRate> {
   var start = 0, rates = List<ModelRate>()
   for at, (taken, mils) in readings {
-    if readings[..at].all(one => mils <= one.1) and taken <= readings[thinnest].0 - 180 {
+    if readings[..at].all(one => mils <= one.1) and taken <= readings[thinnest].0 - 365 {
       start = at
     }
   }
@@ -128,7 +129,7 @@ fn model_deadline(limits: Limits, readings: [(Int, Int)]) -> Int {
   spare = mils - limits.minimum - limits.margin
   if spare <= 0 { return measured }
 
-  recent_start = readings.find_last_where(one => one.0 <= measured - 180)
+  recent_start = readings.find_last_where(one => one.0 <= measured - 365)
   var rates = model_rates_as_read(readings, last)
   for from in 0..last {
     loss = (readings[..from + 1].map(one => one.1).min() else panic("there's one")) - mils
@@ -391,6 +392,34 @@ test "a wall that goes on thinning as it did between two visits is seen in time"
     if days >= 180 {
       expect (visit - after.0) * (before.1 - after.1) <= spare * days
     }
+  }
+}
+
+type Pauses = List<Gap> where it.size <= 3
+
+// Corrosion can be seasonal, so a wall may stand still for most of a year and then thin again.
+test "a loss still counts after any quiet spell of under a year" (
+  case: Case,
+  gap: Gap,
+  loss: Small,
+  pauses: Pauses,
+) {
+  (place, last) = build(case)
+  before = model_readings(place).last() else return
+  mils = place.plan(last).trend?.thinnest.mils else return
+  lost_by = last + 180 + gap.days
+  var measured = copy place, at = lost_by
+  _ = measured.add([Reading { date: on(at), thousandths: mils - loss }])
+  spare = mils - loss - place.limits.minimum - place.limits.margin
+  for pause in pauses {
+    at += pause.days
+    if at - lost_by >= 365 { return }
+    _ = measured.add([Reading { date: on(at), thousandths: mils - loss }])
+
+    // If the loss and the quiet spell go on taking turns, the spot is still seen in time.
+    expect (deadline_of(measured) - at) * (before.1 - mils + loss)
+      <= max(spare, 0) * (at - before.0)
+    expect deadline_of(measured) == model_deadline(place.limits, model_readings(measured))
   }
 }
 
