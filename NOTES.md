@@ -30,7 +30,8 @@
 13. Retiring a spot loses no reading, and changes no other spot's visit or trip.
 14. A spot stays retired until it's resumed, and then has just the dates that it would have if it had
     never been retired.
-15. A history from before `retire` opens with no spot retired, and gives the same reports as it did.
+15. A saved history opens however old it is, and gets today's rules. One from before `retire` has no
+    spot retired.
 
 ## Other rules
 - A thickness of 10 in or more is refused as being in the wrong unit. So are one that would need

@@ -158,11 +158,11 @@ was of the new pipe, put that right by adding the reading again, marked.
    less is **level**: it counts as a visit, but gives no metal back and slows no rate. One that's
    thicker still is suspicious, and gains no time.
 2. The **long-term rate** runs from the pipe's first reading. The **recent rate** is the fastest from
-   the last reading that's at least 180 days older, or from any since. A rate is credible if it
+   the last reading that's at least 365 days older, or from any since. A rate is credible if it
    spans 180 days, or shows a loss of over 0.005 in. A mil is 0.001 in.
 3. A **fall** is the loss, as read, between any two readings that are 180 days or more apart, and is
    a credible rate too. The second is the thinnest reading (the last, in a tie) or a later one. The
-   first is no older than the last record low that's at least 180 days older than the thinnest, if
+   first is no older than the last record low that's at least 365 days older than the thinnest, if
    there is one. A record low is no thicker than any reading before it.
 4. The **deadline** is the earliest day on which a rate uses up the thinnest reading's spare metal,
    which is what it has over the minimum plus the margin. A fall counts from its second reading, and
@@ -196,6 +196,10 @@ The spots here have a minimum of 0.250, a margin of 0.050 and a 60-month interva
   false alarm. After 0.345 in 2015, readings of 0.400 on 2026-10-05 and 0.340 on 2027-01-05 give a
   visit in 2032, and only the 0.400 is suspicious. If the old reading was wrong, void it, and the
   visit moves to March 2027. If you can't tell, measure again 180 days after the thicker reading, or
+  shorten the spot's interval.
+- **A quiet year still drops a recent rate.** 0.400 in 2015, 0.390 on 2025-01-02 and 0.350 on
+  2026-01-02 give 40.0 mils/yr. After 0.350 on 2027-01-02 only the long-term rate is left, and the
+  visit is in 2032. A day sooner, that reading would have given 2029. If the loss may come back,
   shorten the spot's interval.
 - **Level readings retire no rate.** 0.340 in 2014 and 0.335 in 2015 leave a spot OVERDUE from 2022,
   though it has read 0.338 and 0.337 since. A new reading of 0.335 or less gives a new rate. If the

@@ -11,6 +11,9 @@ pub const gauge_noise = 5
 // Readings that are this many days apart give a credible rate, however little was lost.
 pub const credible_days = 180
 
+// Corrosion can be seasonal, so the recent rate and the falls look back a whole year.
+const look_back_days = 365
+
 pub data Point { day: DayNumber, mils: Mils }
 
 // A rate is kept as a fraction, so that no rounding can move a deadline.
@@ -167,7 +170,7 @@ spec fn days_since(points: [Point], from: Int) -> Int {
 }
 
 spec fn starts_recent_rate(points: [Point], from: Int) -> Bool {
-  days_since(points, from + 1) < 180
+  days_since(points, from + 1) < 365
     and is_credible(loss_since(points, from), days_since(points, from))
 }
 
@@ -180,7 +183,7 @@ spec fn covers(rate: Rate?, points: [Point], from: Int) -> Bool {
 }
 
 // Returns the fastest credible rate that ends at the last point, and starts at the last one that's
-// `credible_days` before it or at any since. So measuring again can't wipe out a season's loss.
+// `look_back_days` before it or at any since. So measuring again can't wipe out a season's loss.
 //
 // Steel doesn't grow back, so this rate starts from the thinnest reading up to its first day. A
 // thicker one adds nothing to the loss here, but it does show that the loss came after its date.
@@ -202,7 +205,7 @@ fn recent_rate(points: [Point]) -> Rate? {
     invariant thinnest == thinnest_up_to(points, at - 1)
 
     thinnest = min(thinnest, points[at].mils)
-    if latest.day - points[at + 1].day >= credible_days { continue }
+    if latest.day - points[at + 1].day >= look_back_days { continue }
     rate = credible_rate(Point { day: points[at].day, mils: thinnest }, latest) else continue
     fastest = if fastest is some(best) and not rate.is_faster_than(best) { best } else { rate }
   }
@@ -211,7 +214,7 @@ fn recent_rate(points: [Point]) -> Rate? {
 }
 
 spec fn is_old_record_low(points: [Point], thinnest: Int, at: Int) -> Bool {
-  points[thinnest].day - points[at].day >= 180
+  points[thinnest].day - points[at].day >= 365
     and every i in 0..at { points[at].mils <= points[i].mils }
 }
 
@@ -254,7 +257,7 @@ spec fn covers_falls(falls: [Fall], points: [Point], thinnest: Int, end: Int) ->
   }
 }
 
-// Returns the last record low that's `credible_days` older than the thinnest, or else the first
+// Returns the last record low that's `look_back_days` older than the thinnest, or else the first
 // point.
 fn first_start(points: [Point], thinnest: Int) -> Int {
   require 0 <= thinnest < points.size
@@ -263,7 +266,7 @@ fn first_start(points: [Point], thinnest: Int) -> Int {
   claim 0 <= result <= thinnest
   claim every from in 0..points.size { may_start_fall(points, thinnest, from) == (from >= result) }
 
-  older = points.partition_point(point => points[thinnest].day - point.day >= credible_days)
+  older = points.partition_point(point => points[thinnest].day - point.day >= look_back_days)
   find_last_thinnest(points[..older]) else 0
 }
 

@@ -71,10 +71,10 @@ test "a fall is as read, takes 180 days, and ends at the thinnest reading or aft
   expect trend([(0, 340), (400, 400), (800, 385)]).falls == [fall(15, 400, 800)]
 }
 
-test "falls start at the last record low that's 180 days older than the thinnest reading" {
-  expect trend([(0, 400), (100, 900), (200, 400), (380, 390)]).falls == [fall(10, 180, 380)]
-  expect trend([(0, 400), (100, 900), (200, 400), (379, 390)]).falls == [fall(510, 279, 379)]
-  expect trend([(0, 400), (100, 900), (200, 401), (380, 390)]).falls == [fall(510, 280, 380)]
+test "falls start at the last record low that's 365 days older than the thinnest reading" {
+  expect trend([(0, 400), (100, 900), (200, 400), (565, 390)]).falls == [fall(10, 365, 565)]
+  expect trend([(0, 400), (100, 900), (200, 400), (564, 390)]).falls == [fall(510, 464, 564)]
+  expect trend([(0, 400), (100, 900), (200, 401), (565, 390)]).falls == [fall(510, 465, 565)]
 }
 
 test "with no reading that old, falls start at the first" {

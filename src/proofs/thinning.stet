@@ -9,7 +9,7 @@ proof fn recent_rate_has_a_start(points: [Point], from: Int) {
 
   claim any start in 0..points.size - 1 { starts_recent_rate(points, start) }
 
-  if days_since(points, from + 1) >= 180 { recent_rate_has_a_start(points, from + 1) }
+  if days_since(points, from + 1) >= 365 { recent_rate_has_a_start(points, from + 1) }
 }
 
 proof fn falls_agree(points: [Point], at: Int, from: Int, to: Int) {
@@ -24,7 +24,7 @@ proof fn recent_starts_agree(points: [Point], at: Int, start: Int, from: Point) 
 
   claim counted_rates.starts_recent(points, points[at], from)
     == (from.mils == thinnest_up_to(points[..at + 1], start)
-      and points[at].day - points[start + 1].day < 180)
+      and points[at].day - points[start + 1].day < 365)
 }
 
 pub proof fn has_the_thinnest(points: [Point], trend: Trend) {
