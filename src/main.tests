@@ -3,7 +3,7 @@ import csv
 import server/scenarios {
   CommandResult, check_all_or_nothing, check_concurrent, read_file, run_command, write_file,
 }
-import ./helpers { day, history_of, open, reading, rows_under, spot_with }
+import ./helpers { day, history_of, open, reading, retired, rows_under, spot_with }
 import ./model { Case, Outings, Wait, build, model_action, model_assignment, trips_from }
 import ./schedule
 import ./spot { Spot }
@@ -1558,6 +1558,53 @@ test "a quiet half-year doesn't hide a fast rate, though a quiet year drops it" 
           low   2028-10-03  2028-10-03  recent rate       0.335   2027-01-02  0.4        20.0
           q364  2029-07-01  2029-07-01  recent rate       0.350   2027-01-02  4.2        20.0
           q365  2032-01-02  2032-01-02  longest interval  0.350   2027-01-02  4.2        0.0
+
+        """,
+    }
+  })
+}
+
+test "spots ends with each limit that changed at a known spot, retired or not" with scenarios {
+  sound = spot_with([reading("2020-01-05", 500), reading("2026-01-05", 500)])
+  pipeline = history_of([
+    ("tee", spot_with([reading("2020-01-05", 290), reading("2026-01-05", 290)])),
+    ("ford", sound),
+    ("KP-2", retired(sound, "covered by tee")),
+    ("weld", sound),
+  ])
+
+  scenarios.run(main, autostart: false, () => {
+    write_file("h", pipeline.encode())
+    write_file(
+      "spots.csv",
+      """
+        spot,minimum,margin,interval_months,opens,closes
+        tee,0.025,0.050,60,,
+        weld,0.25,0.05,60,01-01,12-31
+        inlet,0.250,0.050,60,,
+        ford,0.250,0.060,60,12-01,03-31
+        KP-2,0.250,0.050,600,,
+        """,
+    )
+
+    expect pipewall("spots h spots.csv") == CommandResult {
+      exit_code: 3,
+      stdout: """
+        Set the limits of 5 spots.
+
+        Needs attention now
+          inlet  NEVER MEASURED  it has no readings
+
+        Changed dates
+          Spot  Was            Now         Moved  Why
+          tee   INSIDE MARGIN  2031-01-05         longest interval
+
+        Changed limits
+          Spot  Limit            Was       Now
+          KP-2  interval_months  60        600
+          ford  margin           0.050     0.060
+          ford  season           all year  12-01 to 03-31
+          tee   minimum          0.250     0.025
 
         """,
     }
