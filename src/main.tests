@@ -1611,6 +1611,71 @@ test "spots ends with each limit that changed at a known spot, retired or not" w
   })
 }
 
+table SeasonCells | cells: Str    | worded: Str {
+  blank           | ","           | "all year"
+  whole_year      | "01-01,12-31" | "all year"
+  from_march      | "03-01,02-29" | "03-01 to 02-29"
+  winter          | "12-01,03-31" | "12-01 to 03-31"
+  longer_winter   | "12-01,04-01" | "12-01 to 04-01"
+}
+
+// A spot's limits in a file. Each number has two values, so that it often stays as it was.
+data Listing { is_thick: Bool, is_wary: Bool, is_rare: Bool, season: SeasonCells }
+
+fn Listing.limits(self) -> List<(Text, Text)> {
+  [
+    ("minimum", if @is_thick { "0.251" } else { "0.250" }),
+    ("margin", if @is_wary { "0.050" } else { "0.000" }),
+    ("interval_months", if @is_rare { "1200" } else { "60" }),
+    ("season", @season.worded),
+  ]
+}
+
+fn spots_file(listings: [(Str, Listing?)]) -> Text {
+  var text = "spot,minimum,margin,interval_months,opens,closes\n"
+  for (name, listing) in listings {
+    listed = listing else continue
+    numbers = listed.limits()[..3].map(limit => limit.1).join(",")
+    text.add("{name},{numbers},{listed.season.cells}\n")
+  }
+
+  text
+}
+
+// Either file may leave a spot out.
+data Relisting { first: Listing?, second: Listing?, is_retired: Bool }
+
+test "no limit changes without the report giving its old and new values" (drawn: [Relisting; 3])
+    with scenarios {
+  spots: List<(Str, Relisting)> = [("a", drawn[0]), ("KP-2", drawn[1]), ("KP-10", drawn[2])]
+  var changed = List<List<Text>>()
+  for (name, one) in reverse spots {
+    (some(first), some(second)) = (one.first, one.second) else continue
+    for at, (limit, was) in first.limits() {
+      now = second.limits()[at].1
+      if was != now { changed.push([name, limit, was, now]) }
+    }
+  }
+
+  scenarios.run(main, autostart: false, () => {
+    write_file("first.csv", spots_file(spots.map(((name, one)) => (name, one.first))))
+    write_file("second.csv", spots_file(spots.map(((name, one)) => (name, one.second))))
+    expect not pipewall("spots h first.csv").stdout.contains("Changed limits")
+    for (name, one) in spots {
+      if one.is_retired and one.first is not none {
+        expect pipewall("retire h {name} --reason dropped").stdout.starts_with("Retired")
+      }
+    }
+
+    printed = pipewall("spots h second.csv").stdout
+    if changed.is_empty() {
+      expect printed.ends_with("\nNo dates changed.\n")
+    } else {
+      expect rows_under("Changed limits", printed) == [["Spot", "Limit", "Was", "Now"]] + changed
+    }
+  })
+}
+
 const readme: [u8] = embed "../README.md"
 const example = embed "../example/"
 
