@@ -32,6 +32,7 @@
     never been retired.
 15. A saved history opens however old it is, and gets today's rules. One from before `retire` has no
     spot retired.
+16. No spot's limit ever changes without the report giving its old and new values.
 
 ## Other rules
 - A thickness of 10 in or more is refused as being in the wrong unit. So are one that would need
@@ -74,7 +75,8 @@
 - `--until` only decides which spots wait. A trip that runs past it, or starts after it, is used like
   any other. A trip's dates may be of any year.
 - `recheck_over` is never over 9.999, since a thicker reading would be refused.
-- "Retired" is in the order of the names' characters, so `Z` is before `a`, and `KP-10` before `KP-2`.
+- "Retired" and "Changed limits" are in the order of the names' characters, so `Z` is before `a`, and
+  `KP-10` before `KP-2`. A spot's limits come in the order minimum, margin, interval and season.
 - `resume` doesn't list the dates that moved, or the readings that became suspicious, while its spot
   was retired. `show` gives its visit and its suspicious readings.
 - The names of spots and trips are case-sensitive. A spot can't be renamed or removed.

@@ -138,6 +138,9 @@ number of columns less one, or more. Give every line all its columns, or a row c
 | `interval_months` | The longest time between visits, however slow the thinning is. |
 | `opens`, `closes` | The access season, as MM-DD. Leave both blank for all year. |
 
+`spots` ends its report with "Changed limits", if it changed any at a known spot, retired or not.
+Each row has a limit's old and new values. Keep that report, since the history has only the new ones.
+
 | Readings | |
 |-|-|
 | `spot`, `date`, `thickness` | Dates are YYYY-MM-DD, from 1950-01-01 up to today. Rows may come in any order, or late. A row whose date and thickness are both blank stores nothing, and can't be marked `replaced`. |

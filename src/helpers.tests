@@ -61,3 +61,9 @@ pub fn rows_under(title: Str, report: Str) -> List<List<Text>> {
     .lines()
     .map(line => line.split_text("  ").map(cell => "{cell.trim()}").filter(cell => cell != ""))
 }
+
+// Returns a report with one of its sections left out.
+pub fn without_section(title: Str, report: Str) -> Text {
+  (head, some(rest)) = report.cut_text("\n{title}\n") else return report
+  if rest.cut_text("\n\n").1 is some(tail) { "{head}\n{tail}" } else { head }
+}

@@ -3,7 +3,7 @@ import csv
 import server/scenarios {
   CommandResult, check_all_or_nothing, check_concurrent, read_file, run_command, write_file,
 }
-import ./helpers { day, history_of, open, reading, retired, rows_under, spot_with }
+import ./helpers { day, history_of, open, reading, retired, rows_under, spot_with, without_section }
 import ./model { Case, Outings, Wait, build, model_action, model_assignment, trips_from }
 import ./schedule
 import ./spot { Spot }
@@ -267,8 +267,10 @@ test "only a void reading can be restored" with scenarios {
 test "new limits change dates too" with scenarios {
   with_history(() => {
     write_file("sooner.csv", spots_csv.replace("60,,", "24,,"))
-    expect pipewall("spots h sooner.csv").stdout
-      .ends_with("Why\n  road  2031-01-01  2028-01-01  EARLIER  longest interval\n")
+    expect pipewall("spots h sooner.csv").stdout.ends_with(
+      "Why\n  road  2031-01-01  2028-01-01  EARLIER  longest interval\n\n"
+        + "Changed limits\n  Spot  Limit            Was  Now\n  road  interval_months  60   24\n"
+    )
   })
 }
 
@@ -1469,7 +1471,9 @@ test "a resumed spot is as if it had never been retired, whatever came in meanwh
       usual = pipewall(change.arguments.replace(" h ", " twin "))
       expect outcome.stdout.cut('\n').0 == usual.stdout.cut('\n').0
         and outcome.stderr == usual.stderr
-      expect not outcome.stdout.contains("tundra")
+      expect rows_under("Changed limits", outcome.stdout)
+        == rows_under("Changed limits", usual.stdout)
+      expect not without_section("Changed limits", outcome.stdout).contains("tundra")
     }
 
     // It has the twin's flags, and no changed date.

@@ -3,7 +3,7 @@ import time { DayNumber }
 import unicode
 import ./history { History }
 import ./itinerary { Assignment, Slot, Trip }
-import ./schedule { Action, Alert }
+import ./schedule { Action, Alert, Limits }
 import ./spot { Plan, Spot }
 import ./suspicion { Suspicion }
 import ./thickness { inches }
@@ -299,6 +299,38 @@ fn changed_dates(was: History, all: [Entry], today: DayNumber) -> Text {
   section("Changed dates", [header] + rows)
 }
 
+fn limit_rows(name: Str, was: Limits, now: Limits) -> List<List<Text>> {
+  var rows = List<List<Text>>()
+  if was.minimum != now.minimum {
+    rows.push([name, "minimum", inches(was.minimum), inches(now.minimum)])
+  }
+
+  if was.margin != now.margin {
+    rows.push([name, "margin", inches(was.margin), inches(now.margin)])
+  }
+
+  if was.longest_interval != now.longest_interval {
+    rows.push([name, "interval_months", "{was.longest_interval}", "{now.longest_interval}"])
+  }
+
+  if was.season != now.season { rows.push([name, "season", "{was.season}", "{now.season}"]) }
+  rows
+}
+
+// The history keeps no old limits, so this is the only record of them.
+fn changed_limits(was: History, now: History) -> Text {
+  var rows = List<List<Text>>()
+  for name, place in now.spots {
+    known = was.spots.get(name) else continue
+    rows.append(limit_rows(name, known.limits, place.limits))
+  }
+
+  if rows.is_empty() { return "" }
+  rows.sort_by(row => row[0][..])
+  header: List<Text> = ["Spot", "Limit", "Was", "Now"]
+  section("Changed limits", [header] + rows)
+}
+
 fn action_row(entry: Entry) -> List<Text> { [entry.name, wording.action_label(entry.plan.action)] }
 
 // What a command that changed the history has to say for itself.
@@ -319,7 +351,8 @@ pub fn after_change(done: Done, was: History, now: History, today: DayNumber) ->
     flags,
     details: newly_suspicious
       + changed_dates(was, all, today)
-      + section("Not measured", not_measured),
+      + section("Not measured", not_measured)
+      + changed_limits(was, now),
   }
 }
 

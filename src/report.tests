@@ -1,5 +1,7 @@
 // Compares the reports with what the slow model says of each spot, before and after a change.
-import ./helpers { between, day, new_pipe, reading, retired, roadside, rows_under, spot_with }
+import ./helpers {
+  between, day, new_pipe, reading, retired, roadside, rows_under, spot_with, without_section,
+}
 import ./model {
   Access, Case, Interval, Outings, build, model_action, model_live, model_retired_alert,
   model_suspicions, trips_from,
@@ -60,7 +62,8 @@ test "changed dates match the model" (case: Case, change: Edit, is_backward: Boo
   is_reset = was_set != now_set and was_set != now_today
   if was_today == now_today and not is_reset {
     expect rows == []
-    expect report_of(was.place, now.place, today).ends_with("\nNo dates changed.\n")
+    expect without_section("Changed limits", report_of(was.place, now.place, today))
+      .ends_with("\nNo dates changed.\n")
     return
   }
 
@@ -143,7 +146,7 @@ fn reports_of(was: History, now: History, trips: [Trip], today: DayNumber) -> Li
   reports
 }
 
-test "the reports are as if a retired spot weren't there, but for a thin wall's flag" (
+test "the reports are as if a retired spot weren't there, but for its limits and thin wall" (
   case: Case,
   other: Case,
   change: Edit,
@@ -163,7 +166,15 @@ test "the reports are as if a retired spot weren't there, but for a thin wall's 
     []
   }
 
-  for at, beside in reports_of(was, now, trips, today) {
+  var reports = reports_of(was, now, trips, today)
+  limits = rows_under("Changed limits", reports[0].details)
+  expect limits.any(row => row[0] == "R") == (dropped.was.place.limits != dropped.now.place.limits)
+  expect limits.filter(row => row[0] == "A")
+    == rows_under("Changed limits", alone[0].details).filter(row => row[0] == "A")
+  reports[0].details = without_section("Changed limits", reports[0].details)
+  alone[0].details = without_section("Changed limits", alone[0].details)
+
+  for at, beside in reports {
     expect beside.flags.filter(flag => flag.name == "R").map(flag => flag.alert) == alerts
     expect Report { ..beside, flags: beside.flags.filter(flag => flag.name != "R") } == alone[at]
   }
