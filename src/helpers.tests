@@ -67,3 +67,9 @@ pub fn without_section(title: Str, report: Str) -> Text {
   (head, some(rest)) = report.cut_text("\n{title}\n") else return report
   if rest.cut_text("\n\n").1 is some(tail) { "{head}\n{tail}" } else { head }
 }
+
+pub fn voided(take place: Spot, mistake: Reading, reason: Str) -> Spot {
+  _ = place.add([mistake])
+  place.void(mistake, reason)
+  place
+}

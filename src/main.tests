@@ -3,7 +3,9 @@ import csv
 import server/scenarios {
   CommandResult, check_all_or_nothing, check_concurrent, read_file, run_command, write_file,
 }
-import ./helpers { day, history_of, open, reading, retired, rows_under, spot_with, without_section }
+import ./helpers {
+  day, history_of, new_pipe, open, reading, retired, rows_under, spot_with, voided, without_section,
+}
 import ./model { Case, Outings, Wait, build, model_action, model_assignment, trips_from }
 import ./schedule
 import ./spot { Spot }
@@ -1677,6 +1679,47 @@ test "no limit changes without the report giving its old and new values" (drawn:
     } else {
       expect rows_under("Changed limits", printed) == [["Spot", "Limit", "Was", "Now"]] + changed
     }
+  })
+}
+
+test "add lists the void readings that its file repeats, and they stay void" with scenarios {
+  sound = spot_with([reading("2020-01-05", 500), reading("2026-01-05", 500)])
+  var tee = spot_with([reading("2026-01-05", 400), reading("2027-01-05", 398)])
+  tee = voided(tee, reading("2027-01-05", 240), "bad contact")
+  tee = voided(tee, reading("2026-07-05", 100), "wrong spot")
+  bend = retired(voided(sound, new_pipe("2027-01-05", 499), "wrong mark"), "covered by tee")
+  saved = history_of([("tee", tee), ("bend", bend), ("weld", sound)]).encode()
+  scenarios.run(main, autostart: false, () => {
+    write_file("h", saved)
+    write_file(
+      "again.csv",
+      """
+        spot,date,thickness,replaced
+        tee,2027-01-05,0.240,
+        tee,2027-01-05,0.398,
+        weld,,,
+        bend,2027-01-05,0.499,yes
+        tee,2027-01-05,0.240,
+        """,
+    )
+
+    expect pipewall("add h again.csv") == CommandResult {
+      stdout: """
+        Added 0 readings, and skipped 4 already there.
+
+        No dates changed.
+
+        Still void (restore any that's right)
+          bend  2027-01-05  0.499  replaced; wrong mark
+          tee   2027-01-05  0.240  bad contact
+
+        Not measured
+          weld  2031-01-05
+
+        """,
+    }
+
+    expect read_file("h") == saved
   })
 }
 
