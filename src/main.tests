@@ -1723,6 +1723,66 @@ test "add lists the void readings that its file repeats, and they stay void" wit
   })
 }
 
+// There are only sixteen of these readings, so files often repeat them.
+data Choice { is_lower_case: Bool, is_later: Bool, replaced: Bool, is_thick: Bool }
+
+type Choices = List<Choice> where it.size <= 12
+
+fn Choice.name(self) -> Text {
+  if @is_lower_case { "a" } else { "Z" }
+}
+
+fn Choice.date(self) -> Text {
+  if @is_later { "2027-01-05" } else { "2026-01-05" }
+}
+
+fn Choice.inches(self) -> Text {
+  if @is_thick { "0.500" } else { "0.240" }
+}
+
+fn readings_file(choices: [Choice]) -> Text {
+  rows = choices.map(
+    one => "{one.name()},{one.date()},{one.inches()},{if one.replaced { "yes" } else { "" }}\n"
+  )
+
+  "spot,date,thickness,replaced\n{rows.join("")}"
+}
+
+test "add never skips a void reading in silence, and calls no other void" (
+  counted: Choices,
+  mistakes: Choices,
+  added: Choices,
+  is_retired: Bool,
+) with scenarios {
+  scenarios.run(main, autostart: false, () => {
+    write_file("spots.csv", spots_csv.replace("road", "a").replace("tundra", "Z"))
+    write_file("first.csv", readings_file(counted + mistakes))
+    write_file("second.csv", readings_file(added))
+    for command in ["spots h spots.csv", "add h first.csv"] {
+      expect pipewall(command).stderr == ""
+    }
+
+    if is_retired { expect pipewall("retire h Z --reason dropped").stderr == "" }
+
+    var repeated = List<(Choice, List<Text>)>()
+    for at, one in mistakes {
+      if mistakes[..at].has(one) { continue }
+      (option, mark) = if one.replaced { (" --replaced", "replaced; ") } else { ("", "") }
+      named = "{one.name()} {one.date()} {one.inches()}{option}"
+      expect pipewall("void h {named} --reason slip-{at}").stderr == ""
+      if added.has(one) {
+        repeated.push((one, [one.name(), one.date(), one.inches(), "{mark}slip-{at}"]))
+      }
+    }
+
+    repeated.sort_by(((one, _)) => (one.is_lower_case, one.is_later, one.replaced, one.is_thick))
+    printed = pipewall("add h second.csv").stdout
+    expect printed.starts_with("Added") and printed.contains("Still void") == (repeated.size > 0)
+    expect rows_under("Still void (restore any that's right)", printed)
+      == repeated.map(((_, row)) => row)
+  })
+}
+
 const readme: [u8] = embed "../README.md"
 const example = embed "../example/"
 
