@@ -33,6 +33,7 @@
 15. A saved history opens however old it is, and gets today's rules. One from before `retire` has no
     spot retired.
 16. No spot's limit ever changes without the report giving its old and new values.
+17. `add` never skips a void reading in silence.
 
 ## Other rules
 - A thickness of 10 in or more is refused as being in the wrong unit. So are one that would need
@@ -48,7 +49,7 @@
 - A blank row may say `no` under `replaced`. A reading elsewhere in the file keeps its spot out of
   "Not measured" even if that reading was already stored, or is void.
 - A reading with the same spot, date, thickness and `replaced` mark as a stored one is skipped. If
-  that one is void, it stays void.
+  that one is void, it stays void, and is listed once, even if its spot is retired.
 - Of one day's readings at a spot, the thinnest counts.
 - On the day of a replacement, only the readings marked `replaced` are of the new pipe.
 - When the recent rate starts at a thicker reading, it uses that date and the thinnest reading up to
@@ -75,8 +76,9 @@
 - `--until` only decides which spots wait. A trip that runs past it, or starts after it, is used like
   any other. A trip's dates may be of any year.
 - `recheck_over` is never over 9.999, since a thicker reading would be refused.
-- "Retired" and "Changed limits" are in the order of the names' characters, so `Z` is before `a`, and
-  `KP-10` before `KP-2`. A spot's limits come in the order minimum, margin, interval and season.
+- "Retired", "Changed limits" and "Still void" are in the order of the names' characters, so `Z` is
+  before `a`, and `KP-10` before `KP-2`. A spot's limits come in the order minimum, margin, interval
+  and season, and its void readings as in `show`.
 - `resume` doesn't list the dates that moved, or the readings that became suspicious, while its spot
   was retired. `show` gives its visit and its suspicious readings.
 - The names of spots and trips are case-sensitive. A spot can't be renamed or removed.

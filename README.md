@@ -37,7 +37,8 @@ Without `--today`, it uses the local date. Four more commands look at a history 
 
 `status` lists every spot's next visit, and `show` lists one spot's readings. `void` stops a mistaken
 reading from counting, though it stays in the history, and `restore` undoes that. Add `--replaced` to
-name a reading that's marked as new pipe.
+name a reading that's marked as new pipe. Adding a void reading again doesn't restore it, so `add`
+lists it under "Still void (restore any that's right)", with the reason that it was voided.
 
 The exit code is 0 if all is well, 3 if the command worked and a spot needs attention or has no trip,
 1 if it failed, and 2 for a wrong command line. `show` only looks at its own spot.

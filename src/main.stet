@@ -135,6 +135,7 @@ fn add_readings(file: cli.File, sheet: cli.File, today: Date) -> Report {
 
     Done {
       summary: "Added {added.new.with_noun("reading", "readings")}{skipped}.",
+      still_void: added.still_void,
       not_measured: added.not_measured,
     }
   })

@@ -1,10 +1,10 @@
 // Lays out what the commands print.
-import time { DayNumber }
+import time { Date, DayNumber }
 import unicode
 import ./history { History }
 import ./itinerary { Assignment, Slot, Trip }
 import ./schedule { Action, Alert, Limits }
-import ./spot { Plan, Spot }
+import ./spot { Plan, Reading, Spot, Void }
 import ./suspicion { Suspicion }
 import ./thickness { inches }
 import ./thinning
@@ -333,8 +333,28 @@ fn changed_limits(was: History, now: History) -> Text {
 
 fn action_row(entry: Entry) -> List<Text> { [entry.name, wording.action_label(entry.plan.action)] }
 
+// On the day of a replacement, the old pipe's readings are listed first.
+fn listing_order(reading: Reading) -> (Date, Bool, Int) {
+  (reading.date, reading.replaced, reading.thousandths)
+}
+
+fn still_void(repeated: [(Text, Void)]) -> Text {
+  in_order = repeated.sorted_by(((name, void)) => (name[..], listing_order(void.reading)))
+  rows: List<List<Text>> = in_order.map(((name, void)) => {
+    reading = void.reading
+    mark = if reading.replaced { "replaced; " } else { "" }
+    [name, "{reading.date}", inches(reading.thousandths), "{mark}{void.reason}"]
+  })
+
+  section("Still void (restore any that's right)", rows)
+}
+
 // What a command that changed the history has to say for itself.
-pub data Done { summary: Text, not_measured: Set<Text> = Set() }
+pub data Done {
+  summary: Text,
+  still_void: List<(Text, Void)> = [],
+  not_measured: Set<Text> = Set(),
+}
 
 pub fn after_change(done: Done, was: History, now: History, today: DayNumber) -> Report {
   claim result.flags_exactly(now, today)
@@ -351,6 +371,7 @@ pub fn after_change(done: Done, was: History, now: History, today: DayNumber) ->
     flags,
     details: newly_suspicious
       + changed_dates(was, all, today)
+      + still_void(done.still_void)
       + section("Not measured", not_measured)
       + changed_limits(was, now),
   }
@@ -360,7 +381,7 @@ fn reading_rows(place: Spot) -> List<List<Text>> {
   replaced_on = place.replaced_on()
   doubts = Map.of(suspicion.find(place), found => (found.reading, wording.doubt(found)))
   reasons = Map.of(place.voids, void => (void.reading, void.reason))
-  in_order = place.readings.sorted_by(one => (one.date, one.replaced, one.thousandths))
+  in_order = place.readings.sorted_by(listing_order)
   in_order.map(reading => {
     var notes = List<Text>()
     if reading.replaced { notes.push("replaced") }

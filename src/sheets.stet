@@ -6,15 +6,19 @@ import ./history { History, UnknownSpot }
 import ./itinerary { Trip }
 import ./schedule { Limits, Months }
 import ./season { MonthDay, Season, all_year }
-import ./spot { Reading }
+import ./spot { Reading, Void }
 import ./thickness { Mils }
 
 // Every mistake in a file, so that they can all be mended at once. The history may hold some of the
 // file's other rows by then, and mustn't be saved.
 pub data Refused { problems: List<Text> }
 
-// `not_measured` names the spots that have only blank rows.
-pub data Added { new: Int = 0, repeated: Int = 0, not_measured: Set<Text> = Set() }
+pub data Added {
+  new: Int = 0,
+  repeated: Int = 0,
+  still_void: List<(Text, Void)> = [],  // Each void reading that's repeated, with its spot.
+  not_measured: Set<Text> = Set(),      // The spots that have only blank rows.
+}
 
 data BadRow { why: Text }
 
@@ -75,6 +79,7 @@ pub fn add_readings(edit pipeline: History, text: Str, today: Date) -> Added {
     new = pipeline.add(name, batch) catch _ { panic("each row's spot is in the history") }
     added.new += new
     added.repeated += batch.size - new
+    for void in pipeline.spots[name].voids_among(batch) { added.still_void.push((name, void)) }
   }
 
   added

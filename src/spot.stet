@@ -71,6 +71,11 @@ pub table VoidError | message: Str {
 
 pub fn Spot.is_void(self, reading: Reading) -> Bool { @voids.any(void => void.reading == reading) }
 
+// Returns the voids whose readings are in the batch.
+pub fn Spot.voids_among(self, batch: [Reading]) -> List<Void> {
+  @voids.filter(void => batch.has(void.reading))
+}
+
 pub fn Spot.void(edit self, reading: Reading, reason: Str) {
   if not @readings.has(reading) { fail VoidError.no_such_reading }
   if @is_void(reading) { fail VoidError.already_void }
