@@ -1783,6 +1783,72 @@ test "add never skips a void reading in silence, and calls no other void" (
   })
 }
 
+test "a second mark in under 180 days is suspicious, and names the reading that it hides"
+    with scenarios {
+  worn = reading("2020-01-05", 400)
+  pipeline = history_of([
+    ("tee", spot_with([worn])),
+    ("m179", spot_with([worn, new_pipe("2026-06-07", 500)])),
+    ("m180", spot_with([worn, new_pipe("2026-06-06", 500)])),
+    ("undone", voided(spot_with([worn]), new_pipe("2026-12-01", 500), "wrong date")),
+  ])
+
+  scenarios.run(main, autostart: false, () => {
+    write_file("h", pipeline.encode())
+    write_file(
+      "marks.csv",
+      """
+        spot,date,thickness,replaced
+        tee,2026-12-01,0.500,yes
+        tee,2026-12-02,0.240,
+        tee,2026-12-03,0.500,yes
+        m179,2026-09-01,0.500,
+        m179,2026-12-03,0.500,yes
+        m180,2026-12-03,0.500,yes
+        undone,2026-12-03,0.500,yes
+        """,
+    )
+
+    expect pipewall("add h marks.csv") == CommandResult {
+      stdout: """
+        Added 7 readings.
+
+        Suspicious readings
+          m179  2026-12-03  0.500  a second replacement in under 180 days, so 0.500 in on 2026-09-01 no longer counts
+          m180  2026-12-03  0.500  marked as new pipe, but hardly thicker than the old, at 0.500 in on 2026-06-06
+          tee   2026-12-03  0.500  a second replacement in under 180 days, so 0.240 in on 2026-12-02 no longer counts
+
+        Changed dates
+          Spot    Was         Now         Moved  Why
+          m179    2027-06-07  2027-12-03  later  new pipe; short history
+          m180    2027-06-06  2027-12-03  later  new pipe; short history
+          tee     2021-01-05  2027-12-03  later  new pipe; short history
+          undone  2021-01-05  2027-12-03  later  new pipe; short history
+
+        """,
+    }
+
+    expect pipewall("void h tee 2026-12-03 0.500 --replaced --reason 'marked twice'")
+      == CommandResult {
+        exit_code: 3,
+        stdout: """
+          Voided 1 reading.
+
+          Needs attention now
+            tee  AT MINIMUM  0.240 in on 2026-12-02 is at or below the minimum of 0.250 in
+
+          Suspicious readings
+            tee  2026-12-02  0.240  a sudden loss from 0.500 in on 2026-12-01, which is believed
+
+          Changed dates
+            Spot  Was         Now         Moved  Why
+            tee   2027-12-03  AT MINIMUM         0.240 in on 2026-12-02 is at or below the minimum of 0.250 in
+
+          """,
+      }
+  })
+}
+
 const readme: [u8] = embed "../README.md"
 const example = embed "../example/"
 
