@@ -14,6 +14,26 @@ spec fn is_too_thick(reading: Reading, against: Reading) -> Bool {
   against.date <= reading.date and reading.thousandths > against.thousandths + 5
 }
 
+// Says that `mark` laid the pipe that the last replacement took out, 1 to 179 days later.
+spec fn is_soon_replaced(place: Spot, mark: Reading) -> Bool {
+  mark.replaced
+    and not place.is_void(mark)
+    and place.replaced_on() is some(laid)
+    and 1 <= laid.day_number() - mark.date.day_number() < 180
+    and every other in place.readings {
+      if other.replaced and not place.is_void(other) {
+        other.date <= mark.date or other.date == laid
+      }
+    }
+}
+
+// Says that a reading counted for the pipe that `mark` laid, and doesn't now.
+spec fn is_dropped(place: Spot, mark: Reading, reading: Reading) -> Bool {
+  not place.is_void(reading)
+    and reading.is_of_pipe_laid(mark.date)
+    and not place.is_current(reading)
+}
+
 // Returns the suspicious readings of the pipe that's there now, by date, after any unmarked ones
 // that may be of it.
 pub fn find(place: Spot) -> List<Suspicion> {
@@ -42,6 +62,19 @@ pub fn find(place: Spot) -> List<Suspicion> {
     if not place.is_void(reading) and place.replaced_on() is some(laid) and reading.date >= laid {
       any one in result { one.reading == reading } or any other in pipe {
         other.date == reading.date and other.thousandths <= reading.thousandths + 5
+      }
+    }
+  }
+
+  // A second mark in under 180 days drops no reading without naming one that's as thin.
+  claim every mark in place.readings {
+    every reading in place.readings {
+      if is_soon_replaced(place, mark) and is_dropped(place, mark, reading) {
+        any one in result {
+          one.reading == pipe.first()
+            and one.against is some(named)
+            and named.thousandths <= reading.thousandths
+        }
       }
     }
   }
