@@ -59,6 +59,9 @@
 - A reading is suspicious if it's over 0.005 in thicker than one from an earlier day, or from the
   same day. So is new pipe that's no more than 0.005 in thicker than the pipe that it replaced was
   on the last day that it was measured.
+- The last replacement's thinnest marked reading is suspicious if another replacement was 1 to 179
+  days earlier, leaving out void readings. In place of "hardly thicker", its reason names the thinnest
+  reading of the pipe that it replaced (the last, in a tie). The mark is still believed.
 - An unmarked reading from the day of the last replacement is suspicious if it's over 0.005 in
   thinner than that day's thinnest marked reading, leaving out void ones. It's listed before the
   marked ones, moves no date and raises no flag. Its reason names no other reading, so it isn't

@@ -151,6 +151,10 @@ An unmarked reading from the day of the last replacement is listed as suspicious
 0.005 in thinner than that day's thinnest marked one, but it moves no date and raises no flag. If it
 was of the new pipe, put that right by adding the reading again, marked.
 
+A second replacement in under 180 days is believed, but is listed as suspicious, with the thinnest
+reading that it stops from counting. If the mark was a slip, void the marked reading, and add it again
+unmarked.
+
 | Trips | |
 |-|-|
 | `trip` | Its name, which no other trip has. |

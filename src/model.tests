@@ -283,6 +283,12 @@ fn model_suspicion(place: Spot, reading: Reading) -> Suspicion? {
   pipe = model_pipe(live)
   if reading == pipe[0] {
     old_pipe = model_pipe(live.filter(one => not pipe.has(one)))
+    days_since_marks =
+      live.filter(one => one.replaced).map(one => time.days_between(one.date, reading.date))
+    if days_since_marks.any(days => 1 <= days <= 179) {
+      return Suspicion { reading, doubt: :second_replacement, against: model_lowest(old_pipe) }
+    }
+
     worn = try model_lowest(old_pipe.filter(one => one.date == old_pipe.last()?.date))
     if reading.thousandths - worn.thousandths > 5 { return none }
     return Suspicion { reading, doubt: :no_thicker_than_old_pipe, against: worn }

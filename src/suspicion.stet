@@ -4,7 +4,16 @@ import time { Date }
 import ./spot { Reading, Spot }
 import ./thinning { gauge_noise }
 
-pub type Doubt = thickening | same_day_mismatch | sudden_loss | no_thicker_than_old_pipe | unmarked
+// Pipe is seldom replaced twice in fewer days than this, so the second mark may be a slip.
+pub const shortest_life_days = 180
+
+pub type Doubt =
+  | thickening
+  | same_day_mismatch
+  | sudden_loss
+  | second_replacement
+  | no_thicker_than_old_pipe
+  | unmarked
 
 // `against` is the reading that this one doesn't fit with. An unmarked one names none, so it isn't
 // reported anew when the day's marked readings change.
@@ -86,9 +95,7 @@ pub fn find(place: Spot) -> List<Suspicion> {
     found.push(Suspicion { reading, doubt: :unmarked, against: none })
   }
 
-  if last_of_old_pipe(place) is some(worn) and first.thousandths <= worn.thousandths + gauge_noise {
-    found.push(Suspicion { reading: first, doubt: :no_thicker_than_old_pipe, against: worn })
-  }
+  if doubtful_mark(place, first) is some(mark) { found.push(mark) }
 
   var thinnest = first, days_thinnest = first, last_visit = first.date
   prove every j in 0..readings.size {
@@ -145,12 +152,22 @@ fn thinner_unmarked(place: Spot, first: Reading) -> List<Reading> {
     .sorted_by(reading => reading.thousandths)
 }
 
-fn last_of_old_pipe(place: Spot) -> Reading? {
+// Sets `first`, the thinnest reading of the pipe's first day, beside the pipe that it replaced.
+fn doubtful_mark(place: Spot, first: Reading) -> Suspicion? {
   replaced_on = place.replaced_on()
   older = place.counted().filter(reading => not reading.is_of_pipe_laid(replaced_on))
+  if older.filter(reading => reading.replaced).map(reading => reading.date).max() is some(laid)
+      and first.date.day_number() - laid.day_number() < shortest_life_days {
+    thinnest = older
+      .filter(reading => reading.is_of_pipe_laid(laid))
+      .min_by(reading => (reading.thousandths, -reading.date.day_number()))
+    return Suspicion { reading: first, doubt: :second_replacement, against: thinnest }
+  }
 
-  // If the old pipe was laid on that day, an unmarked reading is of a still older one.
-  older.max_by(reading => (reading.date, reading.replaced, -reading.thousandths))
+  // If the old pipe was laid on its last day, an unmarked reading is of a still older one.
+  worn = try older.max_by(reading => (reading.date, reading.replaced, -reading.thousandths))
+  if first.thousandths > worn.thousandths + gauge_noise { return none }
+  Suspicion { reading: first, doubt: :no_thicker_than_old_pipe, against: worn }
 }
 
 // A loss is sudden if, beyond the gauge's noise, it's over twice what the long-term rate foretold

@@ -1,4 +1,4 @@
-import ./helpers { new_pipe, reading, spot_with }
+import ./helpers { new_pipe, reading, spot_with, voided }
 
 fn doubts(readings: [Reading]) -> List<Doubt> {
   find(spot_with(readings)).map(found => found.doubt)
@@ -90,6 +90,23 @@ test "new pipe is set beside the pipe that it replaced, and not the one before t
   first_replacement = [reading("2022-01-01", 240), new_pipe("2022-01-01", 450)]
   expect doubts(first_replacement + [new_pipe("2027-01-01", 456)]) == []
   expect doubts(first_replacement + [new_pipe("2027-01-01", 455)]) == [:no_thicker_than_old_pipe]
+}
+
+test "a second replacement names the thinnest reading of the pipe in between" {
+  before = [reading("2026-01-01", 100), reading("2026-12-01", 100), new_pipe("2026-12-01", 500)]
+  (tied, thinnest) = (reading("2026-12-02", 240), reading("2026-12-03", 240))
+  laid = new_pipe("2026-12-09", 500)
+  since = [thinnest, tied, reading("2026-12-04", 499), new_pipe("2026-12-09", 503), laid]
+  place = voided(spot_with(before[..] + since), reading("2026-12-05", 24), "typo")
+  expect find(place) == [Suspicion { reading: laid, doubt: :second_replacement, against: thinnest }]
+}
+
+test "an unmarked reading from the day of a second replacement is of the pipe in between" {
+  (thin, laid) = (reading("2026-12-03", 240), new_pipe("2026-12-03", 500))
+  expect find(spot_with([new_pipe("2026-12-01", 500), thin, laid])) == [
+    Suspicion { reading: thin, doubt: :unmarked, against: none },
+    Suspicion { reading: laid, doubt: :second_replacement, against: thin },
+  ]
 }
 
 test "an unmarked reading is set beside the thinnest that's marked on its day" {

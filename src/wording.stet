@@ -68,6 +68,8 @@ pub fn doubt(found: Suspicion) -> Text {
     :thickening => "thicker than {other}, so it gains no time"
     :same_day_mismatch => "disagrees with {other}, which is thinner and counts"
     :sudden_loss => "a sudden loss from {other}, which is believed"
+    :second_replacement => "a second replacement in under {suspicion.shortest_life_days} days, "
+      + "so {other} no longer counts"
     :no_thicker_than_old_pipe => "marked as new pipe, but hardly thicker than the old, at {other}"
     :unmarked => "unmarked on the day of a replacement, so it's taken to be of the old pipe"
   }
