@@ -1849,6 +1849,69 @@ test "a second mark in under 180 days is suspicious, and names the reading that 
   })
 }
 
+test "a retired spot's sudden loss is reported, and its rows say that no crew is sent"
+    with scenarios {
+  sound = spot_with([reading("2020-01-05", 500), reading("2026-01-05", 500)])
+  worn = spot_with([reading("2020-01-05", 304), reading("2026-01-05", 304)])
+  pipeline = history_of([
+    ("old-tee", retired(sound, "covered by weld")),
+    ("spur", retired(worn, "out of service")),
+    ("weld", sound),
+  ])
+
+  scenarios.run(main, autostart: false, () => {
+    write_file("h", pipeline.encode())
+    write_file(
+      "late.csv",
+      """
+        spot,date,thickness,replaced
+        old-tee,2026-07-05,0.301,
+        spur,2026-07-05,0.300,
+        weld,2026-07-05,0.510,
+        """,
+    )
+
+    expect pipewall("add h late.csv") == CommandResult {
+      exit_code: 3,
+      stdout: """
+        Added 3 readings.
+
+        Needs attention now
+          spur  INSIDE MARGIN  0.300 in on 2026-07-05 is within 0.050 in of the minimum of 0.250 in; retired, so no crew is sent
+
+        Suspicious readings
+          old-tee  2026-07-05  0.301  a sudden loss from 0.500 in on 2026-01-05, which is believed; retired, so no crew is sent
+          weld     2026-07-05  0.510  thicker than 0.500 in on 2026-01-05, so it gains no time
+
+        No dates changed.
+
+        """,
+    }
+
+    expect pipewall("status h") == CommandResult {
+      exit_code: 3,
+      stdout: """
+        1 spot, as of 2027-01-07.
+
+        Needs attention now
+          spur  INSIDE MARGIN  0.300 in on 2026-07-05 is within 0.050 in of the minimum of 0.250 in; retired, so no crew is sent
+
+        Suspicious readings
+          weld  2026-07-05  0.510  thicker than 0.500 in on 2026-01-05, so it gains no time
+
+        Schedule (rates are in mils/yr)
+          Spot  Next visit  Deadline    Set by            Inches  Measured    Long-term  Recent
+          weld  2031-01-05  2031-01-05  longest interval  0.500   2026-01-05  0.0        0.0
+
+        Retired
+          old-tee  covered by weld
+          spur     out of service
+
+        """,
+    }
+  })
+}
+
 const readme: [u8] = embed "../README.md"
 const example = embed "../example/"
 
