@@ -73,3 +73,12 @@ pub fn voided(take place: Spot, mistake: Reading, reason: Str) -> Spot {
   place.void(mistake, reason)
   place
 }
+
+// Returns a report's rows as they'd be if this spot were retired.
+pub fn with_no_crew(name: Str, take rows: List<List<Text>>) -> List<List<Text>> {
+  for edit row in rows {
+    if row[0] == name { row[row.size - 1].add("; retired, so no crew is sent") }
+  }
+
+  rows
+}

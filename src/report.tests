@@ -1,6 +1,7 @@
 // Compares the reports with what the slow model says of each spot, before and after a change.
 import ./helpers {
-  between, day, new_pipe, reading, retired, roadside, rows_under, spot_with, without_section,
+  between, day, new_pipe, reading, retired, roadside, rows_under, spot_with, with_no_crew,
+  without_section,
 }
 import ./model {
   Access, Case, Interval, Outings, build, model_action, model_live, model_retired_alert,
@@ -177,6 +178,39 @@ test "the reports are as if a retired spot weren't there, but for its limits and
   for at, beside in reports {
     expect beside.flags.filter(flag => flag.name == "R").map(flag => flag.alert) == alerts
     expect Report { ..beside, flags: beside.flags.filter(flag => flag.name != "R") } == alone[at]
+  }
+}
+
+test "retiring a spot silences no warning that a change would give, and says why no crew goes" (
+  case: Case,
+  other: Case,
+  change: Edit,
+  is_backward: Bool,
+) {
+  (dropped, kept) = (pair_of(case, change, is_backward), pair_of(other, change, is_backward))
+  today = max(dropped.today, kept.today)
+  visited = reports_of(
+    helpers.history_of([("R", dropped.was.place), ("A", kept.was.place)]),
+    helpers.history_of([("R", dropped.now.place), ("A", kept.now.place)]),
+    [],
+    today,
+  )
+
+  reports = reports_of(
+    helpers.history_of([("R", retired(dropped.was.place)), ("A", kept.was.place)]),
+    helpers.history_of([("R", retired(dropped.now.place)), ("A", kept.now.place)]),
+    [],
+    today,
+  )
+
+  expect listed_suspicions(reports[0].text())
+    == with_no_crew("R", listed_suspicions(visited[0].text()))
+
+  is_thin = model_retired_alert(dropped.now.place) is not none
+  for at, one in reports {
+    flagged = rows_under("Needs attention now", visited[at].text())
+    expect rows_under("Needs attention now", one.text())
+      == with_no_crew("R", flagged.filter(row => row[0] != "R" or is_thin))
   }
 }
 
