@@ -1,11 +1,7 @@
 # Notes
 
 ## Open questions about the spec
-- **Should retiring a spot silence a wall that's too thin?** The ticket for `retire` leaves a retired
-  spot out of the reports and the exit code, but doesn't mention rule 4. A late sheet could then
-  show a wall below its minimum, and `add` would say that all is well. So rule 4 is kept: a retired
-  spot that's AT MINIMUM or INSIDE MARGIN stays under "Needs attention now", with exit code 3. It's
-  left out of all else, as the ticket asks, so no crew is sent until it's resumed.
+None.
 
 ## Rules that must always hold
 1. No visit is planned for after the day on which any credible rate, whether long-term, recent or a
@@ -71,8 +67,9 @@
   that date is 180 days or more after the pipe's first reading, though none is shown. Otherwise the
   loss is suspicious if it's over a tenth of the wall. It's believed until it's voided.
 - A command that changes the history lists the readings that have just become suspicious, or are
-  now so for another reason. `status` lists those from the day of each spot's last reading, and
-  `show` lists all since the pipe was laid. They don't affect the exit code.
+  now so for another reason, even at a retired spot. `status` lists those from the day of each spot's
+  last reading, unless it's retired. `show` lists all since the pipe was laid. They don't affect the
+  exit code.
 - A date is reported as changed when the visit or the flag changes, and not when only the deadline
   does, or when time passes. "Was" is what was set when the spot was last measured, even if that date
   has gone by. If that's unchanged, or is what "Now" says, it's the flag that the spot had today.
@@ -82,8 +79,8 @@
 - "Retired", "Changed limits" and "Still void" are in the order of the names' characters, so `Z` is
   before `a`, and `KP-10` before `KP-2`. A spot's limits come in the order minimum, margin, interval
   and season, and its void readings as in `show`.
-- `resume` doesn't list the dates that moved, or the readings that became suspicious, while its spot
-  was retired. `show` gives its visit and its suspicious readings.
+- `resume` doesn't list the dates that moved while its spot was retired, or repeat the readings that
+  became suspicious. `show` gives its visit and its suspicious readings.
 - The names of spots and trips are case-sensitive. A spot can't be renamed or removed.
 - Only `spots` starts a new history.
 - `--today` sets the date to plan from. It doesn't hide stored readings that are dated after it.

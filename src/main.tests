@@ -4,7 +4,8 @@ import server/scenarios {
   CommandResult, check_all_or_nothing, check_concurrent, read_file, run_command, write_file,
 }
 import ./helpers {
-  day, history_of, new_pipe, open, reading, retired, rows_under, spot_with, voided, without_section,
+  day, history_of, new_pipe, open, reading, retired, rows_under, spot_with, voided, with_no_crew,
+  without_section,
 }
 import ./model { Case, Outings, Wait, build, model_action, model_assignment, trips_from }
 import ./schedule
@@ -1436,7 +1437,10 @@ test "a late sheet that finds a retired spot too thin is flagged, but sends no c
         Added 1 reading.
 
         Needs attention now
-          road  AT MINIMUM  0.240 in on 2027-01-02 is at or below the minimum of 0.250 in
+          road  AT MINIMUM  0.240 in on 2027-01-02 is at or below the minimum of 0.250 in; retired, so no crew is sent
+
+        Suspicious readings
+          road  2027-01-02  0.240  a sudden loss from 0.495 in on 2026-01-01, which is believed; retired, so no crew is sent
 
         No dates changed.
 
@@ -1475,7 +1479,11 @@ test "a resumed spot is as if it had never been retired, whatever came in meanwh
         and outcome.stderr == usual.stderr
       expect rows_under("Changed limits", outcome.stdout)
         == rows_under("Changed limits", usual.stdout)
-      expect not without_section("Changed limits", outcome.stdout).contains("tundra")
+      expect rows_under("Suspicious readings", outcome.stdout)
+        == with_no_crew("tundra", rows_under("Suspicious readings", usual.stdout))
+      rest =
+        without_section("Suspicious readings", without_section("Changed limits", outcome.stdout))
+      expect not rest.contains("tundra")
     }
 
     // It has the twin's flags, and no changed date.

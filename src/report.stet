@@ -99,7 +99,12 @@ fn section(title: Str, rows: [List<Text>]) -> Text {
   "\n{title}\n{lines.join("")}"
 }
 
-fn flags_of(all: [Entry]) -> List<Flag> {
+// Ends a warning about a spot, except in `show`.
+fn crew_note(place: Spot) -> Str {
+  if place.is_retired() { "; retired, so no crew is sent" } else { "" }
+}
+
+fn flags_of(all: [Entry], has_crew_notes: Bool) -> List<Flag> {
   claim every entry in all {
     if entry.plan.action is :attend(alert) {
       any flag in result { flag.name == entry.name and flag.alert == alert }
@@ -115,23 +120,27 @@ fn flags_of(all: [Entry]) -> List<Flag> {
   var flags = List<Flag>()
   for entry in all {
     :attend(alert) = entry.plan.action else continue
-    flags.push(Flag { name: entry.name, alert, why: wording.reason(entry.place, entry.plan) })
+    var why = wording.reason(entry.place, entry.plan)
+    if has_crew_notes { why.add(crew_note(entry.place)) }
+    flags.push(Flag { name: entry.name, alert, why })
   }
 
   flags
 }
 
-// Returns the spots that are still visited, and the flags for a report on the whole pipeline.
+// What a report on the whole pipeline starts from. `visited` leaves out the retired spots.
+data Survey { all: List<Entry>, visited: List<Entry>, flags: List<Flag> }
+
 // A retired spot can't miss a visit, but a wall that's too thin is always flagged.
-fn survey(pipeline: History, today: DayNumber) -> (List<Entry>, List<Flag>) {
-  claim are_exact(result.1, pipeline, today)
+fn survey(pipeline: History, today: DayNumber) -> Survey {
+  claim are_exact(result.flags, pipeline, today)
 
   // Retiring a spot can't hide a reading that was too thin.
   claim every name, place in pipeline.spots {
     every reading in place.readings {
       if place.is_current(reading)
           and reading.thousandths <= place.limits.minimum + place.limits.margin {
-        any flag in result.1 { flag.name == name }
+        any flag in result.flags { flag.name == name }
       }
     }
   }
@@ -139,24 +148,23 @@ fn survey(pipeline: History, today: DayNumber) -> (List<Entry>, List<Flag>) {
   // Each spot that isn't retired is there, with its own plan, and no others are.
   claim every name, place in pipeline.spots {
     if place.retired is none {
-      any entry in result.0 { entry.name == name and entry.place == place }
+      any entry in result.visited { entry.name == name and entry.place == place }
     }
   }
 
-  claim every entry in result.0 {
+  claim every entry in result.visited {
     pipeline.spots.get(entry.name) is some(place) and entry.place == place and place.retired is none
   }
 
-  claim every entry in result.0 { entry.plan == entry.place.plan(today) }
+  claim every entry in result.visited { entry.plan == entry.place.plan(today) }
 
-  var all = entries(pipeline, today)
-  all.retain(
+  all = entries(pipeline, today)
+  may_be_flagged = all.filter(
     entry => not entry.place.is_retired()
       or entry.plan.action is :attend(:at_minimum | :inside_margin)
   )
-  flags = flags_of(all)
-  all.retain(entry => not entry.place.is_retired())
-  (all, flags)
+  visited = all.filter(entry => not entry.place.is_retired())
+  Survey { all, visited, flags: flags_of(may_be_flagged, has_crew_notes: true) }
 }
 
 fn Flag.row(self) -> List<Text> {
@@ -219,7 +227,8 @@ fn suspicious(all: [Entry], choose: fn(Entry, List<Suspicion>) -> List<Suspicion
   for entry in all {
     for found in choose(entry, suspicion.find(entry.place)) {
       reading = found.reading
-      rows.push([entry.name, "{reading.date}", inches(reading.thousandths), wording.doubt(found)])
+      why = wording.doubt(found) + crew_note(entry.place)
+      rows.push([entry.name, "{reading.date}", inches(reading.thousandths), why])
     }
   }
 
@@ -231,15 +240,15 @@ fn retired_row(name: Str, place: Spot) -> List<Text>? { [name, try place.retired
 pub fn status(pipeline: History, today: DayNumber) -> Report {
   claim result.flags_exactly(pipeline, today)
 
-  (all, flags) = survey(pipeline, today)
-  summary = "{all.size.with_noun("spot", "spots")}, as of {wording.date(today)}."
-  from_last_visit = suspicious(all, (entry, found) => {
+  Survey { visited, flags, .. } = survey(pipeline, today)
+  summary = "{visited.size.with_noun("spot", "spots")}, as of {wording.date(today)}."
+  from_last_visit = suspicious(visited, (entry, found) => {
     last_visit = entry.place.current_pipe().last()?.date
     found.filter(one => one.reading.date == last_visit)
   })
 
   retired = pipeline.spots.filter_map((name, place) => retired_row(name, place)).sorted()
-  details = from_last_visit + schedule_section(all) + section("Retired", retired)
+  details = from_last_visit + schedule_section(visited) + section("Retired", retired)
   Report { summary, flags, details }
 }
 
@@ -359,18 +368,18 @@ pub data Done {
 pub fn after_change(done: Done, was: History, now: History, today: DayNumber) -> Report {
   claim result.flags_exactly(now, today)
 
-  (all, flags) = survey(now, today)
+  Survey { all, visited, flags } = survey(now, today)
   newly_suspicious = suspicious(all, (entry, found) => {
     known = Set.of(was.spots.get(entry.name).map(place => suspicion.find(place)) else [])
     found.filter(one => not known.has(one))
   })
 
-  not_measured = all.filter(entry => done.not_measured.has(entry.name)).map(action_row)
+  not_measured = visited.filter(entry => done.not_measured.has(entry.name)).map(action_row)
   Report {
     summary: done.summary,
     flags,
     details: newly_suspicious
-      + changed_dates(was, all, today)
+      + changed_dates(was, visited, today)
       + still_void(done.still_void)
       + section("Not measured", not_measured)
       + changed_limits(was, now),
@@ -404,7 +413,7 @@ pub fn show(pipeline: History, name: Str, today: DayNumber) -> Report {
   all = [Entry { name, place, plan: place.plan(today) }]
   var details = schedule_section(all) + section("Readings", reading_rows(place))
   if retired_row(name, place) is some(row) { details.add(section("Retired", [row])) }
-  Report { summary, flags: flags_of(all), details }
+  Report { summary, flags: flags_of(all, has_crew_notes: false), details }
 }
 
 data Assigned { entry: read Entry, assignment: Assignment }
@@ -481,13 +490,13 @@ pub fn trip_plan(
   claim result.flags_exactly(pipeline, today)
   claim result.lacks_trip_exactly(pipeline, trips, today, until)
 
-  (all, flags) = survey(pipeline, today)
-  assigned = assign_all(all, trips, today, until)
+  Survey { visited, flags, .. } = survey(pipeline, today)
+  assigned = assign_all(visited, trips, today, until)
   without_trip =
     assigned.filter(one => one.assignment == :no_trip).map(one => action_row(one.entry))
   on_trips = assigned.count(one => one.assignment is :on_trip(_))
   waiting = assigned.count(one => one.assignment == :waits)
-  summary = "{all.size.with_noun("spot", "spots")}, as of {wording.date(today)}: "
+  summary = "{visited.size.with_noun("spot", "spots")}, as of {wording.date(today)}: "
     + "{on_trips.with_commas()} on trips, {without_trip.size.with_commas()} with no trip, "
     + "{waiting.with_commas()} due after {wording.date(until)}."
 

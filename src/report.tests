@@ -147,7 +147,7 @@ fn reports_of(was: History, now: History, trips: [Trip], today: DayNumber) -> Li
   reports
 }
 
-test "the reports are as if a retired spot weren't there, but for its limits and thin wall" (
+test "the reports are as if a retired spot weren't there, but for its limits and warnings" (
   case: Case,
   other: Case,
   change: Edit,
@@ -170,10 +170,12 @@ test "the reports are as if a retired spot weren't there, but for its limits and
   var reports = reports_of(was, now, trips, today)
   limits = rows_under("Changed limits", reports[0].details)
   expect limits.any(row => row[0] == "R") == (dropped.was.place.limits != dropped.now.place.limits)
-  expect limits.filter(row => row[0] == "A")
-    == rows_under("Changed limits", alone[0].details).filter(row => row[0] == "A")
-  reports[0].details = without_section("Changed limits", reports[0].details)
-  alone[0].details = without_section("Changed limits", alone[0].details)
+  for title in ["Changed limits", "Suspicious readings"] {
+    expect rows_under(title, reports[0].details).filter(row => row[0] == "A")
+      == rows_under(title, alone[0].details).filter(row => row[0] == "A")
+    reports[0].details = without_section(title, reports[0].details)
+    alone[0].details = without_section(title, alone[0].details)
+  }
 
   for at, beside in reports {
     expect beside.flags.filter(flag => flag.name == "R").map(flag => flag.alert) == alerts
