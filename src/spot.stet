@@ -113,6 +113,18 @@ pub fn Spot.resume(edit self) {
 // Returns the readings that aren't void.
 pub fn Spot.counted(self) -> List<Reading> { @readings.filter(reading => not @is_void(reading)) }
 
+pub fn last_marked_on(readings: [Reading]) -> Date? {
+  claim every reading in readings {
+    if reading.replaced { result is some(laid) and reading.date <= laid }
+  }
+
+  claim if result is some(laid) {
+    any reading in readings { reading.replaced and reading.date == laid }
+  }
+
+  readings.filter(reading => reading.replaced).map(reading => reading.date).max()
+}
+
 pub fn Spot.replaced_on(self) -> Date? {
   claim every reading in @readings {
     if reading.replaced and not @is_void(reading) { result is some(laid) and reading.date <= laid }
@@ -124,7 +136,7 @@ pub fn Spot.replaced_on(self) -> Date? {
     }
   }
 
-  @counted().filter(reading => reading.replaced).map(reading => reading.date).max()
+  last_marked_on(@counted())
 }
 
 // On the day of a replacement, only the marked readings are of the new pipe.

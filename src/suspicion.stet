@@ -154,10 +154,42 @@ fn thinner_unmarked(place: Spot, first: Reading) -> List<Reading> {
 
 // Sets `first`, the thinnest reading of the pipe's first day, beside the pipe that it replaced.
 fn doubtful_mark(place: Spot, first: Reading) -> Suspicion? {
+  proved require if place.replaced_on() is some(laid) { first.date == laid }
+
+  claim if result is some(one) {
+    one.reading == first and one.doubt is :second_replacement | :no_thicker_than_old_pipe
+  }
+
+  claim every mark in place.readings {
+    every reading in place.readings {
+      if is_soon_replaced(place, mark) and is_dropped(place, mark, reading) {
+        result?.against is some(named) and named.thousandths <= reading.thousandths
+      }
+    }
+  }
+
   replaced_on = place.replaced_on()
   older = place.counted().filter(reading => not reading.is_of_pipe_laid(replaced_on))
-  if older.filter(reading => reading.replaced).map(reading => reading.date).max() is some(laid)
+  prove every reading in place.readings {
+    if not place.is_void(reading) and not place.is_current(reading) { older.has(reading) }
+  }
+
+  prove every mark in place.readings {
+    if is_soon_replaced(place, mark) { older.has(mark) }
+  }
+
+  prove every reading in older {
+    place.readings.has(reading)
+      and not place.is_void(reading)
+      and if reading.replaced { reading.date < first.date }
+  }
+
+  if spot.last_marked_on(older) is some(laid)
       and first.date.day_number() - laid.day_number() < shortest_life_days {
+    prove every mark in place.readings {
+      if is_soon_replaced(place, mark) { mark.date == laid }
+    }
+
     thinnest = older
       .filter(reading => reading.is_of_pipe_laid(laid))
       .min_by(reading => (reading.thousandths, -reading.date.day_number()))
