@@ -30,6 +30,7 @@ None.
     spot retired.
 16. No spot's limit ever changes without the report giving its old and new values.
 17. `add` never skips a void reading in silence.
+18. Looking back a year never gives a later deadline than looking back 180 days would.
 
 ## Other rules
 - A thickness of 10 in or more is refused as being in the wrong unit. So are one that would need

@@ -238,7 +238,9 @@ Proved of each spot's dates:
   are only rounded for printing.
 - While a spot has spare metal, its deadline is the last day allowed by all of those rates, the
   longest interval and a short history's 12 months. A month after January 31 is the end of February.
-  "Limits" describes a fast loss that none of the rates sees.
+  "Limits" describes two fast losses that none of the rates sees.
+- Looking back a year loses no rate that a shorter look back would find. Each of those allows the
+  deadline too, so it's never later than 180 days would give.
 - A season runs from its opening day to its next closing day, and includes both. It never changes a
   deadline.
 - A visit is on the last day in season that isn't past the deadline. It's never before today, and is

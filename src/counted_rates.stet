@@ -19,11 +19,15 @@ pub spec fn starts_long_term(points: [Point], from: Point) -> Bool {
 }
 
 // `from` has a reading's date, and the thinnest reading's metal up to then.
-pub spec fn starts_recent(points: [Point], thinnest: Point, from: Point) -> Bool {
+pub spec fn starts_recent(points: [Point], thinnest: Point, from: Point, look_back: Int) -> Bool {
   any point in points { point.day == from.day }
     and any point in points { point.day <= from.day and point.mils == from.mils }
     and every point in points {
-      if point.day <= from.day { point.mils >= from.mils } else { thinnest.day - point.day < 365 }
+      if point.day <= from.day {
+        point.mils >= from.mils
+      } else {
+        thinnest.day - point.day < look_back
+      }
     }
 }
 
@@ -33,21 +37,38 @@ pub spec fn is_record_low(points: [Point], low: Point) -> Bool {
   }
 }
 
-pub spec fn is_fall(points: [Point], thinnest: Point, from: Point, to: Point) -> Bool {
+pub spec fn is_fall(
+  points: [Point],
+  thinnest: Point,
+  from: Point,
+  to: Point,
+  look_back: Int,
+) -> Bool {
   points.has(from)
     and points.has(to)
     and to.day >= thinnest.day
     and to.day - from.day >= 180
     and every point in points {
-      if from.day < point.day <= thinnest.day - 365 { not is_record_low(points, point) }
+      if from.day < point.day <= thinnest.day - look_back { not is_record_low(points, point) }
     }
 }
 
-pub spec fn counts(points: [Point], thinnest: Point, from: Point, to: Point) -> Bool {
+// Says that a rate would count if the program looked back this many days.
+pub spec fn counts_within(
+  points: [Point],
+  thinnest: Point,
+  from: Point,
+  to: Point,
+  look_back: Int,
+) -> Bool {
   is_credible(from, to)
-    and (is_fall(points, thinnest, from, to)
+    and (is_fall(points, thinnest, from, to, look_back)
       or (to == thinnest
-        and (starts_long_term(points, from) or starts_recent(points, thinnest, from))))
+        and (starts_long_term(points, from) or starts_recent(points, thinnest, from, look_back))))
+}
+
+pub spec fn counts(points: [Point], thinnest: Point, from: Point, to: Point) -> Bool {
+  counts_within(points, thinnest, from, to, 365)
 }
 
 // Says that at this rate, the spare metal lasts from the rate's second point until `day`.
@@ -111,13 +132,13 @@ proof fn rate_survives_thickening(
 
   claim lasts(spare, from, to, day)
 
-  if is_fall(was, thinnest, from, to) {
+  if is_fall(was, thinnest, from, to, 365) {
     prove not is_record_low(now, added)
     prove every point in was {
       if is_record_low(now, point) { is_record_low(was, point) }
     }
 
-    prove is_fall(now, thinnest, from, to)
+    prove is_fall(now, thinnest, from, to, 365)
     prove counts(now, thinnest, from, to)
   } else if starts_long_term(was, from) {
     prove starts_long_term(now, from)
@@ -125,11 +146,11 @@ proof fn rate_survives_thickening(
   } else if now.has(added) and from.day < added.day <= thinnest.day - 365 {
     // The recent rate now starts on the added point's date, with the same loss in fewer days.
     later = Point { day: added.day, mils: from.mils }
-    prove starts_recent(now, thinnest, later)
+    prove starts_recent(now, thinnest, later, 365)
     prove counts(now, thinnest, later, to)
     slower_rate_lasts(spare, spare, from, to, later, to, day)
   } else {
-    prove starts_recent(now, thinnest, from)
+    prove starts_recent(now, thinnest, from, 365)
     prove counts(now, thinnest, from, to)
   }
 }
@@ -187,10 +208,10 @@ proof fn rate_survives_thinning(
   claim lasts(spare, from, to, day)
 
   if from.mils == to.mils { return }
-  if is_fall(was, thinnest, from, to) {
+  if is_fall(was, thinnest, from, to, 365) {
     // A fall is still one, and is faster if it ended at the point that's now thinner.
     end = if to == thick { thin } else { to }
-    prove is_fall(now, thin, from, end)
+    prove is_fall(now, thin, from, end, 365)
     return
   }
 

@@ -1,6 +1,6 @@
 // Proves the rules in NOTES.md that set a deadline beside the readings, or beside another deadline.
 import time { DayNumber }
-import ./counted_rates { allow, counts, lasts }
+import ./counted_rates { allow, counts, counts_within, lasts }
 import ./schedule { Limits, deadline, forecast, keeps_margin }
 import ./spot { Reading, Spot }
 import ./thinning { Point, Rate, Trend, is_in_order, trend_of }
@@ -78,6 +78,32 @@ pub proof fn every_credible_rate_governs(place: Spot, today: DayNumber, day: Day
   if spare_metal(place.limits, trend.thinnest) > 0 {
     trend_is_exact(place.limits, place.points(), trend, day)
   }
+}
+
+// Rule 18. A deadline is also allowed by every rate that a shorter look back would have found.
+pub proof fn looking_back_gains_no_time(
+  place: Spot,
+  today: DayNumber,
+  look_back: Int,
+  from: Point,
+  to: Point,
+) {
+  require look_back <= 365
+
+  spec plan = place.plan(today)
+  claim if plan.trend is some(trend) and plan.deadline is some(last) {
+    spare = spare_metal(place.limits, trend.thinnest)
+    if spare > 0 and counts_within(place.points(), trend.thinnest, from, to, look_back) {
+      lasts(spare, from, to, last.day)
+    }
+  }
+
+  (some(trend), some(last)) = (plan.trend, plan.deadline) else return
+  prove if counts_within(place.points(), trend.thinnest, from, to, look_back) {
+    counts(place.points(), trend.thinnest, from, to)
+  }
+
+  every_credible_rate_governs(place, today, last.day)
 }
 
 // Says that a point is the present pipe's thinnest reading of its day.
