@@ -270,6 +270,8 @@ Proved of the reports:
   that aren't retired, and no others. Listing and counting them is only tested.
 - Among those spots, a change to today's visit or flag is always found, and a spot that the command
   left alone is never found to have changed. Listing them under "Changed dates" is only tested.
+- A known spot whose limits changed always gets a row for "Changed limits", retired or not. What the
+  rows say, and laying them out, are only tested.
 - A reading that counts is found suspicious if it's over 0.005 in thicker than another that counts,
   from that day or earlier. No other is said to be thicker.
 - An unmarked reading from the day of the last replacement is found suspicious if it's over 0.005 in

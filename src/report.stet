@@ -309,6 +309,10 @@ fn changed_dates(was: History, all: [Entry], today: DayNumber) -> Text {
 }
 
 fn limit_rows(name: Str, was: Limits, now: Limits) -> List<List<Text>> {
+  // A limit that's added to the program later needs its row too.
+  claim result.is_empty() == (was == now)
+  claim every row in result { row.first() == name }
+
   var rows = List<List<Text>>()
   if was.minimum != now.minimum {
     rows.push([name, "minimum", inches(was.minimum), inches(now.minimum)])
@@ -326,16 +330,26 @@ fn limit_rows(name: Str, was: Limits, now: Limits) -> List<List<Text>> {
   rows
 }
 
-// The history keeps no old limits, so this is the only record of them.
-fn changed_limits(was: History, now: History) -> Text {
+fn limit_changes(was: History, now: History) -> List<List<Text>> {
+  claim every name, place in now.spots {
+    if was.spots.get(name) is some(known) and known.limits != place.limits {
+      any row in result { row.first() == name }
+    }
+  }
+
   var rows = List<List<Text>>()
   for name, place in now.spots {
     known = was.spots.get(name) else continue
     rows.append(limit_rows(name, known.limits, place.limits))
   }
 
+  rows
+}
+
+// The history keeps no old limits, so this is the only record of them.
+fn changed_limits(was: History, now: History) -> Text {
+  rows = limit_changes(was, now).sorted_by(row => row[0][..])
   if rows.is_empty() { return "" }
-  rows.sort_by(row => row[0][..])
   header: List<Text> = ["Spot", "Limit", "Was", "Now"]
   section("Changed limits", [header] + rows)
 }
@@ -367,6 +381,9 @@ pub data Done {
 
 pub fn after_change(done: Done, was: History, now: History, today: DayNumber) -> Report {
   claim result.flags_exactly(now, today)
+  claim any changed_limits(before, after) returned listing {
+    before == was and after == now and result.details.ends_with(listing)
+  }
 
   Survey { all, visited, flags } = survey(now, today)
   newly_suspicious = suspicious(all, (entry, found) => {
