@@ -282,6 +282,8 @@ Proved of the history:
 - A history that's saved has every spot and reading of the one that was read, with no reading
   altered. Nothing but saving a history writes a file, and `trips` never saves one.
 - No reading is added to a spot twice, and a CSV file voids and restores nothing.
+- Each void reading among those that `add` read from its file is found. Listing them under "Still
+  void" is only tested.
 - Retiring or resuming a spot changes none of its readings, voids, limits or dates, and no other
   spot. A known spot can always be retired unless it is already, and a retired one resumed.
 - Setting limits, and adding, voiding or restoring readings, leave a retired spot retired. That they

@@ -69,6 +69,23 @@ pub fn add_readings(edit pipeline: History, text: Str, today: Date) -> Added {
     },
   )
 
+  add_batches(edit pipeline, by_spot)
+}
+
+// Takes a file's readings, by spot. A spot that has only blank rows has none.
+fn add_batches(edit pipeline: History, by_spot: Map<Text, List<Reading>>) -> Added {
+  claim pipeline.keeps_readings_of(old pipeline) and pipeline.keeps_voids_of(old pipeline)
+  claim pipeline.keeps_retirements_of(old pipeline)
+
+  // No void reading is skipped in silence.
+  claim every name, batch in by_spot {
+    if (old pipeline).spots.get(name) is some(place) {
+      every void in place.voids {
+        if batch.has(void.reading) { result.still_void.has((name, void)) }
+      }
+    }
+  }
+
   var added = Added {}
   for name, batch in by_spot {
     if batch.is_empty() {
@@ -79,7 +96,7 @@ pub fn add_readings(edit pipeline: History, text: Str, today: Date) -> Added {
     new = pipeline.add(name, batch) catch _ { panic("each row's spot is in the history") }
     added.new += new
     added.repeated += batch.size - new
-    for void in pipeline.spots[name].voids_among(batch) { added.still_void.push((name, void)) }
+    added.still_void.append(pipeline.spots[name].voids_among(batch).map(void => (copy name, void)))
   }
 
   added
