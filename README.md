@@ -266,8 +266,8 @@ Proved of the reports:
   even if it's retired. `--sheet` prints the sheet and no report. The table's layout is only tested.
 - Once a report or sheet is printed, the exit code is 3 if a spot needs attention, or if `trips`
   finds no trip for one that isn't retired. Otherwise it's 0.
-- Apart from those flags, `status`, `trips` and the report after a change start from all the spots
-  that aren't retired, and no others. Listing and counting them is only tested.
+- The schedule in `status`, the trips and the changed dates start from all the spots that aren't
+  retired, and no others. Listing and counting them is only tested.
 - Among those spots, a change to today's visit or flag is always found, and a spot that the command
   left alone is never found to have changed. Listing them under "Changed dates" is only tested.
 - A known spot whose limits changed always gets a row for "Changed limits", retired or not. What the
@@ -275,8 +275,11 @@ Proved of the reports:
 - A reading that counts is found suspicious if it's over 0.005 in thicker than another that counts,
   from that day or earlier. No other is said to be thicker.
 - An unmarked reading from the day of the last replacement is found suspicious if it's over 0.005 in
-  thinner than all of that day's that count, unless it's void. The other reasons for suspicion, and
-  which suspicious readings each report lists, are only tested.
+  thinner than all of that day's that count, unless it's void.
+- If the last replacement came 1 to 179 days after another, leaving out void readings, its thinnest
+  marked reading is found suspicious. It names a reading that's at least as thin as any of the pipe in
+  between. Which one it names, the other reasons for suspicion, and which suspicious readings each
+  report lists, are only tested.
 
 Proved of the history:
 - A history that's saved has every spot and reading of the one that was read, with no reading

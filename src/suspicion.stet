@@ -174,16 +174,6 @@ fn doubtful_mark(place: Spot, first: Reading) -> Suspicion? {
     if not place.is_void(reading) and not place.is_current(reading) { older.has(reading) }
   }
 
-  prove every mark in place.readings {
-    if is_soon_replaced(place, mark) { older.has(mark) }
-  }
-
-  prove every reading in older {
-    place.readings.has(reading)
-      and not place.is_void(reading)
-      and if reading.replaced { reading.date < first.date }
-  }
-
   if spot.last_marked_on(older) is some(laid)
       and first.date.day_number() - laid.day_number() < shortest_life_days {
     prove every mark in place.readings {
