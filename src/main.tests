@@ -1578,6 +1578,22 @@ test "a quiet half-year doesn't hide a fast rate, though a quiet year drops it" 
   })
 }
 
+test "a history from before voids or retired spots looks back a year too" with scenarios {
+  scenarios.run(main, autostart: false, () => {
+    write_file(
+      "h",
+      `{"spots":{"bend":{"limits":{"minimum":250,"margin":50,"longest_interval":60,`
+        + `"season":{"opens":"01-01","closes":"12-31"}},"readings":[`
+        + `{"date":"2010-01-05","thousandths":400,"replaced":false},`
+        + `{"date":"2026-01-05","thousandths":390,"replaced":false},`
+        + `{"date":"2026-07-05","thousandths":340,"replaced":false},`
+        + `{"date":"2027-01-02","thousandths":340,"replaced":false}]}}}`,
+    )
+
+    expect pipewall("status h").stdout.contains("bend  2027-10-18  2027-10-18  recent rate")
+  })
+}
+
 test "spots ends with each limit that changed at a known spot, retired or not" with scenarios {
   sound = spot_with([reading("2020-01-05", 500), reading("2026-01-05", 500)])
   pipeline = history_of([

@@ -38,10 +38,14 @@ try_shape() {
   promptly status history.json
   promptly show history.json S0
   promptly void history.json S0 1997-01-01 0.500 --reason ice
+  promptly add history.json readings.csv
+  grep -qx '  S0  1997-01-01  0.500  ice' out
   promptly restore history.json S0 1997-01-01 0.500
   promptly retire history.json S0 --reason dropped
   promptly resume history.json S0
-  promptly spots history.json spots.csv
+  sed 's/,0.100,0.050,60,12-01,/,0.101,0.051,61,12-02,/' spots.csv > changed.csv
+  promptly spots history.json changed.csv
+  [ "$(sed '1,/^Changed limits$/d' out | wc -l)" -eq $((1 + 4 * $1)) ]
 }
 
 try_shape 100000 5 1
