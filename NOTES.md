@@ -1,7 +1,12 @@
 # Notes
 
 ## Open questions about the spec
-None.
+- **Should the history keep a spot's old limits?** Rule 16 puts them in the report, which is printed
+  after the change is saved. If the report is lost, as on a full disk, so are they. The command then
+  says that its report was cut short, and exits with 1. The ticket asks for no change to the history.
+- **Should a third mark name a reading from two pipes back?** Take marks on December 1, 3 and 5, in
+  one file, with a 0.240 on the 2nd. The last mark is suspicious, but as the ticket asks it only names
+  a reading of the pipe that it replaced. Voiding it brings up the second, which names the 0.240.
 
 ## Rules that must always hold
 1. No visit is planned for after the day on which any credible rate, whether long-term, recent or a

@@ -104,17 +104,17 @@ Retire a spot that you listed by mistake, or no longer visit:
 
     No dates changed.
 
-It's then left out of the schedule, the changed dates, the counts, the trips and the exit code.
-`status` ends with "Retired", which lists each such spot with its reason. `show` gives all that it
-did, with the same exit code, and then that section. `spots`, `add`, `void` and `restore` take the spot
-as they take any other, and it stays retired. They list its suspicious readings too, though `status`
-doesn't.
+It's then left out of the schedule, "Changed dates", "Not measured", the counts, the trips and the
+exit code. `status` ends with "Retired", which lists each such spot with its reason. `show` gives all
+that it did, with the same exit code, and then that section. `spots`, `add`, `void` and `restore` take
+the spot as they take any other, and it stays retired. They list its readings as they become
+suspicious, though `status` leaves them out.
 
 **Retiring never hides a wall that has measured too thin.** A retired spot that's AT MINIMUM or INSIDE
 MARGIN is still listed under "Needs attention now", with exit code 3, but goes on no trip. That flag
 clears as any spot's does, when the pipe is replaced, the reading is voided or the limits change. If
-the wall is thinning fast but not suddenly, nothing but `show` warns of it. Except in `show`, a retired
-spot's flag and its suspicious readings end with "; retired, so no crew is sent".
+the wall is thinning fast, but no reading is suspicious, nothing but `show` warns of it. Except in
+`show`, a retired spot's flag and its suspicious readings end with "; retired, so no crew is sent".
 
 `resume` undoes `retire`. The spot then has just the dates that it would have if it had never been
 retired, so it may be OVERDUE at once.
