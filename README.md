@@ -221,6 +221,10 @@ The spots here have a minimum of 0.250, a margin of 0.050 and a 60-month interva
   `show` lists a spot's dates. Void a wrong one, and add the reading again with the right date.
 - **A sheet has the spots' names unaltered,** so that `add` knows them. A spreadsheet may take `=A1`
   for a formula, or `007` for a number, and may rewrite the dates. Import the columns as text.
+- **The history keeps no old limits,** so they're lost if the report is. Keep the reports of `spots`,
+  or the files that you gave it.
+- **A third mark names only a reading of the pipe that it replaced,** and not a thinner one that the
+  second mark stopped from counting. Voiding the third brings up the second.
 
 ## What's proved, and what's only tested
 

@@ -80,7 +80,7 @@ pub proof fn every_credible_rate_governs(place: Spot, today: DayNumber, day: Day
   }
 }
 
-// Rule 18. A deadline is also allowed by every rate that a shorter look back would have found.
+// Rule 1. A deadline is also allowed by every rate that a shorter look back would have found.
 pub proof fn looking_back_gains_no_time(
   place: Spot,
   today: DayNumber,
@@ -384,7 +384,7 @@ pub proof fn less_metal_gains_no_time(
   thinner_point_gains_no_time(was.limits, before, after, thick.point(), thin.point(), first, second)
 }
 
-// Rule 14. Whether a spot is retired makes no difference to its dates.
+// Rule 13. Whether a spot is retired makes no difference to its dates.
 pub proof fn retirement_moves_no_date(was: Spot, now: Spot, today: DayNumber) {
   require now.is_like(was)
 
