@@ -1936,6 +1936,144 @@ test "a retired spot's sudden loss is reported, and its rows say that no crew is
   })
 }
 
+test "a spreadsheet's file is added, and one that would need rounding is refused" with scenarios {
+  ford = spot_with([reading("2025-01-01", 370), reading("2026-01-01", 340)], open("12-01", "02-29"))
+  scenarios.run(main, autostart: false, () => {
+    write_file("h", history_of([("ford", ford)]).encode())
+    write_file(
+      "saved.csv",
+      "\u{feff}Date, Spot ,Crew,THICKNESS\r\n2027-01-01, ford ,\"north, day shift\",.33\r\n,,,\r\n",
+    )
+
+    expect pipewall("add h saved.csv") == CommandResult {
+      stdout: """
+        Added 1 reading.
+
+        Changed dates
+          Spot  Was         Now         Moved  Why
+          ford  2027-02-28  2028-02-29  later  due by 2028-07-01 (thinning at 20.0 mils/yr), but its season closes on 02-29
+
+        """,
+    }
+
+    write_file("exact.csv", "spot,date,thickness\nford,2027-01-05,0.290\nford,2027-01-06,0.3295\n")
+    inexact = pipewall("add h exact.csv")
+    expect inexact.exit_code == 1 and inexact.stdout == "" and inexact.stderr.contains("line 3")
+
+    expect pipewall("status h") == CommandResult {
+      stdout: """
+        1 spot, as of 2027-01-07.
+
+        Schedule (rates are in mils/yr)
+          Spot  Next visit  Deadline    Set by          Inches  Measured    Long-term  Recent
+          ford  2028-02-29  2028-07-01  long-term rate  0.330   2027-01-01  20.0       10.0
+
+        """,
+    }
+  })
+}
+
+test "a third mark names a reading of the pipe that it replaced, and its void brings up the second"
+    with scenarios {
+  scenarios.run(main, autostart: false, () => {
+    write_file("h", history_of([("tee", spot_with([reading("2020-01-05", 400)]))]).encode())
+    write_file(
+      "marks.csv",
+      """
+        spot,date,thickness,replaced
+        tee,2026-12-01,0.500,yes
+        tee,2026-12-02,0.240,
+        tee,2026-12-03,0.500,yes
+        tee,2026-12-05,0.500,yes
+        """,
+    )
+
+    expect pipewall("add h marks.csv") == CommandResult {
+      stdout: """
+        Added 4 readings.
+
+        Suspicious readings
+          tee  2026-12-05  0.500  a second replacement in under 180 days, so 0.500 in on 2026-12-03 no longer counts
+
+        Changed dates
+          Spot  Was         Now         Moved  Why
+          tee   2021-01-05  2027-12-05  later  new pipe; short history
+
+        """,
+    }
+
+    expect pipewall("void h tee 2026-12-05 0.500 --replaced --reason 'marked again'")
+      == CommandResult {
+        stdout: """
+          Voided 1 reading.
+
+          Suspicious readings
+            tee  2026-12-03  0.500  a second replacement in under 180 days, so 0.240 in on 2026-12-02 no longer counts
+
+          Changed dates
+            Spot  Was         Now         Moved    Why
+            tee   2027-12-05  2027-12-03  EARLIER  short history
+
+          """,
+      }
+  })
+}
+
+test "restoring a retired spot's thin reading flags it, but puts it on no sheet" with scenarios {
+  var spur = spot_with([reading("2020-01-05", 306)])
+  spur = voided(spur, reading("2023-01-05", 30), "a digit was dropped")
+  spur = voided(spur, reading("2026-01-05", 300), "bad contact")
+  pipeline = history_of([
+    ("spur", retired(spur, "out of service")),
+    (`6" tee`, spot_with([reading("2026-02-10", 400)])),
+  ])
+
+  scenarios.run(main, autostart: false, () => {
+    write_file("h", pipeline.encode())
+    expect pipewall("restore h spur 2026-01-05 0.300") == CommandResult {
+      exit_code: 3,
+      stdout: """
+        Restored 1 reading.
+
+        Needs attention now
+          spur  INSIDE MARGIN  0.300 in on 2026-01-05 is within 0.050 in of the minimum of 0.250 in; retired, so no crew is sent
+
+        No dates changed.
+
+        """,
+    }
+
+    expect pipewall("show h spur") == CommandResult {
+      exit_code: 3,
+      stdout: """
+        spur: minimum 0.250 in, margin 0.050 in, at least every 60 months, open all year.
+
+        Needs attention now
+          spur  INSIDE MARGIN  0.300 in on 2026-01-05 is within 0.050 in of the minimum of 0.250 in
+
+        Schedule (rates are in mils/yr)
+          Spot  Next visit     Deadline    Set by          Inches  Measured    Long-term  Recent
+          spur  INSIDE MARGIN  2026-01-05  margin reached  0.300   2026-01-05  1.0        1.0
+
+        Readings
+          2020-01-05  0.306
+          2023-01-05  0.030  void: a digit was dropped
+          2026-01-05  0.300
+
+        Retired
+          spur  out of service
+
+        """,
+    }
+
+    write_file("trips.csv", "trip,first,last\nfeb,2027-02-01,2027-02-20\n")
+    expect pipewall("trips h trips.csv --until 2027-06-30 --sheet feb") == CommandResult {
+      exit_code: 3,
+      stdout: sheet_header + `"6"" tee",,,,2027-02-01,2027-02-10,,0.400,0.405` + "\n",
+    }
+  })
+}
+
 const readme: [u8] = embed "../README.md"
 const example = embed "../example/"
 
