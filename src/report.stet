@@ -3,15 +3,13 @@ import time { Date, DayNumber }
 import unicode
 import ./history { History }
 import ./itinerary { Assignment, Slot, Trip }
-import ./schedule { Action, Alert, Limits }
-import ./spot { Plan, Reading, Spot, Void }
+import ./schedule { Action, Limits }
+import ./spot { Reading, Spot, Void }
+import ./survey { Entry, Flag, Survey }
 import ./suspicion { Suspicion }
 import ./thickness { inches }
 import ./thinning
 import ./wording
-
-// A spot that needs attention.
-pub data Flag { name: Text, alert: Alert, why: Text }
 
 pub data Report {
   summary: Text,
@@ -21,26 +19,8 @@ pub data Report {
   sheet: Text? = none,       // A crew's sheet is printed in place of the rest.
 }
 
-// Says that a spot needs attention for this reason. A retired one only does for a thin wall.
-spec fn is_flagged(place: Spot, alert: Alert, today: DayNumber) -> Bool {
-  place.plan(today).action == :attend(alert)
-    and (place.retired is none or alert is :at_minimum | :inside_margin)
-}
-
-// Says that the flags have each spot that's flagged today, with its alert, and no others.
-spec fn are_exact(flags: [Flag], pipeline: History, today: DayNumber) -> Bool {
-  every name, place in pipeline.spots {
-    if place.plan(today).action is :attend(alert) and is_flagged(place, alert, today) {
-      any flag in flags { flag.name == name and flag.alert == alert }
-    }
-  }
-    and every flag in flags {
-      pipeline.spots.get(flag.name) is some(place) and is_flagged(place, flag.alert, today)
-    }
-}
-
 pub spec fn Report.flags_exactly(self, pipeline: History, today: DayNumber) -> Bool {
-  are_exact(@flags, pipeline, today)
+  survey.are_exact(@flags, pipeline, today)
 }
 
 // Says that the report has just one spot's alert, if it has one, even if it's retired.
@@ -65,114 +45,18 @@ pub spec fn Report.lacks_trip_exactly(
   }
 }
 
-data Entry { name: Str, place: read Spot, plan: Plan }
-
-// Flagged spots come first, with the most urgent at the top, and then the rest by date.
-fn entries(pipeline: History, today: DayNumber) -> List<Entry> {
-  claim every name, place in pipeline.spots {
-    any entry in result {
-      entry.name == name and entry.place == place and entry.plan == place.plan(today)
-    }
-  }
-
-  claim every entry in result {
-    pipeline.spots.get(entry.name) is some(place)
-      and entry.place == place
-      and entry.plan == place.plan(today)
-  }
-
-  claim every entry in result { entry.plan == entry.place.plan(today) }
-
-  var all = List<Entry>()
-  for name, place in pipeline.spots { all.push(Entry { name, place, plan: place.plan(today) }) }
-  all.sort_by(entry => match entry.plan.action {
-    :attend(alert) => (0, Int(alert), entry.name)
-    :visit(day) => (1, day, entry.name)
-  })
-
-  all
-}
-
 fn section(title: Str, rows: [List<Text>]) -> Text {
   if rows.is_empty() { return "" }
   lines = unicode.format_table(rows, []).lines().map(line => "  {line}\n")
   "\n{title}\n{lines.join("")}"
 }
 
-// Ends a warning about a spot, except in `show`.
-fn crew_note(place: Spot) -> Str {
-  if place.is_retired() { "; retired, so no crew is sent" } else { "" }
-}
-
-fn flags_of(all: [Entry], has_crew_notes: Bool) -> List<Flag> {
-  claim every entry in all {
-    if entry.plan.action is :attend(alert) {
-      any flag in result { flag.name == entry.name and flag.alert == alert }
-    }
-  }
-
-  claim every flag in result {
-    any entry in all {
-      entry.name == flag.name and entry.plan.action == :attend(flag.alert)
-    }
-  }
-
-  var flags = List<Flag>()
-  for entry in all {
-    :attend(alert) = entry.plan.action else continue
-    var why = wording.reason(entry.place, entry.plan)
-    if has_crew_notes { why.add(crew_note(entry.place)) }
-    flags.push(Flag { name: entry.name, alert, why })
-  }
-
-  flags
-}
-
-// What a report on the whole pipeline starts from. `visited` leaves out the retired spots.
-data Survey { all: List<Entry>, visited: List<Entry>, flags: List<Flag> }
-
-// A retired spot can't miss a visit, but a wall that's too thin is always flagged.
-fn survey(pipeline: History, today: DayNumber) -> Survey {
-  claim are_exact(result.flags, pipeline, today)
-
-  // Retiring a spot can't hide a reading that was too thin.
-  claim every name, place in pipeline.spots {
-    every reading in place.readings {
-      if place.is_current(reading)
-          and reading.thousandths <= place.limits.minimum + place.limits.margin {
-        any flag in result.flags { flag.name == name }
-      }
-    }
-  }
-
-  // Each spot that isn't retired is there, with its own plan, and no others are.
-  claim every name, place in pipeline.spots {
-    if place.retired is none {
-      any entry in result.visited { entry.name == name and entry.place == place }
-    }
-  }
-
-  claim every entry in result.visited {
-    pipeline.spots.get(entry.name) is some(place) and entry.place == place and place.retired is none
-  }
-
-  claim every entry in result.visited { entry.plan == entry.place.plan(today) }
-
-  all = entries(pipeline, today)
-  may_be_flagged = all.filter(
-    entry => not entry.place.is_retired()
-      or entry.plan.action is :attend(:at_minimum | :inside_margin)
-  )
-  visited = all.filter(entry => not entry.place.is_retired())
-  Survey { all, visited, flags: flags_of(may_be_flagged, has_crew_notes: true) }
-}
-
-fn Flag.row(self) -> List<Text> {
+fn flag_row(flag: Flag) -> List<Text> {
   claim result.size == 3
-    and result[0] == @name
-    and result[1] == wording.action_label(:attend(@alert))
+    and result[0] == flag.name
+    and result[1] == wording.action_label(:attend(flag.alert))
 
-  [@name, wording.action_label(:attend(@alert)), @why]
+  [flag.name, wording.action_label(:attend(flag.alert)), flag.why]
 }
 
 // Every report but a crew's sheet begins with the spots that need attention, whatever the command
@@ -183,21 +67,21 @@ pub fn Report.text(self) -> Text {
   } else {
     any section(title, rows) returned listing {
       title == "Needs attention now"
-        and rows == @flags.map(flag => flag.row())
+        and rows == @flags.map(flag_row)
         and result == "{@summary}\n{listing}{@details}"
     }
   }
 
   if @sheet is some(sheet) { return sheet }
-  "{@summary}\n{section("Needs attention now", @flags.map(flag => flag.row()))}{@details}"
+  "{@summary}\n{section("Needs attention now", @flags.map(flag_row))}{@details}"
 }
 
-fn schedule_section(all: [Entry]) -> Text {
+fn schedule_section(entries: [Entry]) -> Text {
   var rows: List<List<Text>> = [
     ["Spot", "Next visit", "Deadline", "Set by", "Inches", "Measured", "Long-term", "Recent"],
   ]
 
-  for entry in all {
+  for entry in entries {
     plan = entry.plan
     long_term = plan.trend?.rates?.long_term
     recent = if plan.trend is some(trend) {
@@ -222,12 +106,12 @@ fn schedule_section(all: [Entry]) -> Text {
 }
 
 // `choose` picks which of a spot's suspicious readings to list.
-fn suspicious(all: [Entry], choose: fn(Entry, List<Suspicion>) -> List<Suspicion>) -> Text {
+fn suspicious(entries: [Entry], choose: fn(Entry, List<Suspicion>) -> List<Suspicion>) -> Text {
   var rows = List<List<Text>>()
-  for entry in all {
+  for entry in entries {
     for found in choose(entry, suspicion.find(entry.place)) {
       reading = found.reading
-      why = wording.doubt(found) + crew_note(entry.place)
+      why = wording.doubt(found) + wording.crew_note(entry.place)
       rows.push([entry.name, "{reading.date}", inches(reading.thousandths), why])
     }
   }
@@ -240,15 +124,15 @@ fn retired_row(name: Str, place: Spot) -> List<Text>? { [name, try place.retired
 pub fn status(pipeline: History, today: DayNumber) -> Report {
   claim result.flags_exactly(pipeline, today)
 
-  Survey { visited, flags, .. } = survey(pipeline, today)
-  summary = "{visited.size.with_noun("spot", "spots")}, as of {wording.date(today)}."
-  from_last_visit = suspicious(visited, (entry, found) => {
+  Survey { active, flags, .. } = Survey.of(pipeline, today)
+  summary = "{active.size.with_noun("spot", "spots")}, as of {wording.date(today)}."
+  from_last_visit = suspicious(active, (entry, found) => {
     last_visit = entry.place.current_pipe().last()?.date
     found.filter(one => one.reading.date == last_visit)
   })
 
   retired = pipeline.spots.filter_map((name, place) => retired_row(name, place)).sorted()
-  details = from_last_visit + schedule_section(visited) + section("Retired", retired)
+  details = from_last_visit + schedule_section(active) + section("Retired", retired)
   Report { summary, flags, details }
 }
 
@@ -295,10 +179,10 @@ fn change_row(was: Spot, entry: Entry, today: DayNumber) -> List<Text>? {
   [entry.name, from, wording.action_label(entry.plan.action), movement, why]
 }
 
-fn changed_dates(was: History, all: [Entry], today: DayNumber) -> Text {
-  proved require every entry in all { entry.plan == entry.place.plan(today) }
+fn changed_dates(was: History, entries: [Entry], today: DayNumber) -> Text {
+  proved require every entry in entries { entry.plan == entry.place.plan(today) }
 
-  rows = all.filter_map(entry => match was.spots.get(entry.name) {
+  rows = entries.filter_map(entry => match was.spots.get(entry.name) {
     some(known) => change_row(known, entry, today)
     none => change_row(Spot.new(entry.place.limits), entry, today)
   })
@@ -385,18 +269,18 @@ pub fn after_change(done: Done, was: History, now: History, today: DayNumber) ->
     before == was and after == now and result.details.ends_with(listing)
   }
 
-  Survey { all, visited, flags } = survey(now, today)
+  Survey { all, active, flags } = Survey.of(now, today)
   newly_suspicious = suspicious(all, (entry, found) => {
     known = Set.of(was.spots.get(entry.name).map(place => suspicion.find(place)) else [])
     found.filter(one => not known.has(one))
   })
 
-  not_measured = visited.filter(entry => done.not_measured.has(entry.name)).map(action_row)
+  not_measured = active.filter(entry => done.not_measured.has(entry.name)).map(action_row)
   Report {
     summary: done.summary,
     flags,
     details: newly_suspicious
-      + changed_dates(was, visited, today)
+      + changed_dates(was, active, today)
       + still_void(done.still_void)
       + section("Not measured", not_measured)
       + changed_limits(was, now),
@@ -427,23 +311,28 @@ pub fn show(pipeline: History, name: Str, today: DayNumber) -> Report {
   limits = place.limits
   summary = "{name}: minimum {inches(limits.minimum)} in, margin {inches(limits.margin)} in, "
     + "at least every {limits.longest_interval.with_noun("month", "months")}, open {limits.season}."
-  all = [Entry { name, place, plan: place.plan(today) }]
-  var details = schedule_section(all) + section("Readings", reading_rows(place))
+  entries = [Entry { name, place, plan: place.plan(today) }]
+  var details = schedule_section(entries) + section("Readings", reading_rows(place))
   if retired_row(name, place) is some(row) { details.add(section("Retired", [row])) }
-  Report { summary, flags: flags_of(all, has_crew_notes: false), details }
+  Report { summary, flags: entries.filter_map(entry => entry.own_flag()), details }
 }
 
 data Assigned { entry: read Entry, assignment: Assignment }
 
 data Stop { entry: read Entry, slot: Slot }
 
-fn assign_all(all: [Entry], trips: [Trip], today: DayNumber, until: DayNumber) -> List<Assigned> {
-  proved require every entry in all { entry.plan == entry.place.plan(today) }
+fn assign_all(
+  entries: [Entry],
+  trips: [Trip],
+  today: DayNumber,
+  until: DayNumber,
+) -> List<Assigned> {
+  proved require every entry in entries { entry.plan == entry.place.plan(today) }
 
   claim result.any(one => one.assignment == :no_trip)
-    == any entry in all { itinerary.lacks_trip(entry.place, trips, today, until) }
+    == any entry in entries { itinerary.lacks_trip(entry.place, trips, today, until) }
 
-  all.map(entry => Assigned {
+  entries.map(entry => Assigned {
     entry,
     assignment: itinerary.assign(entry.place, entry.plan, trips, today, until),
   })
@@ -507,13 +396,13 @@ pub fn trip_plan(
   claim result.flags_exactly(pipeline, today)
   claim result.lacks_trip_exactly(pipeline, trips, today, until)
 
-  Survey { visited, flags, .. } = survey(pipeline, today)
-  assigned = assign_all(visited, trips, today, until)
+  Survey { active, flags, .. } = Survey.of(pipeline, today)
+  assigned = assign_all(active, trips, today, until)
   without_trip =
     assigned.filter(one => one.assignment == :no_trip).map(one => action_row(one.entry))
   on_trips = assigned.count(one => one.assignment is :on_trip(_))
   waiting = assigned.count(one => one.assignment == :waits)
-  summary = "{visited.size.with_noun("spot", "spots")}, as of {wording.date(today)}: "
+  summary = "{active.size.with_noun("spot", "spots")}, as of {wording.date(today)}: "
     + "{on_trips.with_commas()} on trips, {without_trip.size.with_commas()} with no trip, "
     + "{waiting.with_commas()} due after {wording.date(until)}."
 

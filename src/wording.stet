@@ -74,3 +74,8 @@ pub fn doubt(found: Suspicion) -> Text {
     :unmarked => "unmarked on the day of a replacement, so it's taken to be of the old pipe"
   }
 }
+
+// Ends a warning about a spot, in a report on the whole pipeline.
+pub fn crew_note(place: Spot) -> Str {
+  if place.is_retired() { "; retired, so no crew is sent" } else { "" }
+}
