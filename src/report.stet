@@ -1,9 +1,10 @@
 // Lays out what the commands print.
 import time { Date, DayNumber }
 import unicode
+import ./changes { DateChange, LimitChange }
 import ./history { History }
 import ./itinerary { Assignment, Slot, Trip }
-import ./schedule { Action, Limits }
+import ./schedule
 import ./spot { Reading, Spot, Void }
 import ./survey { Entry, Flag, Survey }
 import ./suspicion { Suspicion }
@@ -106,10 +107,10 @@ fn schedule_section(entries: [Entry]) -> Text {
 }
 
 // `choose` picks which of a spot's suspicious readings to list.
-fn suspicious(entries: [Entry], choose: fn(Entry, List<Suspicion>) -> List<Suspicion>) -> Text {
+fn suspicious(entries: [Entry], choose: fn(Entry) -> List<Suspicion>) -> Text {
   var rows = List<List<Text>>()
   for entry in entries {
-    for found in choose(entry, suspicion.find(entry.place)) {
+    for found in choose(entry) {
       reading = found.reading
       why = wording.doubt(found) + wording.crew_note(entry.place)
       rows.push([entry.name, "{reading.date}", inches(reading.thousandths), why])
@@ -126,77 +127,37 @@ pub fn status(pipeline: History, today: DayNumber) -> Report {
 
   Survey { active, flags, .. } = Survey.of(pipeline, today)
   summary = "{active.size.with_noun("spot", "spots")}, as of {wording.date(today)}."
-  from_last_visit = suspicious(active, (entry, found) => {
-    last_visit = entry.place.current_pipe().last()?.date
-    found.filter(one => one.reading.date == last_visit)
-  })
-
   retired = pipeline.spots.filter_map((name, place) => retired_row(name, place)).sorted()
-  details = from_last_visit + schedule_section(active) + section("Retired", retired)
+  details = suspicious(active, entry => suspicion.latest(entry.place))
+    + schedule_section(active)
+    + section("Retired", retired)
   Report { summary, flags, details }
 }
 
-// Returns what was set for the spot when it was last measured, even if that date has gone by.
-fn first_planned(place: Spot) -> Action { place.plan(schedule.first_day).action }
-
-// Returns the visit or flag that a change has replaced, or none if the spot's is as it was.
-// `action` is today's, for `now`.
-fn replaced_action(was: Spot, now: Spot, action: Action, today: DayNumber) -> Action? {
-  proved require action == now.plan(today).action
-
-  // No change to what `status` shows goes unreported, and time alone changes nothing.
-  claim if was.plan(today).action != action { result is not none }
-  claim if was == now { result is none }
-  claim result != action
-
-  before = first_planned(was)
-  if before != first_planned(now) {
-    if before != action { return before }
-  } else if action is :visit(_) {
-    return none
-  }
-
-  // Once a visit has been missed, the deadline alone says which flag the spot has.
-  flag = was.plan(today).action
-  if flag == action { none } else { flag }
-}
-
-fn change_row(was: Spot, entry: Entry, today: DayNumber) -> List<Text>? {
-  proved require entry.plan == entry.place.plan(today)
-
-  claim if was.plan(today).action != entry.plan.action { result is not none }
-
-  before = try replaced_action(was, entry.place, entry.plan.action, today)
+fn date_row(change: DateChange) -> List<Text> {
+  DateChange { entry, before, is_new_pipe } = change
   movement = match (before, entry.plan.action) {
     (:visit(from), :visit(to)) => if to < from { "EARLIER" } else { "later" }
     else => ""
   }
 
-  is_new_pipe = entry.place.replaced_on() is some(laid)
-    and not (was.replaced_on() is some(known) and known >= laid)
   why = (if is_new_pipe { "new pipe; " } else { "" }) + wording.reason(entry.place, entry.plan)
   from = if before == :attend(:never_measured) { "none" } else { wording.action_label(before) }
   [entry.name, from, wording.action_label(entry.plan.action), movement, why]
 }
 
-fn changed_dates(was: History, entries: [Entry], today: DayNumber) -> Text {
-  proved require every entry in entries { entry.plan == entry.place.plan(today) }
-
-  rows = entries.filter_map(entry => match was.spots.get(entry.name) {
-    some(known) => change_row(known, entry, today)
-    none => change_row(Spot.new(entry.place.limits), entry, today)
-  })
-
-  if rows.is_empty() { return "\nNo dates changed.\n" }
+fn changed_dates(changed: [DateChange]) -> Text {
+  if changed.is_empty() { return "\nNo dates changed.\n" }
   header: List<Text> = ["Spot", "Was", "Now", "Moved", "Why"]
-  section("Changed dates", [header] + rows)
+  section("Changed dates", [header] + changed.map(date_row))
 }
 
-fn limit_rows(name: Str, was: Limits, now: Limits) -> List<List<Text>> {
+fn limit_rows(change: LimitChange) -> List<List<Text>> {
   // A limit that's added to the program later needs its row too.
-  claim result.is_empty() == (was == now)
-  claim every row in result { row.first() == name }
+  claim result.is_empty() == (change.was == change.now)
+  claim every row in result { row.first() == change.name }
 
+  LimitChange { name, was, now } = change
   var rows = List<List<Text>>()
   if was.minimum != now.minimum {
     rows.push([name, "minimum", inches(was.minimum), inches(now.minimum)])
@@ -214,7 +175,7 @@ fn limit_rows(name: Str, was: Limits, now: Limits) -> List<List<Text>> {
   rows
 }
 
-fn limit_changes(was: History, now: History) -> List<List<Text>> {
+fn all_limit_rows(was: History, now: History) -> List<List<Text>> {
   claim every name, place in now.spots {
     if was.spots.get(name) is some(known) and known.limits != place.limits {
       any row in result { row.first() == name }
@@ -222,17 +183,13 @@ fn limit_changes(was: History, now: History) -> List<List<Text>> {
   }
 
   var rows = List<List<Text>>()
-  for name, place in now.spots {
-    known = was.spots.get(name) else continue
-    rows.append(limit_rows(name, known.limits, place.limits))
-  }
-
+  for change in changes.of_limits(was, now) { rows.append(limit_rows(change)) }
   rows
 }
 
 // The history keeps no old limits, so this is the only record of them.
 fn changed_limits(was: History, now: History) -> Text {
-  rows = limit_changes(was, now).sorted_by(row => row[0][..])
+  rows = all_limit_rows(was, now).sorted_by(row => row[0][..])
   if rows.is_empty() { return "" }
   header: List<Text> = ["Spot", "Limit", "Was", "Now"]
   section("Changed limits", [header] + rows)
@@ -270,17 +227,12 @@ pub fn after_change(done: Done, was: History, now: History, today: DayNumber) ->
   }
 
   Survey { all, active, flags } = Survey.of(now, today)
-  newly_suspicious = suspicious(all, (entry, found) => {
-    known = Set.of(was.spots.get(entry.name).map(place => suspicion.find(place)) else [])
-    found.filter(one => not known.has(one))
-  })
-
   not_measured = active.filter(entry => done.not_measured.has(entry.name)).map(action_row)
   Report {
     summary: done.summary,
     flags,
-    details: newly_suspicious
-      + changed_dates(was, active, today)
+    details: suspicious(all, entry => changes.new_suspicions(was, entry))
+      + changed_dates(changes.of_dates(was, active, today))
       + still_void(done.still_void)
       + section("Not measured", not_measured)
       + changed_limits(was, now),

@@ -7,7 +7,7 @@ import ./model {
   Access, Case, Interval, Outings, build, model_action, model_live, model_retired_alert,
   model_suspicions, trips_from,
 }
-import ./schedule { Alert, Limits }
+import ./schedule { Action, Alert, Limits }
 
 fn history_of(place: Spot) -> History { helpers.history_of([("A", place)]) }
 

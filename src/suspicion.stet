@@ -140,6 +140,12 @@ pub fn find(place: Spot) -> List<Suspicion> {
   found
 }
 
+// Returns the suspicious readings from the day of the spot's last reading.
+pub fn latest(place: Spot) -> List<Suspicion> {
+  last_read = place.current_pipe().last()?.date
+  find(place).filter(one => one.reading.date == last_read)
+}
+
 // `first` is the thinnest reading of the pipe's first day. So any from that day that's thinner, and
 // isn't void, was left out for want of a mark.
 fn thinner_unmarked(place: Spot, first: Reading) -> List<Reading> {
