@@ -2,14 +2,15 @@
 import time { Date, DayNumber }
 import unicode
 import ./changes { DateChange, LimitChange }
+import ./crew_sheet
 import ./history { History }
-import ./itinerary { Assignment, Slot, Trip }
+import ./itinerary { Trip }
+import ./roster { Roster, Stop }
 import ./schedule
 import ./spot { Reading, Spot, Void }
 import ./survey { Entry, Flag, Survey }
 import ./suspicion { Suspicion }
 import ./thickness { inches }
-import ./thinning
 import ./wording
 
 pub data Report {
@@ -269,35 +270,6 @@ pub fn show(pipeline: History, name: Str, today: DayNumber) -> Report {
   Report { summary, flags: entries.filter_map(entry => entry.own_flag()), details }
 }
 
-data Assigned { entry: read Entry, assignment: Assignment }
-
-data Stop { entry: read Entry, slot: Slot }
-
-fn assign_all(
-  entries: [Entry],
-  trips: [Trip],
-  today: DayNumber,
-  until: DayNumber,
-) -> List<Assigned> {
-  proved require every entry in entries { entry.plan == entry.place.plan(today) }
-
-  claim result.any(one => one.assignment == :no_trip)
-    == any entry in entries { itinerary.lacks_trip(entry.place, trips, today, until) }
-
-  entries.map(entry => Assigned {
-    entry,
-    assignment: itinerary.assign(entry.place, entry.plan, trips, today, until),
-  })
-}
-
-// Returns the spots that go on the trip at this position.
-fn stops_of(assigned: [Assigned], trip: Int) -> List<Stop> {
-  assigned.filter_map(one => match one.assignment {
-    :on_trip(slot) if slot.trip == trip => Stop { entry: one.entry, slot }
-    else => none
-  })
-}
-
 fn trip_section(trip: Trip, stops: [Stop]) -> Text {
   title = "{trip.name}, {wording.date(trip.first)} to {wording.date(trip.last)}: "
     + stops.size.with_noun("spot", "spots")
@@ -314,27 +286,6 @@ fn trip_section(trip: Trip, stops: [Stop]) -> Text {
   section(title, [header] + rows)
 }
 
-// The csv library would also quote a name that starts with a byte-order mark.
-fn csv_cell(name: Str) -> Text {
-  if name.has(',') or name.has('"') { "\"{name.replace("\"", "\"\"")}\"" } else { name }
-}
-
-// `add` reads this back, once the crew has filled in the three blank columns.
-fn crew_sheet(stops: [Stop]) -> Text {
-  var sheet = "spot,date,thickness,replaced,from,by,flag,thinnest,recheck_over\n"
-  for stop in stops {
-    plan = stop.entry.plan
-    flag = if plan.action is :attend(_) { wording.action_label(plan.action) } else { "" }
-    thinnest = plan.trend?.thinnest.mils
-    sheet.add("{csv_cell(stop.entry.name)},,,,")
-    sheet.add("{wording.date(stop.slot.from)},{wording.date(stop.slot.by)},{flag},")
-    sheet.add("{thinnest.map(mils => inches(mils)) else ""},")
-    sheet.add("{thinnest.map(mils => inches(thinning.thickest_level(mils))) else ""}\n")
-  }
-
-  sheet
-}
-
 // Puts each spot that's due by `until` on one of the trips, which are listed in the order given.
 // `sheet_for` is the position of a trip whose crew's sheet is wanted.
 pub fn trip_plan(
@@ -349,22 +300,19 @@ pub fn trip_plan(
   claim result.lacks_trip_exactly(pipeline, trips, today, until)
 
   Survey { active, flags, .. } = Survey.of(pipeline, today)
-  assigned = assign_all(active, trips, today, until)
-  without_trip =
-    assigned.filter(one => one.assignment == :no_trip).map(one => action_row(one.entry))
-  on_trips = assigned.count(one => one.assignment is :on_trip(_))
-  waiting = assigned.count(one => one.assignment == :waits)
+  placed = Roster.of(active, trips, today, until)
   summary = "{active.size.with_noun("spot", "spots")}, as of {wording.date(today)}: "
-    + "{on_trips.with_commas()} on trips, {without_trip.size.with_commas()} with no trip, "
-    + "{waiting.with_commas()} due after {wording.date(until)}."
+    + "{placed.stops.size.with_commas()} on trips, "
+    + "{placed.without_trip.size.with_commas()} with no trip, "
+    + "{placed.waiting.with_commas()} due after {wording.date(until)}."
 
-  var details = section("No trip fits", without_trip)
-  for at, trip in trips { details.add(trip_section(trip, stops_of(assigned, at))) }
+  var details = section("No trip fits", placed.without_trip.map(entry => action_row(entry)))
+  for at, trip in trips { details.add(trip_section(trip, placed.stops_on(at))) }
   Report {
     summary,
     flags,
     details,
-    lacks_trip: not without_trip.is_empty(),
-    sheet: sheet_for.map(at => crew_sheet(stops_of(assigned, at))),
+    lacks_trip: placed.lacks_trip(),
+    sheet: sheet_for.map(at => crew_sheet.write(placed.stops_on(at))),
   }
 }
