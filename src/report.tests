@@ -1,7 +1,7 @@
 // Compares the reports with what the slow model says of each spot, before and after a change.
 import ./helpers {
-  between, day, new_pipe, reading, retired, roadside, rows_under, spot_with, with_no_crew,
-  without_section,
+  between, day, history_of, new_pipe, reading, retired, roadside, rows_under, spot_with,
+  with_no_crew, without_section,
 }
 import ./model {
   Access, Case, Interval, Outings, build, model_action, model_live, model_retired_alert,
@@ -9,14 +9,15 @@ import ./model {
 }
 import ./schedule { Action, Alert, Limits }
 
-fn history_of(place: Spot) -> History { helpers.history_of([("A", place)]) }
+fn one_spot_history(place: Spot) -> History { history_of([("A", place)]) }
 
 fn report_of(was: Spot, now: Spot, today: DayNumber) -> Text {
-  after_change(Done { summary: "Done." }, history_of(was), history_of(now), today).text()
+  after_change(Done { summary: "Done." }, one_spot_history(was), one_spot_history(now), today)
+    .text()
 }
 
 // Returns the rows under "Changed dates", without their header.
-fn changes(was: Spot, now: Spot, today: DayNumber) -> List<List<Text>> {
+fn changed_rows(was: Spot, now: Spot, today: DayNumber) -> List<List<Text>> {
   rows_under("Changed dates", report_of(was, now, today)).filter(row => row[0] != "Spot")
 }
 
@@ -59,7 +60,7 @@ test "changed dates match the model" (case: Case, change: Edit, is_backward: Boo
   Pair { was, now, today } = pair_of(case, change, is_backward)
   (was_set, now_set) = (was.action(day("2020-01-01")), now.action(day("2020-01-01")))
   (was_today, now_today) = (was.action(today), now.action(today))
-  rows = changes(was.place, now.place, today)
+  rows = changed_rows(was.place, now.place, today)
   is_reset = was_set != now_set and was_set != now_today
   if was_today == now_today and not is_reset {
     expect rows == []
@@ -97,10 +98,10 @@ test "each report lists the suspicious readings that it should" (
     == found.filter(one => not known.has(one)).map(suspicion_row)
 
   last_read = model_live(now.place).map(one => one.date).max()
-  expect listed_suspicions(status(history_of(now.place), today).text())
+  expect listed_suspicions(status(one_spot_history(now.place), today).text())
     == found.filter(one => one.reading.date == last_read).map(suspicion_row)
 
-  shown = rows_under("Readings", show(history_of(now.place), "A", today).text())
+  shown = rows_under("Readings", show(one_spot_history(now.place), "A", today).text())
   expect shown.size == now.place.readings.size
   expect shown
       .filter(row => row[row.size - 1].contains("suspicious: "))
@@ -113,16 +114,19 @@ test "a flag that changes is reported, though the visit that was missed is the s
   measured = [reading("2026-01-01", 500), reading("2027-01-01", 500)]
   due_in_september = spot_with(measured, Limits { ..winter, longest_interval: 8 })
   due_in_june = spot_with(measured, Limits { ..winter, longest_interval: 5 })
-  expect changes(due_in_september, due_in_june, day("2027-07-01"))
+  expect changed_rows(due_in_september, due_in_june, day("2027-07-01"))
     == [["A", "NO ACCESS", "OVERDUE", "was due by 2027-06-01 (longest interval)"]]
-  expect changes(due_in_september, due_in_june, day(each("2027-03-31", "2027-05-01", "2027-10-01")))
-    == []
+  expect changed_rows(
+    due_in_september,
+    due_in_june,
+    day(each("2027-03-31", "2027-05-01", "2027-10-01")),
+  ) == []
 }
 
 test "a spot that stays overdue has no changed date" {
   first = reading("2025-01-01", 500)
   thickened = spot_with([first, reading("2027-01-01", 520)])
-  expect changes(thickened, spot_with([first]), day("2027-01-07")) == []
+  expect changed_rows(thickened, spot_with([first]), day("2027-01-07")) == []
 }
 
 test "going back to an older pipe isn't called new pipe" {
@@ -130,22 +134,24 @@ test "going back to an older pipe isn't called new pipe" {
   was = spot_with([laid, mistake])
   var now = copy was
   now.void(mistake, "that was the next spot")
-  expect changes(was, now, day("2027-01-07"))
+  expect changed_rows(was, now, day("2027-01-07"))
     == [["A", "2028-01-01", "2027-06-01", "EARLIER", "short history"]]
 }
 
-// Returns each report that's about the whole pipeline.
-fn reports_of(was: History, now: History, trips: [Trip], today: DayNumber) -> List<Report> {
-  done = Done { summary: "Done.", not_measured: Set.of(now.spots.keys()) }
-  var reports: List<Report> = [
-    after_change(done, was, now, today),
-    status(now, today),
-    trip_plan(now, trips, today, today + 400, none),
-  ]
+// Each report that's about the whole pipeline.
+data Reports { after_change: Report, status: Report, trip_plan: Report, sheets: List<Report> }
 
-  for at in 0..trips.size { reports.push(trip_plan(now, trips, today, today + 400, at)) }
-  reports
+fn reports_of(was: History, now: History, trips: [Trip], today: DayNumber) -> Reports {
+  done = Done { summary: "Done.", not_measured: Set.of(now.spots.keys()) }
+  Reports {
+    after_change: after_change(done, was, now, today),
+    status: status(now, today),
+    trip_plan: trip_plan(now, trips, today, today + 400, none),
+    sheets: List.filled_by(trips.size, at => trip_plan(now, trips, today, today + 400, at)),
+  }
 }
+
+fn Reports.all(self) -> List<Report> { [@after_change, @status, @trip_plan] + @sheets }
 
 test "the reports are as if a retired spot weren't there, but for its limits and warnings" (
   case: Case,
@@ -157,10 +163,11 @@ test "the reports are as if a retired spot weren't there, but for its limits and
   (dropped, kept) = (pair_of(case, change, is_backward), pair_of(other, change, is_backward))
   today = max(dropped.today, kept.today)
   trips = trips_from(outings, today)
-  var alone = reports_of(history_of(kept.was.place), history_of(kept.now.place), trips, today)
-  alone[1].details.add("\nRetired\n  R  dropped\n")  // Only `status` lists it.
-  was = helpers.history_of([("R", retired(dropped.was.place)), ("A", kept.was.place)])
-  now = helpers.history_of([("R", retired(dropped.now.place)), ("A", kept.now.place)])
+  var alone =
+    reports_of(one_spot_history(kept.was.place), one_spot_history(kept.now.place), trips, today)
+  alone.status.details.add("\nRetired\n  R  dropped\n")  // Only `status` lists it.
+  was = history_of([("R", retired(dropped.was.place)), ("A", kept.was.place)])
+  now = history_of([("R", retired(dropped.now.place)), ("A", kept.now.place)])
   alerts: List<Alert> = if model_retired_alert(dropped.now.place) is some(alert) {
     [alert]
   } else {
@@ -168,18 +175,19 @@ test "the reports are as if a retired spot weren't there, but for its limits and
   }
 
   var reports = reports_of(was, now, trips, today)
-  limits = rows_under("Changed limits", reports[0].details)
+  limits = rows_under("Changed limits", reports.after_change.details)
   expect limits.any(row => row[0] == "R") == (dropped.was.place.limits != dropped.now.place.limits)
   for title in ["Changed limits", "Suspicious readings"] {
-    expect rows_under(title, reports[0].details).filter(row => row[0] == "A")
-      == rows_under(title, alone[0].details).filter(row => row[0] == "A")
-    reports[0].details = without_section(title, reports[0].details)
-    alone[0].details = without_section(title, alone[0].details)
+    expect rows_under(title, reports.after_change.details).filter(row => row[0] == "A")
+      == rows_under(title, alone.after_change.details).filter(row => row[0] == "A")
+    reports.after_change.details = without_section(title, reports.after_change.details)
+    alone.after_change.details = without_section(title, alone.after_change.details)
   }
 
-  for at, beside in reports {
+  for at, beside in reports.all() {
     expect beside.flags.filter(flag => flag.name == "R").map(flag => flag.alert) == alerts
-    expect Report { ..beside, flags: beside.flags.filter(flag => flag.name != "R") } == alone[at]
+    expect Report { ..beside, flags: beside.flags.filter(flag => flag.name != "R") }
+      == alone.all()[at]
   }
 }
 
@@ -191,47 +199,47 @@ test "retiring a spot silences no warning that a change would give, and says why
 ) {
   (dropped, kept) = (pair_of(case, change, is_backward), pair_of(other, change, is_backward))
   today = max(dropped.today, kept.today)
-  visited = reports_of(
-    helpers.history_of([("R", dropped.was.place), ("A", kept.was.place)]),
-    helpers.history_of([("R", dropped.now.place), ("A", kept.now.place)]),
+  active = reports_of(
+    history_of([("R", dropped.was.place), ("A", kept.was.place)]),
+    history_of([("R", dropped.now.place), ("A", kept.now.place)]),
     [],
     today,
   )
 
   reports = reports_of(
-    helpers.history_of([("R", retired(dropped.was.place)), ("A", kept.was.place)]),
-    helpers.history_of([("R", retired(dropped.now.place)), ("A", kept.now.place)]),
+    history_of([("R", retired(dropped.was.place)), ("A", kept.was.place)]),
+    history_of([("R", retired(dropped.now.place)), ("A", kept.now.place)]),
     [],
     today,
   )
 
-  expect listed_suspicions(reports[0].text())
-    == with_no_crew("R", listed_suspicions(visited[0].text()))
+  expect listed_suspicions(reports.after_change.text())
+    == with_no_crew("R", listed_suspicions(active.after_change.text()))
 
   is_thin = model_retired_alert(dropped.now.place) is not none
-  for at, one in reports {
-    flagged = rows_under("Needs attention now", visited[at].text())
+  for at, one in reports.all() {
+    flagged = rows_under("Needs attention now", active.all()[at].text())
     expect rows_under("Needs attention now", one.text())
       == with_no_crew("R", flagged.filter(row => row[0] != "R" or is_thin))
   }
 }
 
 test "retiring a spot never hides a wall that's at or inside its margin" {
-  pipeline = helpers.history_of([
+  pipeline = history_of([
     ("clear", retired(spot_with([reading("2020-01-01", 301)]))),
     ("inside", retired(spot_with([reading("2020-01-01", 300)]))),
     ("visited", spot_with([reading("2020-01-01", 300)])),
     ("worn", retired(spot_with([reading("2020-01-01", 250)]))),
   ])
 
-  for one in reports_of(pipeline, pipeline, [], day("2027-01-07")) {
+  for one in reports_of(pipeline, pipeline, [], day("2027-01-07")).all() {
     expect one.flags.map(flag => "{flag.name} {flag.alert.name}")
       == ["worn at_minimum", "inside inside_margin", "visited inside_margin"]
   }
 }
 
 test "status ends with the retired spots, by name, and each is on one line" {
-  pipeline = helpers.history_of([
+  pipeline = history_of([
     ("a", retired(spot_with([]), "two\nlines")),
     ("KP-2", retired(spot_with([reading("2020-01-01", 250)]), "abandoned")),
     ("KP-3", spot_with([])),
@@ -246,9 +254,9 @@ test "status ends with the retired spots, by name, and each is on one line" {
 test "show gives all that it did of a retired spot, and then its reason" (case: Case) {
   (place, last) = build(case)
   today = last + case.wait
-  shown = show(history_of(place), "A", today)
+  shown = show(one_spot_history(place), "A", today)
   other = retired(spot_with([]), "listed by mistake")
-  expect show(helpers.history_of([("A", place), ("B", other)]), "A", today) == shown
-  expect show(helpers.history_of([("A", retired(place)), ("B", other)]), "A", today)
+  expect show(history_of([("A", place), ("B", other)]), "A", today) == shown
+  expect show(history_of([("A", retired(place)), ("B", other)]), "A", today)
     == Report { ..shown, details: shown.details + "\nRetired\n  A  dropped\n" }
 }
