@@ -5,6 +5,7 @@ import system
 import time { Date }
 import zone
 import ./history { History }
+import ./outcome { Outcome }
 import ./report { Done, Report }
 import ./sheets
 import ./spot { Reading }
@@ -85,13 +86,16 @@ fn update<E>(
   today: Date,
   may_create: Bool,
   change: pure fn(edit History) -> Done fails E,
-) -> Report {
+) -> Outcome {
   // The report flags the spots of the history that's saved.
   claim if succeeds {
-    last History.encode(saved) returned _ and result.flags_exactly(saved, today.day_number())
+    last History.encode(saved) returned _
+      and result.printout is :report(printed)
+      and printed.flags_exactly(saved, today.day_number())
+      and result.needs_attention == (printed.flags.size > 0)
   }
 
-  var outcome: Report? = none
+  var printed: Report? = none
   io.update(file.path(), saved => {
     claim if succeeds {
       any report.after_change(_, was, now, _) returned _ {
@@ -103,11 +107,11 @@ fn update<E>(
     was = if saved is some(bytes) { decode(file, bytes) } else { History.new() }
     var now = copy was
     done = change(edit now)
-    outcome = report.after_change(done, was, now, today.day_number())
+    printed = report.after_change(done, was, now, today.day_number())
     now.encode().into_bytes()
   })
 
-  outcome else panic("an update that succeeds has made its change")
+  Outcome.of(printed else panic("an update that succeeds has made its change"))
 }
 
 fn refusal(sheet: cli.File, refused: sheets.Refused) -> Failure {
@@ -115,7 +119,7 @@ fn refusal(sheet: cli.File, refused: sheets.Refused) -> Failure {
   Failure { lines: problems + ["the history wasn't changed"] }
 }
 
-fn set_spots(file: cli.File, sheet: cli.File, today: Date) -> Report {
+fn set_spots(file: cli.File, sheet: cli.File, today: Date) -> Outcome {
   text = io.read_text(sheet.path())
   update(file, today, true, (edit pipeline) => {
     listed = sheets.set_spots(edit pipeline, text) catch e { fail refusal(sheet, e) }
@@ -123,7 +127,7 @@ fn set_spots(file: cli.File, sheet: cli.File, today: Date) -> Report {
   })
 }
 
-fn add_readings(file: cli.File, sheet: cli.File, today: Date) -> Report {
+fn add_readings(file: cli.File, sheet: cli.File, today: Date) -> Outcome {
   text = io.read_text(sheet.path())
   update(file, today, false, (edit pipeline) => {
     added = sheets.add_readings(edit pipeline, text, today) catch e { fail refusal(sheet, e) }
@@ -141,7 +145,7 @@ fn add_readings(file: cli.File, sheet: cli.File, today: Date) -> Report {
   })
 }
 
-fn plan_trips(file: cli.File, sheet: cli.File, planning: Planning, today: Date) -> Report {
+fn plan_trips(file: cli.File, sheet: cli.File, planning: Planning, today: Date) -> Outcome {
   if planning.until < today {
     fail Failure {
       lines: ["--until is {planning.until}, but must be no earlier than today, {today}"],
@@ -158,7 +162,7 @@ fn plan_trips(file: cli.File, sheet: cli.File, planning: Planning, today: Date) 
       else fail Failure { lines: ["there's no trip named {name} in {sheet.text()}"] }
   }
 
-  report.trip_plan(load(file), trips, today.day_number(), planning.until.day_number(), sheet_for)
+  Outcome.of_trips(load(file), trips, today.day_number(), planning.until.day_number(), sheet_for)
 }
 
 fn named_reading(date: Date, inches: Str, replaced: Bool) -> Reading {
@@ -167,28 +171,26 @@ fn named_reading(date: Date, inches: Str, replaced: Bool) -> Reading {
   Reading { date, thousandths, replaced }
 }
 
-fn run(command: Command, today: Date) -> Report {
-  // Each command's report flags the spots of the history that it read or saved.
+fn run(command: Command, today: Date) -> Outcome {
+  // Each command but `trips` prints a report that flags the spots of the history that it read or
+  // saved, and needs attention for those alone.
   spec day = today.day_number()
-  claim if succeeds {
-    match command {
-      :status(_) | :trips(_, _, _) =>
-        last load returned pipeline and result.flags_exactly(pipeline, day)
-      :show(_, name) => last load returned pipeline and result.flags_one(pipeline, name, day)
-      else => last History.encode(saved) returned _ and result.flags_exactly(saved, day)
-    }
+  claim if succeeds and command is not :trips(_, _, _) {
+    result.printout is :report(printed)
+      and result.needs_attention == (printed.flags.size > 0)
+      and match command {
+        :status(_) => last load returned pipeline and printed.flags_exactly(pipeline, day)
+        :show(_, name) => last load returned pipeline and printed.flags_one(pipeline, name, day)
+        else => last History.encode(saved) returned _ and printed.flags_exactly(saved, day)
+      }
   }
 
-  // Only `trips` finds a trip lacking or prints a sheet, and it changes no history.
-  claim if succeeds {
-    if command is :trips(_, _, planning) {
-      last load returned pipeline
-        and last sheets.read_trips returned trips
-        and result.lacks_trip_exactly(pipeline, trips, day, planning.until.day_number())
-        and (result.sheet is none) == (planning.sheet is none)
-    } else {
-      not result.lacks_trip and result.sheet is none
-    }
+  // `trips` also finds a trip lacking, prints a sheet if it's asked to, and changes no history.
+  claim if succeeds and command is :trips(_, _, planning) {
+    last load returned pipeline
+      and last sheets.read_trips returned trips
+      and result.is_exact_for_trips(pipeline, trips, day, planning.until.day_number())
+      and (result.printout is :sheet(_)) == (planning.sheet is not none)
   }
 
   claim if command is :trips(_, _, _) { update never called }
@@ -196,8 +198,8 @@ fn run(command: Command, today: Date) -> Report {
   match command {
     :spots(file, sheet) => set_spots(file, sheet, today)
     :add(file, sheet) => add_readings(file, sheet, today)
-    :status(file) => report.status(load(file), today.day_number())
-    :show(file, name) => report.show(load(file), name, today.day_number())
+    :status(file) => Outcome.of(report.status(load(file), today.day_number()))
+    :show(file, name) => Outcome.of(report.show(load(file), name, today.day_number()))
     :void(file, name, date, inches, voiding) => update(file, today, false, (edit pipeline) => {
       pipeline.void(name, named_reading(date, inches, voiding.replaced), voiding.reason)
       Done { summary: "Voided 1 reading." }
@@ -224,12 +226,11 @@ fn complain(lines: [Text]) -> u8 {
 }
 
 fn main() -> u8 {
-  // Once a command has worked, it prints its report, and exits with 3 just if that flags a spot
-  // or finds one with no trip.
+  // Once a command has worked, it prints its report or sheet, and exits with 3 just if a spot needs
+  // attention or has no trip.
   claim every run(_, _) returned outcome {
     if io.with_stdout returned _ {
-      io.printed() == outcome.text().bytes
-        and result == if outcome.flags.is_empty() and not outcome.lacks_trip { 0 } else { 3 }
+      io.printed() == outcome.text().bytes and result == if outcome.needs_attention { 3 } else { 0 }
     } else {
       result == 1
     }
@@ -252,5 +253,5 @@ fn main() -> u8 {
     return complain(["the command was carried out, but its report was cut short: {e}"])
   }
 
-  if outcome.flags.is_empty() and not outcome.lacks_trip { 0 } else { exit_needs_attention }
+  if outcome.needs_attention { exit_needs_attention } else { 0 }
 }

@@ -1,8 +1,7 @@
-// Lays out what the commands print.
+// Lays out the commands' reports.
 import time { Date, DayNumber }
 import unicode
 import ./changes { DateChange, LimitChange }
-import ./crew_sheet
 import ./history { History }
 import ./itinerary { Trip }
 import ./roster { Roster, Stop }
@@ -13,13 +12,7 @@ import ./suspicion { Suspicion }
 import ./thickness { inches }
 import ./wording
 
-pub data Report {
-  summary: Text,
-  flags: List<Flag>,
-  details: Text,
-  lacks_trip: Bool = false,  // Some spot needs a trip, and none fits.
-  sheet: Text? = none,       // A crew's sheet is printed in place of the rest.
-}
+pub data Report { summary: Text, flags: List<Flag>, details: Text }
 
 pub spec fn Report.flags_exactly(self, pipeline: History, today: DayNumber) -> Bool {
   survey.are_exact(@flags, pipeline, today)
@@ -31,19 +24,6 @@ pub spec fn Report.flags_one(self, pipeline: History, name: Str, today: DayNumbe
     :attend(alert) => @flags.size > 0
       and every flag in @flags { flag.name == name and flag.alert == alert }
     :visit(_) => @flags.size == 0
-  }
-}
-
-// Says that a trip is reported as lacking just if some spot that isn't retired has none.
-pub spec fn Report.lacks_trip_exactly(
-  self,
-  pipeline: History,
-  trips: [Trip],
-  today: DayNumber,
-  until: DayNumber,
-) -> Bool {
-  @lacks_trip == any _, place in pipeline.spots {
-    place.retired is none and itinerary.lacks_trip(place, trips, today, until)
   }
 }
 
@@ -61,20 +41,14 @@ fn flag_row(flag: Flag) -> List<Text> {
   [flag.name, wording.action_label(:attend(flag.alert)), flag.why]
 }
 
-// Every report but a crew's sheet begins with the spots that need attention, whatever the command
-// was about.
+// Every report begins with the spots that need attention, whatever the command was about.
 pub fn Report.text(self) -> Text {
-  claim if @sheet is some(sheet) {
-    result == sheet
-  } else {
-    any section(title, rows) returned listing {
-      title == "Needs attention now"
-        and rows == @flags.map(flag_row)
-        and result == "{@summary}\n{listing}{@details}"
-    }
+  claim any section(title, rows) returned listing {
+    title == "Needs attention now"
+      and rows == @flags.map(flag_row)
+      and result == "{@summary}\n{listing}{@details}"
   }
 
-  if @sheet is some(sheet) { return sheet }
   "{@summary}\n{section("Needs attention now", @flags.map(flag_row))}{@details}"
 }
 
@@ -286,33 +260,22 @@ fn trip_section(trip: Trip, stops: [Stop]) -> Text {
   section(title, [header] + rows)
 }
 
-// Puts each spot that's due by `until` on one of the trips, which are listed in the order given.
-// `sheet_for` is the position of a trip whose crew's sheet is wanted.
+// Lists the trips in the order given.
 pub fn trip_plan(
-  pipeline: History,
+  surveyed: Survey,
+  placed: Roster,
   trips: [Trip],
   today: DayNumber,
   until: DayNumber,
-  sheet_for: Int?,
 ) -> Report {
-  claim (result.sheet is none) == (sheet_for is none)
-  claim result.flags_exactly(pipeline, today)
-  claim result.lacks_trip_exactly(pipeline, trips, today, until)
+  claim result.flags == surveyed.flags
 
-  Survey { active, flags, .. } = Survey.of(pipeline, today)
-  placed = Roster.of(active, trips, today, until)
-  summary = "{active.size.with_noun("spot", "spots")}, as of {wording.date(today)}: "
+  summary = "{surveyed.active.size.with_noun("spot", "spots")}, as of {wording.date(today)}: "
     + "{placed.stops.size.with_commas()} on trips, "
     + "{placed.without_trip.size.with_commas()} with no trip, "
     + "{placed.waiting.with_commas()} due after {wording.date(until)}."
 
   var details = section("No trip fits", placed.without_trip.map(entry => action_row(entry)))
   for at, trip in trips { details.add(trip_section(trip, placed.stops_on(at))) }
-  Report {
-    summary,
-    flags,
-    details,
-    lacks_trip: placed.lacks_trip(),
-    sheet: sheet_for.map(at => crew_sheet.write(placed.stops_on(at))),
-  }
+  Report { summary, flags: surveyed.flags, details }
 }

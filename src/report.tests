@@ -7,6 +7,7 @@ import ./model {
   Access, Case, Interval, Outings, build, model_action, model_live, model_retired_alert,
   model_suspicions, trips_from,
 }
+import ./outcome { Outcome }
 import ./schedule { Action, Alert, Limits }
 
 fn one_spot_history(place: Spot) -> History { history_of([("A", place)]) }
@@ -139,19 +140,20 @@ test "going back to an older pipe isn't called new pipe" {
 }
 
 // Each report that's about the whole pipeline.
-data Reports { after_change: Report, status: Report, trip_plan: Report, sheets: List<Report> }
+data Reports { after_change: Report, status: Report, trip_plan: Report }
 
 fn reports_of(was: History, now: History, trips: [Trip], today: DayNumber) -> Reports {
   done = Done { summary: "Done.", not_measured: Set.of(now.spots.keys()) }
+  surveyed = Survey.of(now, today)
+  placed = Roster.of(surveyed.active, trips, today, today + 400)
   Reports {
     after_change: after_change(done, was, now, today),
     status: status(now, today),
-    trip_plan: trip_plan(now, trips, today, today + 400, none),
-    sheets: List.filled_by(trips.size, at => trip_plan(now, trips, today, today + 400, at)),
+    trip_plan: trip_plan(surveyed, placed, trips, today, today + 400),
   }
 }
 
-fn Reports.all(self) -> List<Report> { [@after_change, @status, @trip_plan] + @sheets }
+fn Reports.all(self) -> List<Report> { [@after_change, @status, @trip_plan] }
 
 test "the reports are as if a retired spot weren't there, but for its limits and warnings" (
   case: Case,
@@ -188,6 +190,12 @@ test "the reports are as if a retired spot weren't there, but for its limits and
     expect beside.flags.filter(flag => flag.name == "R").map(flag => flag.alert) == alerts
     expect Report { ..beside, flags: beside.flags.filter(flag => flag.name != "R") }
       == alone.all()[at]
+  }
+
+  for sheet_for in 0..trips.size {
+    sheet = Outcome.of_trips(one_spot_history(kept.now.place), trips, today, today + 400, sheet_for)
+    expect Outcome.of_trips(now, trips, today, today + 400, sheet_for)
+      == Outcome { ..sheet, needs_attention: sheet.needs_attention or not alerts.is_empty() }
   }
 }
 

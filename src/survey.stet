@@ -20,6 +20,12 @@ spec fn is_flagged(place: Spot, alert: Alert, today: DayNumber) -> Bool {
     and (place.retired is none or alert is :at_minimum | :inside_margin)
 }
 
+pub spec fn has_flagged_spot(pipeline: History, today: DayNumber) -> Bool {
+  any _, place in pipeline.spots {
+    place.plan(today).action is :attend(alert) and is_flagged(place, alert, today)
+  }
+}
+
 // Says that the flags have each spot that's flagged today, with its alert, and no others.
 pub spec fn are_exact(flags: [Flag], pipeline: History, today: DayNumber) -> Bool {
   every name, place in pipeline.spots {
