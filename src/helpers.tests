@@ -9,6 +9,8 @@ import ./thickness { Mils }
 // The margin is reached at 0.300 in.
 pub const roadside = Limits { minimum: 250, margin: 50, longest_interval: 60, season: all_year }
 
+pub const spots_header = "spot,minimum,margin,interval_months,opens,closes\n"
+
 pub fn date(text: Str) -> Date { Date.parse(text) else panic("a test's date is valid") }
 
 pub fn day(text: Str) -> DayNumber { date(text).day_number() }

@@ -4,16 +4,15 @@ import server/scenarios {
   CommandResult, check_all_or_nothing, check_concurrent, read_file, run_command, write_file,
 }
 import ./helpers {
-  day, history_of, new_pipe, open, reading, retired, rows_under, spot_with, voided, with_no_crew,
-  without_section,
+  day, history_of, new_pipe, open, reading, retired, rows_under, spot_with, spots_header, voided,
+  with_no_crew, without_section,
 }
 import ./model { Case, Outings, Wait, build, model_action, model_assignment, trips_from }
 import ./schedule
 import ./spot { Spot }
 import ./wording
 
-const spots_csv = """
-  spot,minimum,margin,interval_months,opens,closes
+const spots_csv = spots_header + """
   road,0.250,0.050,60,,
   tundra,0.250,0.050,60,12-01,03-31
   """
@@ -37,9 +36,20 @@ fn pipewall(command: Str, today: Str = "2027-01-07") -> CommandResult {
   run_command(on_day(command, today))
 }
 
+// Runs a test on a machine that has no files.
+fn with_machine(scene: fn()) { scenarios.run(main, autostart: false, scene) }
+
+// Runs a test on a machine that has this history, as h.
+fn with_saved(pipeline: History, scene: fn()) {
+  with_machine(() => {
+    write_file("h", pipeline.encode())
+    scene()
+  })
+}
+
 // Runs a test on a machine whose history, h, has two sound spots.
-fn with_history(scene: fn()) {
-  scenarios.run(main, autostart: false, () => {
+fn with_two_spots(scene: fn()) {
+  with_machine(() => {
     write_file("spots.csv", spots_csv)
     write_file("earlier.csv", earlier_csv)
     write_file("season.csv", season_csv)
@@ -50,7 +60,7 @@ fn with_history(scene: fn()) {
 }
 
 test "faster thinning brings a visit forward, into its season" with scenarios {
-  with_history(() => {
+  with_two_spots(() => {
     expect pipewall("add h season.csv") == CommandResult {
       stdout: """
         Added 1 reading.
@@ -68,7 +78,7 @@ test "faster thinning brings a visit forward, into its season" with scenarios {
 }
 
 test "a late visit is reported against the date that was missed" with scenarios {
-  with_history(() => {
+  with_two_spots(() => {
     write_file("late.csv", "spot,date,thickness\nroad,2031-02-01,0.490\n")
     expect pipewall("add h late.csv", "2031-02-02") == CommandResult {
       exit_code: 3,
@@ -88,7 +98,7 @@ test "a late visit is reported against the date that was missed" with scenarios 
 }
 
 test "a thin wall is flagged until it's replaced" with scenarios {
-  with_history(() => {
+  with_two_spots(() => {
     write_file("thin.csv", "spot,date,thickness\nroad,2027-01-02,0.290\n")
     thin = pipewall("add h thin.csv")
     expect thin.exit_code == 3
@@ -107,7 +117,7 @@ test "a thin wall is flagged until it's replaced" with scenarios {
 
 test "a thin reading that lacks its mark is suspicious until it's added again, marked"
     with scenarios {
-  with_history(() => {
+  with_two_spots(() => {
     doubt = "unmarked on the day of a replacement, so it's taken to be of the old pipe"
     warning = "Suspicious readings\n  road  2027-01-05  0.240  {doubt}\n\n"
     header = "spot,date,thickness,replaced\n"
@@ -135,7 +145,7 @@ test "a thin reading that lacks its mark is suspicious until it's added again, m
 }
 
 test "thickening moves no date, and is reported until the spot is measured again" with scenarios {
-  with_history(() => {
+  with_two_spots(() => {
     warning = "Suspicious readings\n"
       + "  road  2027-01-02  0.501  thicker than 0.495 in on 2026-01-01, so it gains no time\n"
     write_file("thick.csv", "spot,date,thickness\nroad,2027-01-02,0.501\n")
@@ -150,11 +160,8 @@ test "thickening moves no date, and is reported until the spot is measured again
 }
 
 test "an old low reading doesn't hide the loss since" with scenarios {
-  with_history(() => {
-    write_file(
-      "low.csv",
-      "spot,minimum,margin,interval_months,opens,closes\nlow,0.250,0.050,60,,\n",
-    )
+  with_two_spots(() => {
+    write_file("low.csv", "{spots_header}low,0.250,0.050,60,,\n")
     write_file(
       "loss.csv",
       """
@@ -175,11 +182,8 @@ test "an old low reading doesn't hide the loss since" with scenarios {
 }
 
 test "a sound spot that reads a hair thicker has had its visit" with scenarios {
-  with_history(() => {
-    write_file(
-      "new.csv",
-      "spot,minimum,margin,interval_months,opens,closes\nsound,0.250,0.050,60,,\n",
-    )
+  with_two_spots(() => {
+    write_file("new.csv", "{spots_header}sound,0.250,0.050,60,,\n")
     write_file(
       "noise.csv",
       """
@@ -209,7 +213,7 @@ test "a sound spot that reads a hair thicker has had its visit" with scenarios {
 }
 
 test "show lists every reading, and says how each counts" with scenarios {
-  with_history(() => {
+  with_two_spots(() => {
     rows = "road,2026-06-01,0.520,yes\nroad,2027-01-02,0.052,\nroad,2027-01-03,0.526,\n"
     write_file("more.csv", "spot,date,thickness,replaced\n{rows}")
     expect pipewall("add h more.csv").exit_code == 3
@@ -237,7 +241,7 @@ test "show lists every reading, and says how each counts" with scenarios {
 }
 
 test "voiding a reading puts its spot's date back, and can be undone" with scenarios {
-  with_history(() => {
+  with_two_spots(() => {
     expect pipewall("add h season.csv").exit_code == 0
     saved = read_file("h")
     expect pipewall("void h tundra 2027-01-01 .32 --reason ice").stdout
@@ -248,7 +252,7 @@ test "voiding a reading puts its spot's date back, and can be undone" with scena
 }
 
 test "a void needs a reason, and a reading that's there" with scenarios {
-  with_history(() => {
+  with_two_spots(() => {
     expect pipewall("void h road 2026-01-01 0.495").exit_code == 2
     expect pipewall("void h road 2026-01-01 0.495 --replaced --reason x")
       == CommandResult { exit_code: 1, stderr: "pipewall: there's no such reading\n" }
@@ -258,7 +262,7 @@ test "a void needs a reason, and a reading that's there" with scenarios {
 }
 
 test "only a void reading can be restored" with scenarios {
-  with_history(() => {
+  with_two_spots(() => {
     expect pipewall("restore h road 2026-01-01 0.495")
       == CommandResult { exit_code: 1, stderr: "pipewall: that reading isn't void\n" }
     expect pipewall("restore h road 2026-01-01 0.494")
@@ -268,7 +272,7 @@ test "only a void reading can be restored" with scenarios {
 }
 
 test "new limits change dates too" with scenarios {
-  with_history(() => {
+  with_two_spots(() => {
     write_file("sooner.csv", spots_csv.replace("60,,", "24,,"))
     expect pipewall("spots h sooner.csv").stdout.ends_with(
       "Why\n  road  2031-01-01  2028-01-01  EARLIER  longest interval\n\n"
@@ -278,7 +282,7 @@ test "new limits change dates too" with scenarios {
 }
 
 test "status lists the next visits by date" with scenarios {
-  with_history(() => {
+  with_two_spots(() => {
     expect pipewall("add h season.csv").exit_code == 0
     expect pipewall("status h") == CommandResult {
       stdout: """
@@ -298,7 +302,7 @@ test "status lists the next visits by date" with scenarios {
 }
 
 test "a spot is flagged once its season has closed" with scenarios {
-  with_history(() => {
+  with_two_spots(() => {
     expect pipewall("add h season.csv").exit_code == 0
     late = pipewall("status h", "2027-04-01")
     expect late.exit_code == 3
@@ -345,12 +349,8 @@ test "every command lists the spots that the model flags, and exits with 3 for t
   }
 
   date = "{Date.from_day_number(today)}"
-  scenarios.run(main, autostart: false, () => {
-    write_file("h", history_of(spots).encode())
-    write_file(
-      "spots.csv",
-      "spot,minimum,margin,interval_months,opens,closes\nok,0.250,0.050,60,,\n",
-    )
+  with_saved(history_of(spots), () => {
+    write_file("spots.csv", "{spots_header}ok,0.250,0.050,60,,\n")
     write_file("trips.csv", "trip,first,last\ntoday,{date},{date}\n")
     write_file("ok.csv", "spot,date,thickness\nok,{date},0.500\nok,{date},0.501\n")
     expect_flags(pipewall("spots h spots.csv", date), flagged + [("ok", "NEVER MEASURED")])
@@ -373,7 +373,7 @@ test "every command lists the spots that the model flags, and exits with 3 for t
 }
 
 test "adding a file again changes nothing" with scenarios {
-  with_history(() => {
+  with_two_spots(() => {
     saved = read_file("h")
     expect pipewall("add h earlier.csv") == CommandResult {
       stdout: "Added 0 readings, and skipped 4 already there.\n\nNo dates changed.\n",
@@ -384,7 +384,7 @@ test "adding a file again changes nothing" with scenarios {
 }
 
 test "blank rows change nothing, and their spots are listed once, by date" with scenarios {
-  with_history(() => {
+  with_two_spots(() => {
     expect pipewall("add h season.csv").exit_code == 0
     saved = read_file("h")
     write_file("blank.csv", "spot,date,thickness\nroad,,\ntundra,,\nroad,,\n")
@@ -409,7 +409,7 @@ test "blank rows change nothing, and their spots are listed once, by date" with 
 }
 
 test "one bad row refuses the whole file" with scenarios {
-  with_history(() => {
+  with_two_spots(() => {
     saved = read_file("h")
     write_file("bad.csv", season_csv + "\nriver,2027-01-01,0.400\n")
     expect pipewall("add h bad.csv") == CommandResult {
@@ -423,7 +423,7 @@ test "one bad row refuses the whole file" with scenarios {
 }
 
 test "ditto marks refuse a file, and don't swallow the reading between them" with scenarios {
-  with_history(() => {
+  with_two_spots(() => {
     saved = read_file("h")
     write_file(
       "ditto.csv",
@@ -447,7 +447,7 @@ test "ditto marks refuse a file, and don't swallow the reading between them" wit
 }
 
 test "a mistyped year refuses a file, and doesn't flatten the rates" with scenarios {
-  with_history(() => {
+  with_two_spots(() => {
     saved = read_file("h")
     write_file("year.csv", season_csv + "\ntundra,1026-01-05,0.360\n")
     expect pipewall("add h year.csv") == CommandResult {
@@ -462,7 +462,7 @@ test "a mistyped year refuses a file, and doesn't flatten the rates" with scenar
 
 test "a saved reading from before 1950 still counts, and can be voided and restored"
     with scenarios {
-  scenarios.run(main, autostart: false, () => {
+  with_machine(() => {
     write_file(
       "h",
       `{"spots":{"bend":{"limits":{"minimum":250,"margin":50,"longest_interval":60,`
@@ -488,7 +488,7 @@ test "a saved reading from before 1950 still counts, and can be voided and resto
 }
 
 test "one bad row refuses a whole list of spots" with scenarios {
-  with_history(() => {
+  with_two_spots(() => {
     saved = read_file("h")
     write_file("bad.csv", spots_csv.replace("0.050", "0.010") + "\nriver,0.250,0.050,0,,\n")
     expect pipewall("spots h bad.csv").exit_code == 1
@@ -499,7 +499,7 @@ test "one bad row refuses a whole list of spots" with scenarios {
 }
 
 test "a file that isn't a history is never overwritten" with scenarios {
-  with_history(() => {
+  with_two_spots(() => {
     refused = pipewall("spots season.csv spots.csv")
     expect refused.exit_code == 1
     expect refused.stderr.starts_with("pipewall: season.csv can't be read as a history")
@@ -508,7 +508,7 @@ test "a file that isn't a history is never overwritten" with scenarios {
 }
 
 test "only the spots command starts a history" with scenarios {
-  with_history(() => {
+  with_two_spots(() => {
     expect pipewall(each("add typo season.csv", "status typo"))
       == CommandResult { exit_code: 1, stderr: "pipewall: typo: no such file or folder\n" }
     expect read_file("typo") is none
@@ -530,7 +530,7 @@ test "two commands at once act as if one ran after the other" (
   first: Concurrent,
   second: Concurrent,
 ) with scenarios {
-  with_history(() => {
+  with_two_spots(() => {
     write_file("other.csv", "spot,date,thickness\nroad,2027-01-02,0.493\n")
     write_file("trips.csv", trips_csv)
     write_file("stricter.csv", spots_csv.replace("0.050", "0.055"))
@@ -539,18 +539,17 @@ test "two commands at once act as if one ran after the other" (
 }
 
 test "whatever fails, a file of readings is added whole or not at all" with scenarios {
-  with_history(() => {
+  with_two_spots(() => {
     write_file("both.csv", season_csv + "\nroad,2027-01-02,0.493\n")
     check_all_or_nothing(on_day("add h both.csv"), reads: [on_day("status h")])
   })
 }
 
 test "a winter's readings uncover hidden losses, and clear the sound spots" with scenarios {
-  scenarios.run(main, autostart: false, () => {
+  with_machine(() => {
     write_file(
       "spots.csv",
-      """
-        spot,minimum,margin,interval_months,opens,closes
+      spots_header + """
         fast,0.250,0.050,60,,
         iced,0.250,0.050,60,12-01,03-31
         low,0.250,0.050,60,,
@@ -721,11 +720,10 @@ test "a winter's readings uncover hidden losses, and clear the sound spots" with
 }
 
 test "a winter's slips are refused or reported, and none passes in silence" with scenarios {
-  scenarios.run(main, autostart: false, () => {
+  with_machine(() => {
     write_file(
       "spots.csv",
-      """
-        spot,minimum,margin,interval_months,opens,closes
+      spots_header + """
         bend,0.250,0.050,60,,
         elbow,0.250,0.050,60,,
         tee,0.250,0.050,60,,
@@ -935,8 +933,7 @@ fn with_trips(scene: fn()) {
     ("weld", spot_with([reading("2018-07-01", 500), reading("2023-07-01", 495)])),
   ])
 
-  scenarios.run(main, autostart: false, () => {
-    write_file("h", pipeline.encode())
+  with_saved(pipeline, () => {
     write_file("trips.csv", trips_csv)
     scene()
   })
@@ -1204,12 +1201,9 @@ test "add accepts a sheet as printed, and as filled in, whatever a spot's name" 
 
   quoted = "\"{name.replace("\"", "\"\"")}\""
   cell = if name.contains(",") or name.contains("\"") { quoted } else { name }
-  scenarios.run(main, autostart: false, () => {
+  with_machine(() => {
     write_file("trips.csv", trips_csv)
-    write_file(
-      "spots.csv",
-      "spot,minimum,margin,interval_months,opens,closes\n{quoted},0.250,0.050,60,,\n",
-    )
+    write_file("spots.csv", "{spots_header}{quoted},0.250,0.050,60,,\n")
     expect pipewall("spots h spots.csv").exit_code == 3
     saved = read_file("h")
 
@@ -1260,8 +1254,7 @@ test "a plan and its sheets list each spot just where the model puts it" (
   }
 
   is_well = without_trip.is_empty() and actions.all(action => action is :visit(_))
-  scenarios.run(main, autostart: false, () => {
-    write_file("h", history_of(spots).encode())
+  with_saved(history_of(spots), () => {
     rows = listed.map(trip => "{trip.name},{wording.date(trip.first)},{wording.date(trip.last)}\n")
     write_file("trips.csv", "trip,first,last\n{rows.join("")}")
     command = "trips h trips.csv --until {wording.date(until)}"
@@ -1294,8 +1287,7 @@ test "retired spots leave the reports and the trips, until they're resumed" with
     ("tundra-21", spot_with([], winter)),
   ])
 
-  scenarios.run(main, autostart: false, () => {
-    write_file("h", pipeline.encode())
+  with_saved(pipeline, () => {
     expect pipewall("retire h tundra-21 --reason 'listed by mistake'") == CommandResult {
       exit_code: 3,
       stdout: """
@@ -1404,7 +1396,7 @@ test "retired spots leave the reports and the trips, until they're resumed" with
 }
 
 test "retire needs a reason, and a refused retire or resume changes nothing" with scenarios {
-  with_history(() => {
+  with_two_spots(() => {
     expect pipewall("retire h tundra --reason dropped").exit_code == 0
     saved = read_file("h")
     for command in ["retire h road", "retire h road --reason ' '"] {
@@ -1428,7 +1420,7 @@ test "retire needs a reason, and a refused retire or resume changes nothing" wit
 
 test "a late sheet that finds a retired spot too thin is flagged, but sends no crew"
     with scenarios {
-  with_history(() => {
+  with_two_spots(() => {
     expect pipewall("retire h road --reason dropped").exit_code == 0
     write_file("late.csv", "spot,date,thickness\nroad,2027-01-02,0.240\n")
     expect pipewall("add h late.csv") == CommandResult {
@@ -1467,7 +1459,7 @@ type LateChanges = List<LateChange> where it.size <= 5
 test "a resumed spot is as if it had never been retired, whatever came in meanwhile" (
   changes: LateChanges,
 ) with scenarios {
-  with_history(() => {
+  with_two_spots(() => {
     write_file("stricter.csv", spots_csv.replace("0.050", "0.055"))
     write_file("twin", read_file("h") else panic("it was saved"))
     expect pipewall("retire h tundra --reason dropped").stdout
@@ -1535,8 +1527,7 @@ test "a quiet half-year doesn't hide a fast rate, though a quiet year drops it" 
     ),
   ])
 
-  scenarios.run(main, autostart: false, () => {
-    write_file("h", pipeline.encode())
+  with_saved(pipeline, () => {
     write_file(
       "winter.csv",
       """
@@ -1579,7 +1570,7 @@ test "a quiet half-year doesn't hide a fast rate, though a quiet year drops it" 
 }
 
 test "a history from before voids or retired spots looks back a year too" with scenarios {
-  scenarios.run(main, autostart: false, () => {
+  with_machine(() => {
     write_file(
       "h",
       `{"spots":{"bend":{"limits":{"minimum":250,"margin":50,"longest_interval":60,`
@@ -1603,12 +1594,10 @@ test "spots ends with each limit that changed at a known spot, retired or not" w
     ("weld", sound),
   ])
 
-  scenarios.run(main, autostart: false, () => {
-    write_file("h", pipeline.encode())
+  with_saved(pipeline, () => {
     write_file(
       "spots.csv",
-      """
-        spot,minimum,margin,interval_months,opens,closes
+      spots_header + """
         tee,0.025,0.050,60,,
         weld,0.25,0.05,60,01-01,12-31
         inlet,0.250,0.050,60,,
@@ -1662,7 +1651,7 @@ fn Listing.limits(self) -> List<(Text, Text)> {
 }
 
 fn spots_file(listings: [(Str, Listing?)]) -> Text {
-  var text = "spot,minimum,margin,interval_months,opens,closes\n"
+  var text: Text = spots_header
   for (name, listing) in listings {
     listed = listing else continue
     numbers = listed.limits()[..3].map(limit => limit.1).join(",")
@@ -1687,7 +1676,7 @@ test "no limit changes without the report giving its old and new values" (drawn:
     }
   }
 
-  scenarios.run(main, autostart: false, () => {
+  with_machine(() => {
     write_file("first.csv", spots_file(spots.map(((name, one)) => (name, one.first))))
     write_file("second.csv", spots_file(spots.map(((name, one)) => (name, one.second))))
     expect not pipewall("spots h first.csv").stdout.contains("Changed limits")
@@ -1712,9 +1701,8 @@ test "add lists the void readings that its file repeats, and they stay void" wit
   tee = voided(tee, reading("2027-01-05", 240), "bad contact")
   tee = voided(tee, reading("2026-07-05", 100), "wrong spot")
   bend = retired(voided(sound, new_pipe("2027-01-05", 499), "wrong mark"), "covered by tee")
-  saved = history_of([("tee", tee), ("bend", bend), ("weld", sound)]).encode()
-  scenarios.run(main, autostart: false, () => {
-    write_file("h", saved)
+  with_saved(history_of([("tee", tee), ("bend", bend), ("weld", sound)]), () => {
+    saved = read_file("h")
     write_file(
       "again.csv",
       """
@@ -1747,40 +1735,40 @@ test "add lists the void readings that its file repeats, and they stay void" wit
   })
 }
 
-// There are only sixteen of these readings, so files often repeat them.
-data Choice { is_lower_case: Bool, is_later: Bool, replaced: Bool, is_thick: Bool }
+// A reading at spot a or Z. There are only sixteen of these, so files often repeat them.
+data DrawnReading { is_at_a: Bool, is_later: Bool, replaced: Bool, is_thick: Bool }
 
-type Choices = List<Choice> where it.size <= 12
+type DrawnReadings = List<DrawnReading> where it.size <= 12
 
-fn Choice.name(self) -> Text {
-  if @is_lower_case { "a" } else { "Z" }
+fn DrawnReading.spot(self) -> Text {
+  if @is_at_a { "a" } else { "Z" }
 }
 
-fn Choice.date(self) -> Text {
+fn DrawnReading.date(self) -> Text {
   if @is_later { "2027-01-05" } else { "2026-01-05" }
 }
 
-fn Choice.inches(self) -> Text {
+fn DrawnReading.inches(self) -> Text {
   if @is_thick { "0.500" } else { "0.240" }
 }
 
-fn readings_file(choices: [Choice]) -> Text {
-  rows = choices.map(
-    one => "{one.name()},{one.date()},{one.inches()},{if one.replaced { "yes" } else { "" }}\n"
+fn readings_file(readings: [DrawnReading]) -> Text {
+  rows = readings.map(
+    one => "{one.spot()},{one.date()},{one.inches()},{if one.replaced { "yes" } else { "" }}\n"
   )
 
   "spot,date,thickness,replaced\n{rows.join("")}"
 }
 
 test "add never skips a void reading in silence, and calls no other void" (
-  counted: Choices,
-  mistakes: Choices,
-  added: Choices,
+  sound: DrawnReadings,
+  mistakes: DrawnReadings,
+  added: DrawnReadings,
   is_retired: Bool,
 ) with scenarios {
-  scenarios.run(main, autostart: false, () => {
+  with_machine(() => {
     write_file("spots.csv", spots_csv.replace("road", "a").replace("tundra", "Z"))
-    write_file("first.csv", readings_file(counted + mistakes))
+    write_file("first.csv", readings_file(sound + mistakes))
     write_file("second.csv", readings_file(added))
     for command in ["spots h spots.csv", "add h first.csv"] {
       expect pipewall(command).stderr == ""
@@ -1788,18 +1776,18 @@ test "add never skips a void reading in silence, and calls no other void" (
 
     if is_retired { expect pipewall("retire h Z --reason dropped").stderr == "" }
 
-    var repeated = List<(Choice, List<Text>)>()
+    var repeated = List<(DrawnReading, List<Text>)>()
     for at, one in mistakes {
       if mistakes[..at].has(one) { continue }
       (option, mark) = if one.replaced { (" --replaced", "replaced; ") } else { ("", "") }
-      named = "{one.name()} {one.date()} {one.inches()}{option}"
+      named = "{one.spot()} {one.date()} {one.inches()}{option}"
       expect pipewall("void h {named} --reason slip-{at}").stderr == ""
       if added.has(one) {
-        repeated.push((one, [one.name(), one.date(), one.inches(), "{mark}slip-{at}"]))
+        repeated.push((one, [one.spot(), one.date(), one.inches(), "{mark}slip-{at}"]))
       }
     }
 
-    repeated.sort_by(((one, _)) => (one.is_lower_case, one.is_later, one.replaced, one.is_thick))
+    repeated.sort_by(((one, _)) => (one.is_at_a, one.is_later, one.replaced, one.is_thick))
     printed = pipewall("add h second.csv").stdout
     expect printed.starts_with("Added") and printed.contains("Still void") == (repeated.size > 0)
     expect rows_under("Still void (restore any that's right)", printed)
@@ -1817,8 +1805,7 @@ test "a second mark in under 180 days is suspicious, and names the reading that 
     ("undone", voided(spot_with([worn]), new_pipe("2026-12-01", 500), "wrong date")),
   ])
 
-  scenarios.run(main, autostart: false, () => {
-    write_file("h", pipeline.encode())
+  with_saved(pipeline, () => {
     write_file(
       "marks.csv",
       """
@@ -1883,8 +1870,7 @@ test "a retired spot's sudden loss is reported, and its rows say that no crew is
     ("weld", sound),
   ])
 
-  scenarios.run(main, autostart: false, () => {
-    write_file("h", pipeline.encode())
+  with_saved(pipeline, () => {
     write_file(
       "late.csv",
       """
@@ -1938,8 +1924,7 @@ test "a retired spot's sudden loss is reported, and its rows say that no crew is
 
 test "a spreadsheet's file is added, and one that would need rounding is refused" with scenarios {
   ford = spot_with([reading("2025-01-01", 370), reading("2026-01-01", 340)], open("12-01", "02-29"))
-  scenarios.run(main, autostart: false, () => {
-    write_file("h", history_of([("ford", ford)]).encode())
+  with_saved(history_of([("ford", ford)]), () => {
     write_file(
       "saved.csv",
       "\u{feff}Date, Spot ,Crew,THICKNESS\r\n2027-01-01, ford ,\"north, day shift\",.33\r\n,,,\r\n",
@@ -1975,8 +1960,7 @@ test "a spreadsheet's file is added, and one that would need rounding is refused
 
 test "a third mark names a reading of the pipe that it replaced, and its void brings up the second"
     with scenarios {
-  scenarios.run(main, autostart: false, () => {
-    write_file("h", history_of([("tee", spot_with([reading("2020-01-05", 400)]))]).encode())
+  with_saved(history_of([("tee", spot_with([reading("2020-01-05", 400)]))]), () => {
     write_file(
       "marks.csv",
       """
@@ -2028,8 +2012,7 @@ test "restoring a retired spot's thin reading flags it, but puts it on no sheet"
     (`6" tee`, spot_with([reading("2026-02-10", 400)])),
   ])
 
-  scenarios.run(main, autostart: false, () => {
-    write_file("h", pipeline.encode())
+  with_saved(pipeline, () => {
     expect pipewall("restore h spur 2026-01-05 0.300") == CommandResult {
       exit_code: 3,
       stdout: """
@@ -2078,7 +2061,7 @@ const readme: [u8] = embed "../README.md"
 const example = embed "../example/"
 
 test "README.md's example runs as shown" with scenarios {
-  scenarios.run(main, autostart: false, () => {
+  with_machine(() => {
     for (name, contents) in example { write_file(name, contents) }
     commands = readme.utf8_lossy()
       .lines()

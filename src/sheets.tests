@@ -1,6 +1,4 @@
-import ./helpers { between, date, day, new_pipe, reading, roadside }
-
-const spots_header = "spot,minimum,margin,interval_months,opens,closes\n"
+import ./helpers { between, date, day, new_pipe, reading, roadside, spots_header }
 
 fn with_spots(rows: Str) -> History {
   var pipeline = History.new()
