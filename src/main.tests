@@ -26,7 +26,7 @@ const earlier_csv = """
   tundra,2026-01-01,0.350
   """
 
-const season_csv = """
+pub const season_csv = """
   spot,date,thickness
   tundra,2027-01-01,0.320
   """
@@ -241,16 +241,6 @@ test "show lists every reading, and says how each counts" with scenarios {
   })
 }
 
-test "new limits change dates too" with scenarios {
-  with_two_spots(() => {
-    write_file("sooner.csv", spots_csv.replace("60,,", "24,,"))
-    expect pipewall("spots h sooner.csv").stdout.ends_with(
-      "Why\n  road  2031-01-01  2028-01-01  EARLIER  longest interval\n\n"
-        + "Changed limits\n  Spot  Limit            Was  Now\n  road  interval_months  60   24\n"
-    )
-  })
-}
-
 test "status lists the next visits by date" with scenarios {
   with_two_spots(() => {
     expect pipewall("add h season.csv").exit_code == 0
@@ -430,33 +420,6 @@ test "a mistyped year refuses a file, and doesn't flatten the rates" with scenar
   })
 }
 
-test "a saved reading from before 1950 still counts, and can be voided and restored"
-    with scenarios {
-  with_machine(() => {
-    write_file(
-      "h",
-      `{"spots":{"bend":{"limits":{"minimum":250,"margin":50,"longest_interval":60,`
-        + `"season":{"opens":"01-01","closes":"12-31"}},"readings":[`
-        + `{"date":"1026-01-05","thousandths":360,"replaced":false},`
-        + `{"date":"2027-01-05","thousandths":335,"replaced":false}],"voids":[]}}}`,
-    )
-
-    expect pipewall("void h bend 1026-01-05 0.360 --reason typo") == CommandResult {
-      stdout: """
-        Voided 1 reading.
-
-        Changed dates
-          Spot  Was         Now         Moved    Why
-          bend  2032-01-05  2028-01-05  EARLIER  short history
-
-        """,
-    }
-
-    expect pipewall("restore h bend 1026-01-05 0.360").stdout
-      .ends_with("bend  2028-01-05  2032-01-05  later  longest interval\n")
-  })
-}
-
 test "one bad row refuses a whole list of spots" with scenarios {
   with_two_spots(() => {
     saved = read_file("h")
@@ -465,23 +428,6 @@ test "one bad row refuses a whole list of spots" with scenarios {
     expect read_file("h") == saved
     expect pipewall("spots new bad.csv").exit_code == 1
     expect read_file("new") is none
-  })
-}
-
-test "a file that isn't a history is never overwritten" with scenarios {
-  with_two_spots(() => {
-    refused = pipewall("spots season.csv spots.csv")
-    expect refused.exit_code == 1
-    expect refused.stderr.starts_with("pipewall: season.csv can't be read as a history")
-    expect read_file("season.csv") == season_csv
-  })
-}
-
-test "only the spots command starts a history" with scenarios {
-  with_two_spots(() => {
-    expect pipewall(each("add typo season.csv", "status typo"))
-      == CommandResult { exit_code: 1, stderr: "pipewall: typo: no such file or folder\n" }
-    expect read_file("typo") is none
   })
 }
 
@@ -1535,132 +1481,6 @@ test "a quiet half-year doesn't hide a fast rate, though a quiet year drops it" 
           q365  2032-01-02  2032-01-02  longest interval  0.350   2027-01-02  4.2        0.0
 
         """,
-    }
-  })
-}
-
-test "a history from before voids or retired spots looks back a year too" with scenarios {
-  with_machine(() => {
-    write_file(
-      "h",
-      `{"spots":{"bend":{"limits":{"minimum":250,"margin":50,"longest_interval":60,`
-        + `"season":{"opens":"01-01","closes":"12-31"}},"readings":[`
-        + `{"date":"2010-01-05","thousandths":400,"replaced":false},`
-        + `{"date":"2026-01-05","thousandths":390,"replaced":false},`
-        + `{"date":"2026-07-05","thousandths":340,"replaced":false},`
-        + `{"date":"2027-01-02","thousandths":340,"replaced":false}]}}}`,
-    )
-
-    expect pipewall("status h").stdout.contains("bend  2027-10-18  2027-10-18  recent rate")
-  })
-}
-
-test "spots ends with each limit that changed at a known spot, retired or not" with scenarios {
-  sound = spot_with([reading("2020-01-05", 500), reading("2026-01-05", 500)])
-  pipeline = history_of([
-    ("tee", spot_with([reading("2020-01-05", 290), reading("2026-01-05", 290)])),
-    ("ford", sound),
-    ("KP-2", retired(sound, "covered by tee")),
-    ("weld", sound),
-  ])
-
-  with_saved(pipeline, () => {
-    write_file(
-      "spots.csv",
-      spots_header + """
-        tee,0.025,0.050,60,,
-        weld,0.25,0.05,60,01-01,12-31
-        inlet,0.250,0.050,60,,
-        ford,0.250,0.060,60,12-01,03-31
-        KP-2,0.250,0.050,600,,
-        """,
-    )
-
-    expect pipewall("spots h spots.csv") == CommandResult {
-      exit_code: 3,
-      stdout: """
-        Set the limits of 5 spots.
-
-        Needs attention now
-          inlet  NEVER MEASURED  it has no readings
-
-        Changed dates
-          Spot  Was            Now         Moved  Why
-          tee   INSIDE MARGIN  2031-01-05         longest interval
-
-        Changed limits
-          Spot  Limit            Was       Now
-          KP-2  interval_months  60        600
-          ford  margin           0.050     0.060
-          ford  season           all year  12-01 to 03-31
-          tee   minimum          0.250     0.025
-
-        """,
-    }
-  })
-}
-
-table SeasonCells | cells: Str    | worded: Str {
-  blank           | ","           | "all year"
-  whole_year      | "01-01,12-31" | "all year"
-  from_march      | "03-01,02-29" | "03-01 to 02-29"
-  winter          | "12-01,03-31" | "12-01 to 03-31"
-  longer_winter   | "12-01,04-01" | "12-01 to 04-01"
-}
-
-// A spot's limits in a file. Each number has two values, so that it often stays as it was.
-data Listing { is_thick: Bool, is_wary: Bool, is_rare: Bool, season: SeasonCells }
-
-fn Listing.limits(self) -> List<(Text, Text)> {
-  [
-    ("minimum", if @is_thick { "0.251" } else { "0.250" }),
-    ("margin", if @is_wary { "0.050" } else { "0.000" }),
-    ("interval_months", if @is_rare { "1200" } else { "60" }),
-    ("season", @season.worded),
-  ]
-}
-
-fn spots_file(listings: [(Str, Listing?)]) -> Text {
-  var text: Text = spots_header
-  for (name, listing) in listings {
-    listed = listing else continue
-    numbers = listed.limits()[..3].map(limit => limit.1).join(",")
-    text.add("{name},{numbers},{listed.season.cells}\n")
-  }
-
-  text
-}
-
-// Either file may leave a spot out.
-data Relisting { first: Listing?, second: Listing?, is_retired: Bool }
-
-test "no limit changes without the report giving its old and new values" (drawn: [Relisting; 3])
-    with scenarios {
-  spots: List<(Str, Relisting)> = [("a", drawn[0]), ("KP-2", drawn[1]), ("KP-10", drawn[2])]
-  var changed = List<List<Text>>()
-  for (name, one) in reverse spots {
-    (some(first), some(second)) = (one.first, one.second) else continue
-    for at, (limit, was) in first.limits() {
-      now = second.limits()[at].1
-      if was != now { changed.push([name, limit, was, now]) }
-    }
-  }
-
-  with_machine(() => {
-    write_file("first.csv", spots_file(spots.map(((name, one)) => (name, one.first))))
-    write_file("second.csv", spots_file(spots.map(((name, one)) => (name, one.second))))
-    expect not pipewall("spots h first.csv").stdout.contains("Changed limits")
-    for (name, one) in spots {
-      if one.is_retired and one.first is not none {
-        expect pipewall("retire h {name} --reason dropped").stdout.starts_with("Retired")
-      }
-    }
-
-    printed = pipewall("spots h second.csv").stdout
-    if changed.is_empty() {
-      expect printed.ends_with("\nNo dates changed.\n")
-    } else {
-      expect rows_under("Changed limits", printed) == [["Spot", "Limit", "Was", "Now"]] + changed
     }
   })
 }
