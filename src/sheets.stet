@@ -1,13 +1,13 @@
 // Reads the engineers' CSV files of spots, readings and trips.
 import csv
 import time { Date }
-import unicode
 import ./history { History, UnknownSpot }
+import ./input/csv_row { BadRow, Row, heading }
 import ./itinerary { Trip }
 import ./schedule { Limits, Months }
 import ./season { MonthDay, Season, all_year }
 import ./spot { Reading, Void }
-import ./thickness { Mils }
+import ./thickness
 
 // Every mistake in a file, so that they can all be mended at once. The history may hold some of the
 // file's other rows by then, and mustn't be saved.
@@ -19,10 +19,6 @@ pub data Added {
   still_void: List<(Text, Void)> = [],  // Each void reading that's repeated, with its spot.
   not_measured: Set<Text> = Set(),      // The spots that have only blank rows.
 }
-
-data BadRow { why: Text }
-
-data Row { header: [Text], cells: [Text] } where cells.size == header.size
 
 // An earlier date is taken for a mistyped year. A saved history may still have one.
 const earliest_date = Date { year: 1950, month: 1, day: 1 }
@@ -40,7 +36,7 @@ pub fn set_spots(edit pipeline: History, text: Str) -> Int {
   columns: [Str] = ["spot", "minimum", "margin", "interval_months", "opens", "closes"]
   var listed = Set<Text>()
   each_row(text, columns, [], has_inches, row => {
-    name = name_in(row, "spot")
+    name = row.name("spot")
     if listed.has(name) { fail BadRow { why: "{name} is listed twice" } }
     listed.add(name)
     pipeline.set_limits(name, limits_in(row))
@@ -61,7 +57,7 @@ pub fn add_readings(edit pipeline: History, text: Str, today: Date) -> Added {
     ["replaced"],
     line => is_reading_row(line, pipeline),
     row => {
-      name = name_in(row, "spot")
+      name = row.name("spot")
       reading = reading_in(row, today)
       if not pipeline.spots.has(name) { fail BadRow { why: "{UnknownSpot { name }}" } }
       edit batch = by_spot.get_or_insert(name, [])
@@ -112,7 +108,7 @@ pub fn read_trips(text: Str) -> List<Trip> {
 
   var listed = Set<Text>(), trips = List<Trip>()
   each_row(text, ["trip", "first", "last"], [], is_trip_row, row => {
-    name = name_in(row, "trip")
+    name = row.name("trip")
     if not listed.add(name) { fail BadRow { why: "{name} is listed twice" } }
     trips.push(trip_in(row, name))
   })
@@ -178,16 +174,14 @@ fn runs_into_a_row(header: [Text], is_row: fn(Row) -> Bool) -> Bool {
 }
 
 fn has_inches(row: Row) -> Bool {
-  ["thickness", "minimum"].any(column => thickness.parse_inches(cell(row, column)) is not none)
+  ["thickness", "minimum"].any(column => thickness.parse_inches(row.cell(column)) is not none)
 }
 
 fn is_reading_row(row: Row, pipeline: History) -> Bool {
-  has_inches(row) or (is_unmeasured(row) and pipeline.spots.has(cell(row, "spot")))
+  has_inches(row) or (is_unmeasured(row) and pipeline.spots.has(row.cell("spot")))
 }
 
-fn is_trip_row(row: Row) -> Bool { Date.parse(cell(row, "first")) is not none }
-
-fn heading(text: Str) -> Text { unicode.trim(text).lower_ascii() }
+fn is_trip_row(row: Row) -> Bool { Date.parse(row.cell("first")) is not none }
 
 fn check_header(header: [Text], required: [Str], optional: [Str]) {
   missing = required.filter(column => not header.any(name => name == column))
@@ -201,56 +195,29 @@ fn check_header(header: [Text], required: [Str], optional: [Str]) {
   }
 }
 
-// A column that may be left out reads as blank.
-fn cell(row: Row, column: Str) -> Str {
-  at = row.header.find_where(name => name == column) else return ""
-  unicode.trim(row.cells[at])
-}
-
-fn bad_cell(row: Row, column: Str, expected: Str) -> BadRow {
-  BadRow { why: "{column} is \"{cell(row, column)}\", but must be {expected}" }
-}
-
-fn name_in(row: Row, column: Str) -> Text {
-  name = cell(row, column)
-  if name.is_empty() or name.chars.any(char => char.is_unsafe_to_print() or char is '\n' | '\t') {
-    fail bad_cell(row, column, "a name, on one line")
-  }
-
-  name
-}
-
-fn mils_in(row: Row, column: Str) -> Mils {
-  thickness.parse_inches(cell(row, column)) else fail bad_cell(row, column, thickness.expected)
-}
-
-fn date_in(row: Row, column: Str) -> Date {
-  Date.parse(cell(row, column)) else fail bad_cell(row, column, "a date, such as 2027-01-31")
-}
-
 fn limits_in(row: Row) -> Limits {
-  minimum = mils_in(row, "minimum")
-  margin = mils_in(row, "margin")
-  longest_interval = parse_months(cell(row, "interval_months"))
-    else fail bad_cell(row, "interval_months", "a whole number, 1 or more")
+  minimum = row.mils("minimum")
+  margin = row.mils("margin")
+  longest_interval = parse_months(row.cell("interval_months"))
+    else fail row.bad_cell("interval_months", "a whole number, 1 or more")
   Limits { minimum, margin, longest_interval, season: season_in(row) }
 }
 
 fn parse_months(text: Str) -> Months? { Months.of(try text.to_int()) }
 
 fn season_in(row: Row) -> Season {
-  if cell(row, "opens").is_empty() and cell(row, "closes").is_empty() { return all_year }
+  if row.is_blank("opens") and row.is_blank("closes") { return all_year }
   Season { opens: month_day_in(row, "opens"), closes: month_day_in(row, "closes") }
 }
 
 fn month_day_in(row: Row, column: Str) -> MonthDay {
-  MonthDay.read(cell(row, column)) else fail bad_cell(row, column, "a month and day, such as 12-01")
+  MonthDay.read(row.cell(column)) else fail row.bad_cell(column, "a month and day, such as 12-01")
 }
 
 fn trip_in(row: Row, name: Str) -> Trip {
-  (first, last) = (date_in(row, "first"), date_in(row, "last"))
+  (first, last) = (row.date("first"), row.date("last"))
   if last < first {
-    fail bad_cell(row, "last", "no earlier than the first day, {first}")
+    fail row.bad_cell("last", "no earlier than the first day, {first}")
   }
 
   days = time.days_between(first, last) + 1
@@ -261,34 +228,30 @@ fn trip_in(row: Row, name: Str) -> Trip {
   Trip { name, first: first.day_number(), last: last.day_number() }
 }
 
-fn is_unmeasured(row: Row) -> Bool {
-  cell(row, "date").is_empty() and cell(row, "thickness").is_empty()
-}
+fn is_unmeasured(row: Row) -> Bool { row.is_blank("date") and row.is_blank("thickness") }
 
 // Returns none for the blank row of a spot that the crew didn't reach.
 fn reading_in(row: Row, today: Date) -> Reading? {
   if is_unmeasured(row) {
     if is_marked(row) {
-      fail bad_cell(row, "replaced", "no or blank in a row with no reading")
+      fail row.bad_cell("replaced", "no or blank in a row with no reading")
     }
 
     return none
   }
 
-  date = date_in(row, "date")
-  if date < earliest_date {
-    fail bad_cell(row, "date", "no earlier than {earliest_date}")
-  }
+  date = row.date("date")
+  if date < earliest_date { fail row.bad_cell("date", "no earlier than {earliest_date}") }
 
-  if date > today { fail bad_cell(row, "date", "no later than today, {today}") }
+  if date > today { fail row.bad_cell("date", "no later than today, {today}") }
   replaced = is_marked(row)
-  Reading { date, thousandths: mils_in(row, "thickness"), replaced }
+  Reading { date, thousandths: row.mils("thickness"), replaced }
 }
 
 fn is_marked(row: Row) -> Bool {
-  match cell(row, "replaced").lower_ascii() {
+  match row.cell("replaced").lower_ascii() {
     "yes" => true
     "no" | "" => false
-    else => fail bad_cell(row, "replaced", "yes, no or blank")
+    else => fail row.bad_cell("replaced", "yes, no or blank")
   }
 }
