@@ -3,11 +3,11 @@ import csv
 import time { Date }
 import ./history { History, UnknownSpot }
 import ./input/csv_row { BadRow, Row, heading }
+import ./input/stray_quotes { Contents }
 import ./itinerary { Trip }
 import ./schedule { Limits, Months }
 import ./season { MonthDay, Season, all_year }
 import ./spot { Reading, Void }
-import ./thickness
 
 // Every mistake in a file, so that they can all be mended at once. The history may hold some of the
 // file's other rows by then, and mustn't be saved.
@@ -25,9 +25,6 @@ const earliest_date = Date { year: 1950, month: 1, day: 1 }
 
 const max_trip_days = 366
 
-const line_breaks = ascii_set("\r\n")
-const stray_quote = "a row spans lines and may have swallowed another, so look for a stray quote"
-
 // Adds the spots that are new, and updates the limits of the others. Returns how many are listed.
 pub fn set_spots(edit pipeline: History, text: Str) -> Int {
   claim pipeline.keeps_readings_of(old pipeline) and pipeline.keeps_voids_of(old pipeline)
@@ -35,7 +32,7 @@ pub fn set_spots(edit pipeline: History, text: Str) -> Int {
 
   columns: [Str] = ["spot", "minimum", "margin", "interval_months", "opens", "closes"]
   var listed = Set<Text>()
-  each_row(text, columns, [], has_inches, row => {
+  each_row(text, :spots, columns, [], row => {
     name = row.name("spot")
     if listed.has(name) { fail BadRow { why: "{name} is listed twice" } }
     listed.add(name)
@@ -51,19 +48,13 @@ pub fn add_readings(edit pipeline: History, text: Str, today: Date) -> Added {
 
   columns: [Str] = ["spot", "date", "thickness"]
   var by_spot = Map<Text, List<Reading>>()
-  each_row(
-    text,
-    columns,
-    ["replaced"],
-    line => is_reading_row(line, pipeline),
-    row => {
-      name = row.name("spot")
-      reading = reading_in(row, today)
-      if not pipeline.spots.has(name) { fail BadRow { why: "{UnknownSpot { name }}" } }
-      edit batch = by_spot.get_or_insert(name, [])
-      if reading is some(taken) { batch.push(taken) }
-    },
-  )
+  each_row(text, :readings(pipeline), columns, ["replaced"], row => {
+    name = row.name("spot")
+    reading = reading_in(row, today)
+    if not pipeline.spots.has(name) { fail BadRow { why: "{UnknownSpot { name }}" } }
+    edit batch = by_spot.get_or_insert(name, [])
+    if reading is some(taken) { batch.push(taken) }
+  })
 
   add_batches(edit pipeline, by_spot)
 }
@@ -107,7 +98,7 @@ pub fn read_trips(text: Str) -> List<Trip> {
   }
 
   var listed = Set<Text>(), trips = List<Trip>()
-  each_row(text, ["trip", "first", "last"], [], is_trip_row, row => {
+  each_row(text, :trips, ["trip", "first", "last"], [], row => {
     name = row.name("trip")
     if not listed.add(name) { fail BadRow { why: "{name} is listed twice" } }
     trips.push(trip_in(row, name))
@@ -116,12 +107,13 @@ pub fn read_trips(text: Str) -> List<Trip> {
   trips.sorted_by(trip => (trip.first, trip.name))
 }
 
-// `is_row` says whether a later line of the header looks like one of this file's rows.
+// Passes `handle` each row that isn't blank. `required` and `optional` name the columns that it
+// reads.
 fn each_row(
   text: Str,
+  contents: Contents,
   required: [Str],
   optional: [Str],
-  is_row: fn(Row) -> Bool,
   handle: fn(Row) fails BadRow,
 ) {
   var problems = List<Text>()
@@ -129,15 +121,15 @@ fn each_row(
     // `csv.named_reader` would refuse two columns of the same name, even if both are ignored.
     var reader = csv.reader(text, ',')
     header = if reader.next() { reader.row.map(heading) } else { [] }
-    if may_hide_a_row(reader.row, header.size) or runs_into_a_row(reader.row, is_row) {
-      fail Refused { problems: ["line {reader.line}: {stray_quote}"] }
+    if stray_quotes.header_may_hide_a_row(reader.row, contents) {
+      fail Refused { problems: ["line {reader.line}: {stray_quotes.problem}"] }
     }
 
     check_header(header, required, optional)
 
     while reader.next() {
-      if may_hide_a_row(reader.row, header.size) {
-        problems.push("line {reader.line}: {stray_quote}")
+      if stray_quotes.may_hide_a_row(reader.row, header.size) {
+        problems.push("line {reader.line}: {stray_quotes.problem}")
         continue
       }
 
@@ -157,31 +149,6 @@ fn each_row(
 
   if not problems.is_empty() { fail Refused { problems } }
 }
-
-// Two stray quotes, such as ditto marks, make one cell of all that's between them.
-fn may_hide_a_row(cells: [Text], columns: Int) -> Bool {
-  cells.any(text => text.find_in(line_breaks) is not none)
-    and cells.sum(text => text.count(",")) >= columns - 1
-}
-
-// A header that swallows a row can take its cells as more columns, and then the commas aren't in
-// any cell. So this reads its lines without quotes, and looks for a row under the first of them.
-fn runs_into_a_row(header: [Text], is_row: fn(Row) -> Bool) -> Bool {
-  unquoted = header.join(",").replace("\"", "")
-  lines = unquoted.split_in(line_breaks).map(line => line.split(',').map(text => "{text}"))
-  first = lines[0].map(heading)
-  lines[1..].any(cells => cells.size == first.size and is_row(Row { header: first, cells }))
-}
-
-fn has_inches(row: Row) -> Bool {
-  ["thickness", "minimum"].any(column => thickness.parse_inches(row.cell(column)) is not none)
-}
-
-fn is_reading_row(row: Row, pipeline: History) -> Bool {
-  has_inches(row) or (is_unmeasured(row) and pipeline.spots.has(row.cell("spot")))
-}
-
-fn is_trip_row(row: Row) -> Bool { Date.parse(row.cell("first")) is not none }
 
 fn check_header(header: [Text], required: [Str], optional: [Str]) {
   missing = required.filter(column => not header.any(name => name == column))

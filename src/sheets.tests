@@ -214,7 +214,7 @@ test "a note may span lines, or have a row's worth of commas, but not both" (col
   if line_break == "" or commas < 3 + columns_more {
     expect readings_from(text) == [reading("2026-01-01", 375)]
   } else {
-    expect readings_from(text) fails Refused { problems: ["line 3: {stray_quote}"] }
+    expect readings_from(text) fails Refused { problems: ["line 3: {stray_quotes.problem}"] }
   }
 }
 
@@ -229,8 +229,8 @@ test "a row's commas are counted over all its cells, and other mistakes are stil
     """
   expect readings_from(text) fails Refused {
     problems: [
-      "line 2: {stray_quote}",
-      "line 4: {stray_quote}",
+      "line 2: {stray_quotes.problem}",
+      "line 4: {stray_quotes.problem}",
       "line 6: there's no spot named B in the history",
     ],
   }
@@ -243,7 +243,7 @@ test "a header that swallows a row is refused, even if it takes the row's cells 
     "crew,spot,date,thickness,\"notes\n\",A,2026-01-01,0.240,dry\n",
   )
 
-  expect readings_from(text) fails Refused { problems: ["line 1: {stray_quote}"] }
+  expect readings_from(text) fails Refused { problems: ["line 1: {stray_quotes.problem}"] }
 }
 
 test "a header that swallows a blank row is refused, since a later row could then hide a reading" {
@@ -253,7 +253,19 @@ test "a header that swallows a blank row is refused, since a later row could the
     A,2026-01-01,0.375,"
     A",2026-01-02,0.240,
     """
-  expect readings_from(text) fails Refused { problems: ["line 1: {stray_quote}"] }
+  expect readings_from(text) fails Refused { problems: ["line 1: {stray_quotes.problem}"] }
+}
+
+test "inches under the other file's column show that a header has swallowed a row" {
+  expect readings_from("spot,date,thickness,minimum,\"notes\nB\",,,0.250,\n") fails Refused {
+    problems: ["line 1: {stray_quotes.problem}"],
+  }
+
+  var pipeline = History.new()
+  text = "{spots_header.trim()},thickness,\"notes\nB\",,,,,,0.375,\n"
+  expect set_spots(edit pipeline, text) fails Refused {
+    problems: ["line 1: {stray_quotes.problem}"],
+  }
 }
 
 test "a heading may span lines" {
