@@ -5,9 +5,12 @@ import system
 import time { Date }
 import zone
 import ./history { History }
+import ./input/csv_file { Refused }
+import ./input/readings_file
+import ./input/spots_file
+import ./input/trips_file
 import ./outcome { Outcome }
 import ./report { Done, Report }
-import ./sheets
 import ./spot { Reading }
 import ./thickness
 
@@ -114,23 +117,23 @@ fn update<E>(
   Outcome.of(printed else panic("an update that succeeds has made its change"))
 }
 
-fn refusal(sheet: cli.File, refused: sheets.Refused) -> Failure {
-  problems = refused.problems.map(problem => "{sheet.text()}: {problem}")
+fn refusal(csv: cli.File, refused: Refused) -> Failure {
+  problems = refused.problems.map(problem => "{csv.text()}: {problem}")
   Failure { lines: problems + ["the history wasn't changed"] }
 }
 
-fn set_spots(file: cli.File, sheet: cli.File, today: Date) -> Outcome {
-  text = io.read_text(sheet.path())
+fn set_spots(file: cli.File, csv: cli.File, today: Date) -> Outcome {
+  text = io.read_text(csv.path())
   update(file, today, true, (edit pipeline) => {
-    listed = sheets.set_spots(edit pipeline, text) catch e { fail refusal(sheet, e) }
+    listed = spots_file.set_spots(edit pipeline, text) catch e { fail refusal(csv, e) }
     Done { summary: "Set the limits of {listed.with_noun("spot", "spots")}." }
   })
 }
 
-fn add_readings(file: cli.File, sheet: cli.File, today: Date) -> Outcome {
-  text = io.read_text(sheet.path())
+fn add_readings(file: cli.File, csv: cli.File, today: Date) -> Outcome {
+  text = io.read_text(csv.path())
   update(file, today, false, (edit pipeline) => {
-    added = sheets.add_readings(edit pipeline, text, today) catch e { fail refusal(sheet, e) }
+    added = readings_file.add_readings(edit pipeline, text, today) catch e { fail refusal(csv, e) }
     skipped = if added.repeated == 0 {
       ""
     } else {
@@ -145,21 +148,19 @@ fn add_readings(file: cli.File, sheet: cli.File, today: Date) -> Outcome {
   })
 }
 
-fn plan_trips(file: cli.File, sheet: cli.File, planning: Planning, today: Date) -> Outcome {
+fn plan_trips(file: cli.File, csv: cli.File, planning: Planning, today: Date) -> Outcome {
   if planning.until < today {
     fail Failure {
       lines: ["--until is {planning.until}, but must be no earlier than today, {today}"],
     }
   }
 
-  trips = sheets.read_trips(io.read_text(sheet.path())) catch sheets.Refused(e) {
-    fail refusal(sheet, e)
-  }
+  trips = trips_file.read_trips(io.read_text(csv.path())) catch Refused(e) { fail refusal(csv, e) }
 
   var sheet_for: Int? = none
   if planning.sheet is some(name) {
     sheet_for = trips.find_where(trip => trip.name == name)
-      else fail Failure { lines: ["there's no trip named {name} in {sheet.text()}"] }
+      else fail Failure { lines: ["there's no trip named {name} in {csv.text()}"] }
   }
 
   Outcome.of_trips(load(file), trips, today.day_number(), planning.until.day_number(), sheet_for)
@@ -188,7 +189,7 @@ fn run(command: Command, today: Date) -> Outcome {
   // `trips` also finds a trip lacking, prints a sheet if it's asked to, and changes no history.
   claim if succeeds and command is :trips(_, _, planning) {
     last load returned pipeline
-      and last sheets.read_trips returned trips
+      and last trips_file.read_trips returned trips
       and result.is_exact_for_trips(pipeline, trips, day, planning.until.day_number())
       and (result.printout is :sheet(_)) == (planning.sheet is not none)
   }
@@ -196,8 +197,8 @@ fn run(command: Command, today: Date) -> Outcome {
   claim if command is :trips(_, _, _) { update never called }
 
   match command {
-    :spots(file, sheet) => set_spots(file, sheet, today)
-    :add(file, sheet) => add_readings(file, sheet, today)
+    :spots(file, csv) => set_spots(file, csv, today)
+    :add(file, csv) => add_readings(file, csv, today)
     :status(file) => Outcome.of(report.status(load(file), today.day_number()))
     :show(file, name) => Outcome.of(report.show(load(file), name, today.day_number()))
     :void(file, name, date, inches, voiding) => update(file, today, false, (edit pipeline) => {
@@ -216,7 +217,7 @@ fn run(command: Command, today: Date) -> Outcome {
       pipeline.resume(name)
       Done { summary: "Resumed 1 spot." }
     })
-    :trips(file, sheet, planning) => plan_trips(file, sheet, planning, today)
+    :trips(file, csv, planning) => plan_trips(file, csv, planning, today)
   }
 }
 

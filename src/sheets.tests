@@ -1,4 +1,14 @@
+import time { Date }
 import ./helpers { between, date, day, new_pipe, reading, roadside, spots_header }
+import ./history { History }
+import ./input/csv_file { Refused }
+import ./input/readings_file { Added, add_readings }
+import ./input/spots_file { set_spots }
+import ./input/stray_quotes
+import ./input/trips_file { read_trips }
+import ./itinerary { Trip }
+import ./schedule { Limits }
+import ./spot { Reading }
 
 fn with_spots(rows: Str) -> History {
   var pipeline = History.new()
