@@ -4,7 +4,7 @@ import ./helpers { between, day, roadside, spot_with }
 import ./itinerary { Assignment, Slot, Trip }
 import ./schedule { Action, Alert, Limits }
 import ./spot { Reading, Spot }
-import ./suspicion { Suspicion }
+import ./suspicion { Suspicion, doubts_at }
 
 // These few values make ties, and land on both sides of 180 days, a year and 5 mils of noise.
 pub table Gap     | days: Int {
@@ -286,26 +286,27 @@ fn model_suspicion(place: Spot, reading: Reading) -> Suspicion? {
     days_since_marks =
       live.filter(one => one.replaced).map(one => time.days_between(one.date, reading.date))
     if days_since_marks.any(days => 1 <= days <= 179) {
-      return Suspicion { reading, doubt: :second_replacement, against: model_lowest(old_pipe) }
+      hidden = model_lowest(old_pipe) else panic("the earlier mark is one")
+      return Suspicion { reading, doubt: :second_replacement(hidden) }
     }
 
     worn = try model_lowest(old_pipe.filter(one => one.date == old_pipe.last()?.date))
     if reading.thousandths - worn.thousandths > 5 { return none }
-    return Suspicion { reading, doubt: :no_thicker_than_old_pipe, against: worn }
+    return Suspicion { reading, doubt: :no_thicker_than_old_pipe(worn) }
   }
 
   counted = model_lowest(pipe.filter(one => one.date == reading.date)) else panic("there's one")
   if reading.thousandths - counted.thousandths > 5 {
-    return Suspicion { reading, doubt: :same_day_mismatch, against: counted }
+    return Suspicion { reading, doubt: :same_day_mismatch(counted) }
   }
 
   before = try model_lowest(pipe.filter(one => one.date < reading.date))
   if reading.thousandths - before.thousandths > 5 {
-    return Suspicion { reading, doubt: :thickening, against: before }
+    return Suspicion { reading, doubt: :thickening(before) }
   }
 
   if reading != counted or not model_is_sudden(pipe, before, reading) { return none }
-  Suspicion { reading, doubt: :sudden_loss, against: before }
+  Suspicion { reading, doubt: :sudden_loss(before) }
 }
 
 fn model_unmarked(live: [Reading]) -> List<Suspicion> {
@@ -316,7 +317,7 @@ fn model_unmarked(live: [Reading]) -> List<Suspicion> {
     .filter(
       one => not one.replaced and marked.all(other => other.thousandths - one.thousandths > 5)
     )
-    .map(reading => Suspicion { reading, doubt: :unmarked, against: none })
+    .map(reading => Suspicion { reading, doubt: :unmarked })
 }
 
 pub fn model_suspicions(place: Spot) -> List<Suspicion> {
@@ -359,7 +360,8 @@ test "a loss is sudden just if it's out of line with what the schedule showed" (
     found = Reading { date: on(taken), thousandths: trend.thinnest.mils - lost }
     var measured = copy place
     _ = measured.add([found])
-    expect suspicion.find(measured).any(one => one.reading == found and one.doubt == :sudden_loss)
+    expect suspicion.find(measured)
+        .any(one => one.reading == found and one.doubt is :sudden_loss(_))
       == match trend.rates?.long_term {
         some(rate) => (lost - 5) * rate.days > 2 * rate.loss * (taken - trend.last_visit)
         none if trend.last_visit - trend.first_visit >= 180 => lost > 5
@@ -383,7 +385,7 @@ test "a loss is judged the same, whatever noise the level readings before it had
   found = Reading { date: on(at + 365), thousandths: each(495, 494, 450, 449) }
   _ = exact.add([found])
   _ = noisy.add([found])
-  expect suspicion.find(noisy).map(one => one.doubt) == suspicion.find(exact).map(one => one.doubt)
+  expect doubts_at(noisy) == doubts_at(exact)
 }
 
 test "a wall that goes on thinning as it did between two visits is seen in time" (case: Case) {

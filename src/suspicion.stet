@@ -7,17 +7,17 @@ import ./thinning { gauge_noise }
 // Pipe is seldom replaced twice in fewer days than this, so the second mark may be a slip.
 pub const shortest_life_days = 180
 
+// A case holds the reading that the suspicious one doesn't fit with. An unmarked one names none, so
+// it isn't reported anew when the day's marked readings change.
 pub type Doubt =
-  | thickening
-  | same_day_mismatch
-  | sudden_loss
-  | second_replacement
-  | no_thicker_than_old_pipe
+  | thickening(Reading)
+  | same_day_mismatch(Reading)
+  | sudden_loss(Reading)
+  | second_replacement(Reading)
+  | no_thicker_than_old_pipe(Reading)
   | unmarked
 
-// `against` is the reading that this one doesn't fit with. An unmarked one names none, so it isn't
-// reported anew when the day's marked readings change.
-pub data Suspicion { reading: Reading, doubt: Doubt, against: Reading? }
+pub data Suspicion { reading: Reading, doubt: Doubt }
 
 spec fn is_too_thick(reading: Reading, against: Reading) -> Bool {
   against.date <= reading.date and reading.thousandths > against.thousandths + 5
@@ -57,11 +57,8 @@ pub fn find(place: Spot) -> List<Suspicion> {
   }
 
   claim every one in result {
-    if one.doubt is :thickening | :same_day_mismatch {
-      pipe.has(one.reading)
-        and one.against is some(other)
-        and pipe.has(other)
-        and is_too_thick(one.reading, other)
+    if one.doubt is :thickening(other) | :same_day_mismatch(other) {
+      pipe.has(one.reading) and pipe.has(other) and is_too_thick(one.reading, other)
     }
   }
 
@@ -81,7 +78,7 @@ pub fn find(place: Spot) -> List<Suspicion> {
       if is_soon_replaced(place, mark) and is_dropped(place, mark, reading) {
         any one in result {
           one.reading == pipe.first()
-            and one.against is some(named)
+            and one.doubt is :second_replacement(named)
             and named.thousandths <= reading.thousandths
         }
       }
@@ -92,7 +89,7 @@ pub fn find(place: Spot) -> List<Suspicion> {
   readings = place.current_pipe()
   first = readings.first() else return found
   for reading in thinner_unmarked(place, first) {
-    found.push(Suspicion { reading, doubt: :unmarked, against: none })
+    found.push(Suspicion { reading, doubt: :unmarked })
   }
 
   if doubtful_mark(place, first) is some(mark) { found.push(mark) }
@@ -120,15 +117,15 @@ pub fn find(place: Spot) -> List<Suspicion> {
     if is_days_first { days_thinnest = reading }
 
     if thinning.is_thickening(days_thinnest.thousandths, reading.thousandths) {
-      found.push(Suspicion { reading, doubt: :same_day_mismatch, against: days_thinnest })
+      found.push(Suspicion { reading, doubt: :same_day_mismatch(days_thinnest) })
     } else if thinning.is_thickening(thinnest.thousandths, reading.thousandths) {
-      found.push(Suspicion { reading, doubt: :thickening, against: thinnest })
+      found.push(Suspicion { reading, doubt: :thickening(thinnest) })
     }
 
     if not is_days_first { continue }
 
     if is_sudden_loss(first, thinnest, last_visit, reading) {
-      found.push(Suspicion { reading, doubt: :sudden_loss, against: thinnest })
+      found.push(Suspicion { reading, doubt: :sudden_loss(thinnest) })
     }
 
     if reading.thousandths <= thinnest.thousandths { thinnest = reading }
@@ -163,13 +160,14 @@ fn doubtful_mark(place: Spot, first: Reading) -> Suspicion? {
   proved require if place.replaced_on() is some(laid) { first.date == laid }
 
   claim if result is some(one) {
-    one.reading == first and one.doubt is :second_replacement | :no_thicker_than_old_pipe
+    one.reading == first and one.doubt is :second_replacement(_) | :no_thicker_than_old_pipe(_)
   }
 
   claim every mark in place.readings {
     every reading in place.readings {
       if is_soon_replaced(place, mark) and is_dropped(place, mark, reading) {
-        result?.against is some(named) and named.thousandths <= reading.thousandths
+        result?.doubt is some(:second_replacement(named))
+          and named.thousandths <= reading.thousandths
       }
     }
   }
@@ -187,15 +185,16 @@ fn doubtful_mark(place: Spot, first: Reading) -> Suspicion? {
     }
 
     thinnest = older
-      .filter(reading => reading.is_of_pipe_laid(laid))
-      .min_by(reading => (reading.thousandths, -reading.date.day_number()))
-    return Suspicion { reading: first, doubt: :second_replacement, against: thinnest }
+        .filter(reading => reading.is_of_pipe_laid(laid))
+        .min_by(reading => (reading.thousandths, -reading.date.day_number()))
+      else panic("the mark is one of that pipe's readings")
+    return Suspicion { reading: first, doubt: :second_replacement(thinnest) }
   }
 
   // If the old pipe was laid on its last day, an unmarked reading is of a still older one.
   worn = try older.max_by(reading => (reading.date, reading.replaced, -reading.thousandths))
   if first.thousandths > worn.thousandths + gauge_noise { return none }
-  Suspicion { reading: first, doubt: :no_thicker_than_old_pipe, against: worn }
+  Suspicion { reading: first, doubt: :no_thicker_than_old_pipe(worn) }
 }
 
 // A loss is sudden if, beyond the gauge's noise, it's over twice what the long-term rate foretold

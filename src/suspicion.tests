@@ -1,8 +1,26 @@
 import ./helpers { new_pipe, reading, spot_with, voided }
 
-fn doubts(readings: [Reading]) -> List<Doubt> {
-  find(spot_with(readings)).map(found => found.doubt)
+// A doubt, without the reading that it names.
+pub type DoubtKind =
+  | thickening
+  | same_day_mismatch
+  | sudden_loss
+  | second_replacement
+  | no_thicker_than_old_pipe
+  | unmarked
+
+pub fn doubts_at(place: Spot) -> List<DoubtKind> {
+  find(place).map(found => match found.doubt {
+    :thickening(_) => :thickening
+    :same_day_mismatch(_) => :same_day_mismatch
+    :sudden_loss(_) => :sudden_loss
+    :second_replacement(_) => :second_replacement
+    :no_thicker_than_old_pipe(_) => :no_thicker_than_old_pipe
+    :unmarked => :unmarked
+  })
 }
+
+fn doubts(readings: [Reading]) -> List<DoubtKind> { doubts_at(spot_with(readings)) }
 
 test "steady thinning isn't suspicious" {
   expect doubts([]) == []
@@ -17,8 +35,8 @@ test "thickening is judged against the thinnest reading, and not the previous on
   (thin, thick) = (reading("2025-01-01", 490), reading("2026-01-01", 499))
   less_thick = reading("2027-01-01", 496)
   expect find(spot_with([thin, thick, less_thick])) == [
-    Suspicion { reading: thick, doubt: :thickening, against: thin },
-    Suspicion { reading: less_thick, doubt: :thickening, against: thin },
+    Suspicion { reading: thick, doubt: :thickening(thin) },
+    Suspicion { reading: less_thick, doubt: :thickening(thin) },
   ]
 }
 
@@ -39,7 +57,7 @@ test "a day's second reading is judged against earlier days too" {
 
   thick = reading("2027-01-01", 496)
   expect find(spot_with([thin, level, thick]))
-    == [Suspicion { reading: thick, doubt: :thickening, against: thin }]
+    == [Suspicion { reading: thick, doubt: :thickening(thin) }]
 }
 
 test "a loss is sudden beyond twice the long-term rate, plus the noise" {
@@ -53,7 +71,7 @@ test "years of level readings don't excuse a sudden loss" {
   level = [reading("2015-01-05", 481), reading("2020-01-05", 481), reading("2026-01-05", 481)]
   thin = reading("2027-01-05", 420)
   expect find(spot_with(two_a_year + level + [thin]))
-    == [Suspicion { reading: thin, doubt: :sudden_loss, against: two_a_year[1] }]
+    == [Suspicion { reading: thin, doubt: :sudden_loss(two_a_year[1]) }]
 }
 
 test "a level reading doesn't hide a sudden loss" {
@@ -98,14 +116,14 @@ test "a second replacement names the thinnest reading of the pipe in between" {
   laid = new_pipe("2026-12-09", 500)
   since = [thinnest, tied, reading("2026-12-04", 499), new_pipe("2026-12-09", 503), laid]
   place = voided(spot_with(before[..] + since), reading("2026-12-05", 24), "typo")
-  expect find(place) == [Suspicion { reading: laid, doubt: :second_replacement, against: thinnest }]
+  expect find(place) == [Suspicion { reading: laid, doubt: :second_replacement(thinnest) }]
 }
 
 test "an unmarked reading from the day of a second replacement is of the pipe in between" {
   (thin, laid) = (reading("2026-12-03", 240), new_pipe("2026-12-03", 500))
   expect find(spot_with([new_pipe("2026-12-01", 500), thin, laid])) == [
-    Suspicion { reading: thin, doubt: :unmarked, against: none },
-    Suspicion { reading: laid, doubt: :second_replacement, against: thin },
+    Suspicion { reading: thin, doubt: :unmarked },
+    Suspicion { reading: laid, doubt: :second_replacement(thin) },
   ]
 }
 
@@ -127,7 +145,7 @@ test "a void reading isn't suspicious for lacking a mark, and doesn't clear one 
   (unmarked, marked) = (reading("2027-01-01", 240), new_pipe("2027-01-01", 240))
   var place = spot_with([unmarked, marked, new_pipe("2027-01-01", 500)])
   place.void(marked, "that was the old pipe")
-  expect find(place) == [Suspicion { reading: unmarked, doubt: :unmarked, against: none }]
+  expect find(place) == [Suspicion { reading: unmarked, doubt: :unmarked }]
   place.void(unmarked, "that was the next spot")
   expect find(place) == []
 }

@@ -1,7 +1,7 @@
 // Puts a spot's plan into the engineers' words.
 import time { Date, DayNumber }
 import ./schedule { Action, Alert, Basis }
-import ./spot { Plan, Spot }
+import ./spot { Plan, Reading, Spot }
 import ./suspicion { Suspicion }
 import ./thickness { inches }
 import ./thinning { Rate }
@@ -62,15 +62,18 @@ pub fn reason(place: Spot, plan: Plan) -> Text {
   }
 }
 
+fn dated_inches(reading: Reading) -> Text { "{inches(reading.thousandths)} in on {reading.date}" }
+
 pub fn doubt(found: Suspicion) -> Text {
-  other = found.against.map(one => "{inches(one.thousandths)} in on {one.date}") else ""
   match found.doubt {
-    :thickening => "thicker than {other}, so it gains no time"
-    :same_day_mismatch => "disagrees with {other}, which is thinner and counts"
-    :sudden_loss => "a sudden loss from {other}, which is believed"
-    :second_replacement => "a second replacement in under {suspicion.shortest_life_days} days, "
-      + "so {other} no longer counts"
-    :no_thicker_than_old_pipe => "marked as new pipe, but hardly thicker than the old, at {other}"
+    :thickening(other) => "thicker than {dated_inches(other)}, so it gains no time"
+    :same_day_mismatch(other) => "disagrees with {dated_inches(other)}, which is thinner and counts"
+    :sudden_loss(other) => "a sudden loss from {dated_inches(other)}, which is believed"
+    :second_replacement(other) =>
+      "a second replacement in under {suspicion.shortest_life_days} days, "
+        + "so {dated_inches(other)} no longer counts"
+    :no_thicker_than_old_pipe(other) =>
+      "marked as new pipe, but hardly thicker than the old, at {dated_inches(other)}"
     :unmarked => "unmarked on the day of a replacement, so it's taken to be of the old pipe"
   }
 }
