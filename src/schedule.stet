@@ -4,7 +4,7 @@ import ./season { Season }
 import ./thickness { Mils }
 import ./thinning { Fall, Point, Rate, Trend }
 
-// Until its visits span `credible_days`, a spot is measured again within this many months.
+// Until its history is established, a spot is measured again within this many months.
 const short_history_months = 12
 
 pub const first_day: DayNumber = -719_528  // This is 0000-01-01.
@@ -137,7 +137,7 @@ fn months_after(day: DayNumber, months: Months) -> DayNumber {
 fn routine_deadline(limits: Limits, trend: Trend) -> Deadline {
   claim every day: DayNumber { (day <= result.day) == keeps_intervals(limits, trend, day) }
 
-  is_established = trend.last_visit - trend.first_visit >= thinning.credible_days
+  is_established = thinning.is_established(trend.first_visit, trend.last_visit)
   if is_established or limits.longest_interval <= short_history_months {
     day = months_after(trend.last_visit, limits.longest_interval)
     return Deadline { day, basis: :longest_interval }

@@ -2,7 +2,7 @@
 // the schedule in the same way whether or not it's suspicious.
 import time { Date }
 import ./spot { Reading, Spot }
-import ./thinning { gauge_noise }
+import ./thinning { gauge_noise, is_thickening }
 
 // Pipe is seldom replaced twice in fewer days than this, so the second mark may be a slip.
 pub const shortest_life_days = 180
@@ -92,7 +92,7 @@ pub fn find(place: Spot) -> List<Suspicion> {
     found.push(Suspicion { reading, doubt: :unmarked })
   }
 
-  if doubtful_mark(place, first) is some(mark) { found.push(mark) }
+  if doubtful_mark(place, first) is some(doubt) { found.push(Suspicion { reading: first, doubt }) }
 
   var thinnest = first, days_thinnest = first, last_visit = first.date
   prove every j in 0..readings.size {
@@ -116,9 +116,9 @@ pub fn find(place: Spot) -> List<Suspicion> {
     is_days_first = reading.date != days_thinnest.date
     if is_days_first { days_thinnest = reading }
 
-    if thinning.is_thickening(days_thinnest.thousandths, reading.thousandths) {
+    if is_thickening(days_thinnest.thousandths, reading.thousandths) {
       found.push(Suspicion { reading, doubt: :same_day_mismatch(days_thinnest) })
-    } else if thinning.is_thickening(thinnest.thousandths, reading.thousandths) {
+    } else if is_thickening(thinnest.thousandths, reading.thousandths) {
       found.push(Suspicion { reading, doubt: :thickening(thinnest) })
     }
 
@@ -129,9 +129,7 @@ pub fn find(place: Spot) -> List<Suspicion> {
     }
 
     if reading.thousandths <= thinnest.thousandths { thinnest = reading }
-    if not thinning.is_thickening(thinnest.thousandths, reading.thousandths) {
-      last_visit = reading.date
-    }
+    if not is_thickening(thinnest.thousandths, reading.thousandths) { last_visit = reading.date }
   }
 
   found
@@ -149,61 +147,78 @@ fn thinner_unmarked(place: Spot, first: Reading) -> List<Reading> {
   place.readings
     .filter(
       reading => reading.date == first.date
-        and reading.thousandths < first.thousandths - gauge_noise
+        and is_thickening(reading.thousandths, first.thousandths)
         and not place.is_void(reading)
     )
     .sorted_by(reading => reading.thousandths)
 }
 
 // Sets `first`, the thinnest reading of the pipe's first day, beside the pipe that it replaced.
-fn doubtful_mark(place: Spot, first: Reading) -> Suspicion? {
+fn doubtful_mark(place: Spot, first: Reading) -> Doubt? {
   proved require if place.replaced_on() is some(laid) { first.date == laid }
 
-  claim if result is some(one) {
-    one.reading == first and one.doubt is :second_replacement(_) | :no_thicker_than_old_pipe(_)
+  claim if result is some(doubt) {
+    doubt is :second_replacement(_) | :no_thicker_than_old_pipe(_)
   }
 
   claim every mark in place.readings {
     every reading in place.readings {
       if is_soon_replaced(place, mark) and is_dropped(place, mark, reading) {
-        result?.doubt is some(:second_replacement(named))
-          and named.thousandths <= reading.thousandths
+        result is some(:second_replacement(named)) and named.thousandths <= reading.thousandths
       }
     }
   }
 
-  replaced_on = place.replaced_on()
+  old_pipe = replaced_pipe(place)
+  second_replacement(first, old_pipe) else no_thicker_than_old_pipe(first, old_pipe)
+}
+
+// Returns the readings that counted for the pipe which the last replacement took out, in any order.
+fn replaced_pipe(place: Spot) -> List<Reading> {
+  replaced_on = place.replaced_on() else return []
   older = place.counted().filter(reading => not reading.is_of_pipe_laid(replaced_on))
   prove every reading in place.readings {
     if not place.is_void(reading) and not place.is_current(reading) { older.has(reading) }
   }
 
-  if spot.last_marked_on(older) is some(laid)
-      and first.date.day_number() - laid.day_number() < shortest_life_days {
-    prove every mark in place.readings {
-      if is_soon_replaced(place, mark) { mark.date == laid }
-    }
-
-    thinnest = older
-        .filter(reading => reading.is_of_pipe_laid(laid))
-        .min_by(reading => (reading.thousandths, -reading.date.day_number()))
-      else panic("the mark is one of that pipe's readings")
-    return Suspicion { reading: first, doubt: :second_replacement(thinnest) }
+  laid = spot.last_marked_on(older)
+  prove every mark in place.readings {
+    if is_soon_replaced(place, mark) { mark.date == laid }
   }
 
-  // If the old pipe was laid on its last day, an unmarked reading is of a still older one.
-  worn = try older.max_by(reading => (reading.date, reading.replaced, -reading.thousandths))
-  if first.thousandths > worn.thousandths + gauge_noise { return none }
-  Suspicion { reading: first, doubt: :no_thicker_than_old_pipe(worn) }
+  older.filter(reading => reading.is_of_pipe_laid(laid))
+}
+
+fn second_replacement(first: Reading, old_pipe: [Reading]) -> Doubt? {
+  laid = try spot.last_marked_on(old_pipe)
+  if first.date.day_number() - laid.day_number() >= shortest_life_days { return none }
+  :second_replacement(last_thinnest(old_pipe))
+}
+
+// Judges the old pipe by the last day that it was measured.
+fn no_thicker_than_old_pipe(first: Reading, old_pipe: [Reading]) -> Doubt? {
+  last_read = try old_pipe.map(reading => reading.date).max()
+  worn = last_thinnest(old_pipe.filter(reading => reading.date == last_read))
+  if is_thickening(worn.thousandths, first.thousandths) { return none }
+  :no_thicker_than_old_pipe(worn)
+}
+
+// Returns the thinnest reading, and the latest of any that tie.
+fn last_thinnest(readings: [Reading]) -> Reading {
+  require readings.size > 0
+
+  least = readings.map(reading => reading.thousandths).min()
+  tied = readings.filter(reading => reading.thousandths == least)
+  tied.max_by(reading => reading.date) else panic("one is the thinnest")
 }
 
 // A loss is sudden if, beyond the gauge's noise, it's over twice what the long-term rate foretold
-// since the last visit. With no rate, visits that span `credible_days` show that it's zero. Before
-// then, a loss is sudden if it takes over a tenth of the wall.
+// since the last visit. With no rate, an established history shows that it's zero. In a short one,
+// a loss is sudden if it takes over a tenth of the wall.
 fn is_sudden_loss(first: Reading, thinnest: Reading, last_visit: Date, reading: Reading) -> Bool {
   loss = thinnest.thousandths - reading.thousandths
   rate = thinning.credible_rate(first.point(), thinnest.point()) else {
-    is_established = last_visit.day_number() - first.date.day_number() >= thinning.credible_days
+    is_established = thinning.is_established(first.date.day_number(), last_visit.day_number())
     return if is_established { loss > gauge_noise } else { loss * 10 > thinnest.thousandths }
   }
 

@@ -9,7 +9,7 @@ part proofs/thinning
 pub const gauge_noise = 5
 
 // Readings that are this many days apart give a credible rate, however little was lost.
-pub const credible_days = 180
+const credible_days = 180
 
 // Corrosion can be seasonal, so the recent rate and the falls look back a whole year.
 const look_back_days = 365
@@ -41,6 +41,11 @@ pub fn thickest_level(thinnest: Mils) -> Mils {
   claim every later: Mils { (later <= result) == not is_thickening(thinnest, later) }
 
   min(thinnest + gauge_noise, 9_999)  // `add` refuses a reading that's thicker still.
+}
+
+// A pipe's history is short until its visits span enough days to give a credible rate.
+pub fn is_established(first_visit: DayNumber, last_visit: DayNumber) -> Bool {
+  last_visit - first_visit >= credible_days
 }
 
 pub fn Rate.is_faster_than(self, other: Rate) -> Bool { @loss * other.days > other.loss * @days }
