@@ -47,7 +47,7 @@ fn earliest_day(place: Spot, today: DayNumber) -> Int {
     not place.is_void(reading) and reading.date.day_number() == result - 1
   }
 
-  last_read = place.counted().map(reading => reading.date.day_number()).max() else return today
+  last_read = place.unvoided().map(reading => reading.date.day_number()).max() else return today
   max(today, last_read + 1)
 }
 

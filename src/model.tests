@@ -363,8 +363,8 @@ test "a loss is sudden just if it's out of line with what the schedule showed" (
     expect suspicion.find(measured)
         .any(one => one.reading == found and one.doubt is :sudden_loss(_))
       == match trend.rates?.long_term {
-        some(rate) => (lost - 5) * rate.days > 2 * rate.loss * (taken - trend.last_visit)
-        none if trend.last_visit - trend.first_visit >= 180 => lost > 5
+        some(rate) => (lost - 5) * rate.days > 2 * rate.loss * (taken - trend.measured_on)
+        none if trend.measured_on - trend.first_visit >= 180 => lost > 5
         none => lost * 10 > trend.thinnest.mils
       }
   }

@@ -72,7 +72,7 @@ fn schedule_section(entries: [Entry]) -> Text {
       plan.deadline.map(deadline => wording.date(deadline.day)) else "",
       plan.deadline.map(deadline => wording.basis_label(deadline.basis)) else "",
       plan.trend.map(trend => inches(trend.thinnest.mils)) else "",
-      plan.trend.map(trend => wording.date(trend.last_visit)) else "",
+      plan.trend.map(trend => wording.date(trend.measured_on)) else "",
       long_term.map(rate => wording.mils_per_year(rate)) else "",
       recent.map(rate => wording.mils_per_year(rate)) else "",
     ])

@@ -228,7 +228,7 @@ spec fn is_no_later(plan: spot.Plan, other: spot.Plan) -> Bool {
 }
 
 proof fn later_visit_keeps_intervals(limits: Limits, early: Trend, late: Trend, day: DayNumber) {
-  require early.first_visit == late.first_visit, early.last_visit <= late.last_visit
+  require early.first_visit == late.first_visit, early.measured_on <= late.measured_on
 
   claim if schedule.keeps_intervals(limits, early, day) {
     schedule.keeps_intervals(limits, late, day)
@@ -254,7 +254,7 @@ proof fn thinner_point_gains_no_time(
   prove now.thinnest == thin
   prove was.thinnest.mils == thick.mils and was.thinnest.day >= thick.day
   prove now.first_visit == was.first_visit
-  prove now.last_visit <= was.last_visit
+  prove now.measured_on <= was.measured_on
   (spare, less) = (spare_metal(limits, was.thinnest), spare_metal(limits, thin))
   if less <= 0 {
     prove deadline(limits, was).day >= was.thinnest.day

@@ -118,9 +118,9 @@ pub spec fn is_within_months(from: DayNumber, months: Int, day: DayNumber) -> Bo
 
 // Says that a day is within the longest interval, and within the 12 months of a short history.
 pub spec fn keeps_intervals(limits: Limits, trend: Trend, day: DayNumber) -> Bool {
-  is_within_months(trend.last_visit, limits.longest_interval, day)
-    and if trend.last_visit - trend.first_visit < 180 {
-      is_within_months(trend.last_visit, 12, day)
+  is_within_months(trend.measured_on, limits.longest_interval, day)
+    and if trend.measured_on - trend.first_visit < 180 {
+      is_within_months(trend.measured_on, 12, day)
     }
 }
 
@@ -137,13 +137,13 @@ fn months_after(day: DayNumber, months: Months) -> DayNumber {
 fn routine_deadline(limits: Limits, trend: Trend) -> Deadline {
   claim every day: DayNumber { (day <= result.day) == keeps_intervals(limits, trend, day) }
 
-  is_established = thinning.is_established(trend.first_visit, trend.last_visit)
+  is_established = thinning.is_established(trend.first_visit, trend.measured_on)
   if is_established or limits.longest_interval <= short_history_months {
-    day = months_after(trend.last_visit, limits.longest_interval)
+    day = months_after(trend.measured_on, limits.longest_interval)
     return Deadline { day, basis: :longest_interval }
   }
 
-  Deadline { day: months_after(trend.last_visit, short_history_months), basis: :short_history }
+  Deadline { day: months_after(trend.measured_on, short_history_months), basis: :short_history }
 }
 
 // Returns the last day on which the spot may be measured, whether or not it can be reached then.

@@ -110,8 +110,8 @@ pub fn Spot.resume(edit self) {
   @retired = none
 }
 
-// Returns the readings that aren't void.
-pub fn Spot.counted(self) -> List<Reading> { @readings.filter(reading => not @is_void(reading)) }
+// Returns the readings that aren't void, including those of pipe that has been replaced.
+pub fn Spot.unvoided(self) -> List<Reading> { @readings.filter(reading => not @is_void(reading)) }
 
 pub fn last_marked_on(readings: [Reading]) -> Date? {
   claim every reading in readings {
@@ -136,7 +136,7 @@ pub fn Spot.replaced_on(self) -> Date? {
     }
   }
 
-  last_marked_on(@counted())
+  last_marked_on(@unvoided())
 }
 
 // On the day of a replacement, only the marked readings are of the new pipe.
@@ -166,7 +166,7 @@ pub fn Spot.current_pipe(self) -> List<Reading> {
   }
 
   replaced_on = @replaced_on()
-  @counted()
+  @unvoided()
     .filter(reading => reading.is_of_pipe_laid(replaced_on))
     .sorted_by(reading => (reading.date, reading.thousandths))
 }

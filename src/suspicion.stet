@@ -94,7 +94,7 @@ pub fn find(place: Spot) -> List<Suspicion> {
 
   if doubtful_mark(place, first) is some(doubt) { found.push(Suspicion { reading: first, doubt }) }
 
-  var thinnest = first, days_thinnest = first, last_visit = first.date
+  var thinnest = first, days_thinnest = first, measured_on = first.date
   prove every j in 0..readings.size {
     every i in 0..j {
       (readings[i].date, readings[i].thousandths) <= (readings[j].date, readings[j].thousandths)
@@ -124,12 +124,12 @@ pub fn find(place: Spot) -> List<Suspicion> {
 
     if not is_days_first { continue }
 
-    if is_sudden_loss(first, thinnest, last_visit, reading) {
+    if is_sudden_loss(first, thinnest, measured_on, reading) {
       found.push(Suspicion { reading, doubt: :sudden_loss(thinnest) })
     }
 
     if reading.thousandths <= thinnest.thousandths { thinnest = reading }
-    if not is_thickening(thinnest.thousandths, reading.thousandths) { last_visit = reading.date }
+    if not is_thickening(thinnest.thousandths, reading.thousandths) { measured_on = reading.date }
   }
 
   found
@@ -176,7 +176,7 @@ fn doubtful_mark(place: Spot, first: Reading) -> Doubt? {
 // Returns the readings that counted for the pipe which the last replacement took out, in any order.
 fn replaced_pipe(place: Spot) -> List<Reading> {
   replaced_on = place.replaced_on() else return []
-  older = place.counted().filter(reading => not reading.is_of_pipe_laid(replaced_on))
+  older = place.unvoided().filter(reading => not reading.is_of_pipe_laid(replaced_on))
   prove every reading in place.readings {
     if not place.is_void(reading) and not place.is_current(reading) { older.has(reading) }
   }
@@ -213,15 +213,15 @@ fn last_thinnest(readings: [Reading]) -> Reading {
 }
 
 // A loss is sudden if, beyond the gauge's noise, it's over twice what the long-term rate foretold
-// since the last visit. With no rate, an established history shows that it's zero. In a short one,
-// a loss is sudden if it takes over a tenth of the wall.
-fn is_sudden_loss(first: Reading, thinnest: Reading, last_visit: Date, reading: Reading) -> Bool {
+// since the Measured date. With no rate, an established history shows that it's zero. In a short
+// one, a loss is sudden if it takes over a tenth of the wall.
+fn is_sudden_loss(first: Reading, thinnest: Reading, measured_on: Date, reading: Reading) -> Bool {
   loss = thinnest.thousandths - reading.thousandths
   rate = thinning.credible_rate(first.point(), thinnest.point()) else {
-    is_established = thinning.is_established(first.date.day_number(), last_visit.day_number())
+    is_established = thinning.is_established(first.date.day_number(), measured_on.day_number())
     return if is_established { loss > gauge_noise } else { loss * 10 > thinnest.thousandths }
   }
 
-  days = reading.date.day_number() - last_visit.day_number()
+  days = reading.date.day_number() - measured_on.day_number()
   (loss - gauge_noise) * rate.days > 2 * rate.loss * days
 }

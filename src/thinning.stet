@@ -30,8 +30,8 @@ pub data Trend {
   rates: Rates?,    // There are none until one is credible.
   falls: List<Fall>,
   first_visit: DayNumber,
-  last_visit: DayNumber,  // A reading that shows thickening doesn't count as a visit.
-} where thinnest.day <= last_visit
+  measured_on: DayNumber,  // The Measured date: the thinnest reading's, or the last level one's.
+} where thinnest.day <= measured_on
 
 // A reading that's above the thinnest by no more than the gauge's noise is only level with it.
 pub fn is_thickening(thinnest: Mils, later: Mils) -> Bool { later > thinnest + gauge_noise }
@@ -44,8 +44,8 @@ pub fn thickest_level(thinnest: Mils) -> Mils {
 }
 
 // A pipe's history is short until its visits span enough days to give a credible rate.
-pub fn is_established(first_visit: DayNumber, last_visit: DayNumber) -> Bool {
-  last_visit - first_visit >= credible_days
+pub fn is_established(first_visit: DayNumber, measured_on: DayNumber) -> Bool {
+  measured_on - first_visit >= credible_days
 }
 
 pub fn Rate.is_faster_than(self, other: Rate) -> Bool { @loss * other.days > other.loss * @days }
@@ -120,22 +120,22 @@ pub fn trend_of(points: [Point]) -> Trend? {
   claim if result is some(trend) {
     trend.first_visit == points[0].day
       and any point in points {
-        point.day == trend.last_visit and point.mils <= trend.thinnest.mils + 5
+        point.day == trend.measured_on and point.mils <= trend.thinnest.mils + 5
       }
       and every point in points {
-        if point.day > trend.last_visit { point.mils > trend.thinnest.mils + 5 }
+        if point.day > trend.measured_on { point.mils > trend.thinnest.mils + 5 }
       }
   }
 
   at = try find_last_thinnest(points)
-  last_visit = points.last_where(point => not is_thickening(points[at].mils, point.mils))
+  measured_on = points.last_where(point => not is_thickening(points[at].mils, point.mils))
     else panic("the thinnest reading was a visit")
   Trend {
     thinnest: points[at],
     rates: rates_over(points[..at + 1]),  // Later readings are thicker, and mustn't slow these.
     falls: falls_of(points, at),
     first_visit: points[0].day,
-    last_visit: last_visit.day,
+    measured_on: measured_on.day,
   }
 }
 

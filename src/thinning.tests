@@ -18,7 +18,7 @@ test "one reading gives no rate" {
     rates: none,
     falls: [],
     first_visit: 0,
-    last_visit: 0,
+    measured_on: 0,
   }
 }
 
@@ -49,10 +49,10 @@ test "thickening leaves the trend as it was, but for the falls to it" {
     == Trend { ..was, falls: was.falls + [fall(1, 800, 800), fall(13, 400, 1200)] }
 }
 
-test "the last level reading is the last visit, and slows no rate" {
+test "the last level reading gives the Measured date, and slows no rate" {
   was = trend([(0, 500), (400, 480)])
   now = trend([(0, 500), (400, 480), (800, 499), (1200, each(481, 485)), (1600, 486)])
-  expect now == Trend { ..was, falls: now.falls, last_visit: 1200 }
+  expect now == Trend { ..was, falls: now.falls, measured_on: 1200 }
 }
 
 test "a thicker reading dates a later loss, but doesn't add to it" {
