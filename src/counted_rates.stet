@@ -3,6 +3,10 @@
 // another.
 import ./thinning { Point }
 
+// The days that README.md says the rates look back. This is kept apart from the code's own
+// `look_back_days`, so that a slip in either one fails a proof.
+pub const stated_look_back = 365
+
 pub spec fn is_thinnest(points: [Point], thinnest: Point) -> Bool {
   points.has(thinnest) and every point in points {
     point.mils > thinnest.mils or (point.mils == thinnest.mils and point.day <= thinnest.day)
@@ -68,7 +72,7 @@ pub spec fn counts_within(
 }
 
 pub spec fn counts(points: [Point], thinnest: Point, from: Point, to: Point) -> Bool {
-  counts_within(points, thinnest, from, to, 365)
+  counts_within(points, thinnest, from, to, stated_look_back)
 }
 
 // Says that at this rate, the spare metal lasts from the rate's second point until `day`.
@@ -132,25 +136,25 @@ proof fn rate_survives_thickening(
 
   claim lasts(spare, from, to, day)
 
-  if is_fall(was, thinnest, from, to, 365) {
+  if is_fall(was, thinnest, from, to, stated_look_back) {
     prove not is_record_low(now, added)
     prove every point in was {
       if is_record_low(now, point) { is_record_low(was, point) }
     }
 
-    prove is_fall(now, thinnest, from, to, 365)
+    prove is_fall(now, thinnest, from, to, stated_look_back)
     prove counts(now, thinnest, from, to)
   } else if starts_long_term(was, from) {
     prove starts_long_term(now, from)
     prove counts(now, thinnest, from, to)
-  } else if now.has(added) and from.day < added.day <= thinnest.day - 365 {
+  } else if now.has(added) and from.day < added.day <= thinnest.day - stated_look_back {
     // The recent rate now starts on the added point's date, with the same loss in fewer days.
     later = Point { day: added.day, mils: from.mils }
-    prove starts_recent(now, thinnest, later, 365)
+    prove starts_recent(now, thinnest, later, stated_look_back)
     prove counts(now, thinnest, later, to)
     slower_rate_lasts(spare, spare, from, to, later, to, day)
   } else {
-    prove starts_recent(now, thinnest, from, 365)
+    prove starts_recent(now, thinnest, from, stated_look_back)
     prove counts(now, thinnest, from, to)
   }
 }
@@ -208,10 +212,10 @@ proof fn rate_survives_thinning(
   claim lasts(spare, from, to, day)
 
   if from.mils == to.mils { return }
-  if is_fall(was, thinnest, from, to, 365) {
+  if is_fall(was, thinnest, from, to, stated_look_back) {
     // A fall is still one, and is faster if it ended at the point that's now thinner.
     end = if to == thick { thin } else { to }
-    prove is_fall(now, thin, from, end, 365)
+    prove is_fall(now, thin, from, end, stated_look_back)
     return
   }
 

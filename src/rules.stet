@@ -1,6 +1,6 @@
 // Proves the rules in NOTES.md that set a deadline beside the readings, or beside another deadline.
 import time { DayNumber }
-import ./counted_rates { allow, counts, counts_within, lasts }
+import ./counted_rates { allow, counts, counts_within, lasts, stated_look_back }
 import ./schedule { Limits, deadline, forecast, keeps_margin }
 import ./spot { Reading, Spot }
 import ./thinning { Point, Rate, Trend, is_in_order, trend_of }
@@ -88,7 +88,7 @@ pub proof fn looking_back_gains_no_time(
   from: Point,
   to: Point,
 ) {
-  require look_back <= 365
+  require look_back <= stated_look_back
 
   spec plan = place.plan(today)
   claim if plan.trend is some(trend) and plan.deadline is some(last) {

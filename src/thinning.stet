@@ -1,6 +1,6 @@
 // Works out how fast one piece of pipe is thinning, from its readings.
 import time { DayNumber }
-import ./counted_rates
+import ./counted_rates { stated_look_back }
 import ./thickness { Mils }
 
 part proofs/thinning
@@ -175,7 +175,7 @@ spec fn days_since(points: [Point], from: Int) -> Int {
 }
 
 spec fn starts_recent_rate(points: [Point], from: Int) -> Bool {
-  days_since(points, from + 1) < 365
+  days_since(points, from + 1) < stated_look_back
     and is_credible(loss_since(points, from), days_since(points, from))
 }
 
@@ -219,7 +219,7 @@ fn recent_rate(points: [Point]) -> Rate? {
 }
 
 spec fn is_old_record_low(points: [Point], thinnest: Int, at: Int) -> Bool {
-  points[thinnest].day - points[at].day >= 365
+  points[thinnest].day - points[at].day >= stated_look_back
     and every i in 0..at { points[at].mils <= points[i].mils }
 }
 

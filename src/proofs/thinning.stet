@@ -9,22 +9,22 @@ proof fn recent_rate_has_a_start(points: [Point], from: Int) {
 
   claim any start in 0..points.size - 1 { starts_recent_rate(points, start) }
 
-  if days_since(points, from + 1) >= 365 { recent_rate_has_a_start(points, from + 1) }
+  if days_since(points, from + 1) >= stated_look_back { recent_rate_has_a_start(points, from + 1) }
 }
 
 proof fn falls_agree(points: [Point], at: Int, from: Int, to: Int) {
   require is_in_order(points), 0 <= at < points.size, 0 <= from < points.size, 0 <= to < points.size
 
-  claim counted_rates.is_fall(points, points[at], points[from], points[to], 365)
+  claim counted_rates.is_fall(points, points[at], points[from], points[to], stated_look_back)
     == (at <= to and points[to].day - points[from].day >= 180 and may_start_fall(points, at, from))
 }
 
 proof fn recent_starts_agree(points: [Point], at: Int, start: Int, from: Point) {
   require is_in_order(points), 0 <= start < at < points.size, from.day == points[start].day
 
-  claim counted_rates.starts_recent(points, points[at], from, 365)
+  claim counted_rates.starts_recent(points, points[at], from, stated_look_back)
     == (from.mils == thinnest_up_to(points[..at + 1], start)
-      and points[at].day - points[start + 1].day < 365)
+      and points[at].day - points[start + 1].day < stated_look_back)
 }
 
 pub proof fn has_the_thinnest(points: [Point], trend: Trend) {
@@ -46,7 +46,7 @@ pub proof fn misses_no_rate(points: [Point], trend: Trend, from: Point, to: Poin
   at = find_last_thinnest(points) else return
   prove trend.thinnest == points[at]
   start = points.find_where(point => point.day == from.day) else return
-  if counted_rates.is_fall(points, trend.thinnest, from, to, 365) {
+  if counted_rates.is_fall(points, trend.thinnest, from, to, stated_look_back) {
     end = points.find(to) else return
     falls_agree(points, at, start, end)
   } else if not counted_rates.starts_long_term(points, from) {
