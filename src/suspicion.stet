@@ -175,6 +175,14 @@ fn doubtful_mark(place: Spot, first: Reading) -> Doubt? {
 
 // Returns the readings that counted for the pipe which the last replacement took out, in any order.
 fn replaced_pipe(place: Spot) -> List<Reading> {
+  claim every mark in place.readings {
+    if is_soon_replaced(place, mark) {
+      spot.last_marked_on(result) == mark.date and every reading in place.readings {
+        if is_dropped(place, mark, reading) { result.has(reading) }
+      }
+    }
+  }
+
   replaced_on = place.replaced_on() else return []
   older = place.unvoided().filter(reading => not reading.is_of_pipe_laid(replaced_on))
   prove every reading in place.readings {
@@ -206,6 +214,8 @@ fn no_thicker_than_old_pipe(first: Reading, old_pipe: [Reading]) -> Doubt? {
 // Returns the thinnest reading, and the latest of any that tie.
 fn last_thinnest(readings: [Reading]) -> Reading {
   require readings.size > 0
+
+  claim every reading in readings { result.thousandths <= reading.thousandths }
 
   least = readings.map(reading => reading.thousandths).min()
   tied = readings.filter(reading => reading.thousandths == least)
