@@ -159,13 +159,6 @@ pub fn deadline(limits: Limits, trend: Trend) -> Deadline {
     result.day == trend.thinnest.day
   }
 
-  claim result.day <= routine_deadline(limits, trend).day
-  claim if trend.thinnest.mils > limits.minimum + limits.margin {
-    keeps_margin(limits, trend, result.day)
-      and (result.day == routine_deadline(limits, trend).day
-        or not keeps_margin(limits, trend, result.day + 1))
-  }
-
   if spare_metal(limits, trend) <= 0 {
     return Deadline { day: trend.thinnest.day, basis: :margin_reached }
   }

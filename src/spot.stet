@@ -49,6 +49,8 @@ pub fn Spot.add(edit self, batch: [Reading]) -> Int {
   }
 
   claim @limits == old @limits and @voids == old @voids
+
+  // The proofs of rules 3 and 7 suppose this of a spot that has had a reading added.
   claim if batch.size == 1 and result == 1 { @is_with(old self, batch[0]) }
 
   var known = Set.of(@readings), added = 0
@@ -174,7 +176,6 @@ pub fn Spot.current_pipe(self) -> List<Reading> {
 // Returns the present pipe's thinnest reading of each day, by date.
 pub fn Spot.points(self) -> List<Point> {
   claim thinning.is_in_order(result)
-  claim result.last()?.day == @current_pipe().last()?.point().day
   claim every point in result {
     any reading in @current_pipe() { reading.point() == point }
   }
@@ -184,6 +185,9 @@ pub fn Spot.points(self) -> List<Point> {
       point.day == reading.point().day and point.mils <= reading.thousandths
     }
   }
+
+  // That implies this, but `Spot.plan` needs it to prove its claim about a visit.
+  claim result.last()?.day == @current_pipe().last()?.point().day
 
   var points = @current_pipe().map(reading => reading.point())
   proof keeps_each_days_thinnest(points)
@@ -216,6 +220,7 @@ pub fn Spot.plan(self, today: DayNumber) -> Plan {
   claim terminates
 
   claim result.trend == thinning.trend_of(@points())
+  claim result.deadline == result.trend.map(trend => schedule.deadline(@limits, trend))
   claim if result.trend is some(trend) {
     @current_pipe().last() is some(last)
       and result.action == schedule.next_action(@limits, trend, max(today, last.point().day + 1))
@@ -229,26 +234,21 @@ pub fn Spot.plan(self, today: DayNumber) -> Plan {
   }
 
   claim if result.action is :visit(day) {
-    day >= today
+    // A visit is on the last day in season from today up to the deadline.
+    result.deadline is some(last)
+      and today <= day <= last.day
       and @limits.season.is_open(day)
+      and every later in day + 1..last.day + 1 { not @limits.season.is_open(later) }
+      // All the rates and the intervals allow it.
       and result.trend is some(trend)
       and schedule.keeps_margin(@limits, trend, day)
       and schedule.keeps_intervals(@limits, trend, day)
-  }
-
-  // Whatever was read, the present pipe is never left unmeasured for over the longest interval.
-  claim if result.action is :visit(day) {
-    any reading in @readings {
-      @is_current(reading)
-        and reading.point().day < day
-        and schedule.is_within_months(reading.point().day, @limits.longest_interval, day)
-    }
-  }
-
-  claim result.deadline == result.trend.map(trend => schedule.deadline(@limits, trend))
-  claim if result.action is :visit(day) { result.deadline is some(last) and day <= last.day }
-  claim if result.action is :visit(day) and result.deadline is some(last) {
-    every later in day + 1..last.day + 1 { not @limits.season.is_open(later) }
+      // Whatever was read, the present pipe is never left unmeasured for over the longest interval.
+      and any reading in @readings {
+        @is_current(reading)
+          and reading.point().day < day
+          and schedule.is_within_months(reading.point().day, @limits.longest_interval, day)
+      }
   }
 
   points = @points()

@@ -84,8 +84,6 @@ fn entries_of(pipeline: History, today: DayNumber) -> List<Entry> {
       and entry.plan == place.plan(today)
   }
 
-  claim every entry in result { entry.plan == entry.place.plan(today) }
-
   var entries = List<Entry>()
   for name, place in pipeline.spots { entries.push(Entry { name, place, plan: place.plan(today) }) }
   entries.sort_by(entry => match entry.plan.action {

@@ -103,6 +103,8 @@ pub fn trend_of(points: [Point]) -> Trend? {
   proved require is_in_order(points)
 
   claim (result is none) == points.is_empty()
+
+  // The next claim implies this one, but `Spot.plan` needs it to prove that a thin wall is flagged.
   claim if result is some(trend) {
     points.has(trend.thinnest) and every point in points { point.mils >= trend.thinnest.mils }
   }
