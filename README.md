@@ -214,6 +214,22 @@ The spots here have a minimum of 0.250, a margin of 0.050 and a 60-month interva
 - **Level readings retire no rate.** 0.340 in 2014 and 0.335 in 2015 leave a spot OVERDUE from 2022,
   though it has read 0.338 and 0.337 since. A new reading of 0.335 or less gives a new rate. If the
   low reading was the gauge's error, void it.
+- **A level reading restarts the whole interval, even near the margin.** After 0.305 on 2026-01-05, a
+  reading of 0.310 on 2026-12-20 moves the visit from January 2027 to December 2031, and isn't
+  suspicious. Shorten the interval of a spot that has so little metal to spare.
+- **An old low reading slows the long-term rate.** 0.450 in 2020, 0.330 in 2026 and 0.329 in 2027, each
+  on January 5, give a visit in 2028. Adding 0.335 from 2000 moves it to 2032, and the report doubts
+  the 0.450 and not the 0.335. If the old reading was wrong, or was of an older pipe, void it.
+- **A reading that "gains no time" can put off a visit,** by displacing a thicker one from its day.
+  After 0.345, 0.400 and 0.348 on January 5 of 2025 to 2027, adding 0.360 on 2026-01-05 leaves a
+  slower fall, and moves the visit from 2027 to 2030. Check each date that the report says is later. If
+  you trust the thicker reading, void the new one.
+- **A mistaken `replaced` mark can clear a flag with no warning.** After 0.298, which is INSIDE MARGIN,
+  a marked 0.304 isn't suspicious, and gives a visit a year later. Check each "new pipe" under "Changed
+  dates" against the work that was done. Void a wrongly marked reading, and add it again unmarked.
+- **Adding a corrected file undoes no mistake.** If a reading had the wrong date, thickness or mark,
+  the corrected one is stored beside it, and the wrong one can still set the visit. Only `void` undoes
+  it, so find it with `show`, and void it.
 - **Millimeters under 10 are taken as inches,** so 6.3 is accepted as a spot's first reading. Check
   the Inches column of `status`. Void such a reading, and add it again in inches.
 - **A date that was added under a later `--today` is taken as given,** and counts as a visit already
