@@ -1,17 +1,22 @@
 # pipewall
 
-Keeps a pipeline's wall thickness readings, and sets each spot's next inspection. It brings a visit
-forward when metal loss speeds up, and keeps it within the season in which the spot can be reached.
-It also puts each visit on a crew's trip, and prints the crew's sheet.
+pipewall is a command for corrosion engineers, who measure a pipeline's wall thickness at fixed spots.
+It keeps their readings in a history file, works out how fast each spot is thinning, and sets the date
+of its next inspection. It brings a visit forward when metal loss speeds up, and keeps it within the
+season in which the spot can be reached. It can also put each visit on a crew's trip.
 
 ## Try it
+
+The main job is to add a season's readings and see what they change. These commands build the
+program, start a history with four spots, and add their past readings:
 
     stet build -o tmp/pipewall
     tmp/pipewall spots tmp/line.json example/spots.csv
     tmp/pipewall add tmp/line.json example/past.csv --today 2027-01-07
-    tmp/pipewall add tmp/line.json example/winter.csv --today 2027-01-07
 
-The last command prints this:
+Adding this winter's readings then prints a report:
+
+    tmp/pipewall add tmp/line.json example/winter.csv --today 2027-01-07
 
     Added 4 readings.
 
@@ -28,22 +33,118 @@ The last command prints this:
       tundra-12     2031-01-05  2027-03-31     EARLIER  due by 2027-09-05 (thinning has sped up to 30.0 mils/yr), but its season closes on 03-31
       pump-4-inlet  2027-02-09  2027-12-15     later    new pipe; short history
 
-Without `--today`, it uses the local date. Four more commands look at a history or correct it:
+So road-bend has worn into its safety margin, and needs attention now. tundra-12 is thinning much
+faster than it was, and its visit comes forward to the last day of this winter's access. pump-4-inlet
+has new pipe, and starts afresh.
+
+`--today` sets the date to plan from, which is otherwise the local date. Later, `status` lists every
+spot's next visit, and `show` lists one spot's readings:
 
     tmp/pipewall status tmp/line.json
     tmp/pipewall show tmp/line.json river-crossing
-    tmp/pipewall void tmp/line.json river-crossing 2027-01-04 0.498 --reason "ice under the probe"
-    tmp/pipewall restore tmp/line.json river-crossing 2027-01-04 0.498
 
-`status` lists every spot's next visit, and `show` lists one spot's readings. `void` stops a mistaken
-reading from counting, though it stays in the history, and `restore` undoes that. Add `--replaced` to
-name a reading that's marked as new pipe. Adding a void reading again doesn't restore it, so `add`
-lists it under "Still void (restore any that's right)", with the reason that it was voided.
+## The input files
+
+Every input file is CSV with a header. Thicknesses are in inches, to a thousandth. Columns that aren't
+listed here are ignored.
+
+`spots` reads a file of spots and their limits.
+
+| Column | What it holds |
+|-|-|
+| `spot` | The spot's name. Listing it in a later file changes its limits and keeps its readings. |
+| `minimum`, `margin` | The minimum thickness, and the safety margin above it. |
+| `interval_months` | The longest time between visits, however slow the thinning is. |
+| `opens`, `closes` | The access season, as MM-DD. Leave both blank for all year. |
+
+`spots` ends its report with "Changed limits", if it changed any at a known spot. Each row has a
+limit's old and new values. Keep that report, since the history has only the new ones.
+
+`add` reads a file of readings.
+
+| Column | What it holds |
+|-|-|
+| `spot`, `date`, `thickness` | Dates are YYYY-MM-DD, from 1950-01-01 up to today. Rows may come in any order, or late. A row whose date and thickness are both blank stores nothing, and can't be marked `replaced`. |
+| `replaced` | Optional. `yes` marks new pipe, which starts the spot afresh. Mark all of its first day's readings, since an unmarked one from that day is taken to be of the old pipe. Mark none after that day. |
+
+Two stray quotes, such as ditto marks, would make one note of the rows between them. So a file is
+refused if a row, or the header, spans lines and its cells hold enough commas for another row: the
+number of columns less one, or more. Give every line all its columns, or a row could still be hidden.
+
+## What the reports warn of
+
+A spot that needs attention has a **flag** in place of its next visit, and is listed under "Needs
+attention now".
+
+| Flag | What it means |
+|-|-|
+| AT MINIMUM | The wall has measured at or below its minimum thickness. |
+| INSIDE MARGIN | The wall is above its minimum, but by no more than the safety margin. |
+| OVERDUE | The deadline for measuring the spot has gone by, or is the day of its last reading. |
+| NO ACCESS | The spot's season has no day left up to its deadline. |
+| NEVER MEASURED | The spot has no readings, or only void ones. |
+
+A **suspicious** reading is one that an engineer should look at again. Being suspicious doesn't change
+how it counts. These are listed under "Suspicious readings":
+- A reading is over 0.005 in thicker than another of the same pipe, from that day or earlier.
+- A reading shows a sudden loss, far beyond what the spot's history foretold.
+- New pipe is hardly thicker than the pipe that it replaced.
+- An unmarked reading from the day of the last replacement is over 0.005 in thinner than that day's
+  thinnest marked one. It's taken to be of the old pipe, so it moves no date and raises no flag. If it
+  was of the new pipe, add it again, marked.
+- The last replacement came under 180 days after another. Its mark is believed, and the report names
+  the thinnest reading of the pipe in between, which no longer counts. If the mark was a slip, void the
+  marked reading, and add it again unmarked.
 
 The exit code is 0 if all is well, 3 if the command worked and a spot needs attention or has no trip,
 1 if it failed, and 2 for a wrong command line. `show` only looks at its own spot.
 
-## A trip, from plan to returned sheet
+## Correcting a reading
+
+`void` stops a mistaken reading from counting, though it stays in the history, and `restore` undoes
+that. Add `--replaced` to name a reading that's marked as new pipe.
+
+    tmp/pipewall void tmp/line.json river-crossing 2027-01-04 0.498 --reason "ice under the probe"
+    tmp/pipewall restore tmp/line.json river-crossing 2027-01-04 0.498
+
+Adding a void reading again doesn't restore it, so `add` lists it under "Still void (restore any
+that's right)", with the reason that it was voided.
+
+## How a date is set
+
+A reading **counts** if it isn't void and is of the present pipe. On the day of a replacement, only
+the marked readings are of that pipe. Each day's thinnest reading that counts is used as follows.
+
+1. The wall is as thick as the pipe's thinnest reading. A later one that's thicker by 0.005 in or
+   less is **level**: it counts as a visit, but gives no metal back and slows no rate. One that's
+   thicker still is suspicious, and gains no time.
+2. The **long-term rate** runs from the pipe's first reading. The **recent rate** is the fastest from
+   the last reading that's at least 365 days older, or from any since. A rate is credible if it
+   spans 180 days, or shows a loss of over 0.005 in. A mil is 0.001 in.
+3. A **fall** is the loss, as read, between any two readings that are 180 days or more apart, and is
+   a credible rate too. The second is the thinnest reading (the last, in a tie) or a later one. The
+   first is no older than the last record low that's at least 365 days older than the thinnest, if
+   there is one. A record low is no thicker than any reading before it.
+4. The **deadline** is the earliest day on which a rate uses up the thinnest reading's spare metal,
+   which is what it has over the minimum plus the margin. A fall counts from its second reading, and
+   the other rates from the thinnest. If a fall gives an earlier day than they do, it's shown as the
+   recent rate (the fastest, in a tie).
+5. The deadline is never more than the longest interval after the **Measured** date, which is that of
+   the thinnest reading or the last level one since. Nor is it more than 12 months after, while that
+   date is under 180 days from the pipe's first reading.
+6. The **visit** is on the last day of the access season that isn't past the deadline. It's never
+   before today, and is always after the day of the spot's last reading.
+
+NOTES.md has the finer rules.
+
+## Planning trips
+
+`trips` reads a file of the crews' trips, and puts each spot's next visit on one of them.
+
+| Column | What it holds |
+|-|-|
+| `trip` | The trip's name, which no other trip has. |
+| `first`, `last` | Its first and last days, both included, and 366 days at most. Trips may overlap, be over already, or come in any order. |
 
 List every trip up to some date, which can't be before today, and give that date as `--until`. This
 never changes the history.
@@ -94,6 +195,18 @@ them from tundra-12, whose row stays blank:
 "Not measured" lists the spots that have only blank rows in the file. They keep their dates and
 flags.
 
+### How a trip is chosen
+
+A trip's day is **usable** for a spot if it's in season, isn't before today, and is after the spot's
+last reading that isn't void. Unless the spot is flagged, it also isn't past the deadline.
+
+1. A spot whose next visit is after `--until` waits, and is only counted.
+2. A flagged spot goes on the trip with its earliest usable day, and any other on the trip with its
+   latest. Trips are ordered by first day, then name, and the first wins a tie.
+3. **From** and **By** are the ends of that trip's unbroken run of usable days that includes that
+   day.
+4. A spot with no usable day is listed under "No trip fits".
+
 ## Retiring a spot
 
 Retire a spot that you listed by mistake, or no longer visit:
@@ -124,79 +237,6 @@ retired, so it may be OVERDUE at once.
     Resumed 1 spot.
 
     No dates changed.
-
-## The files
-
-All three are CSV with a header. Thicknesses are in inches, to a thousandth. Other columns are
-ignored.
-
-Two stray quotes, such as ditto marks, would make one note of the rows between them. So a file is
-refused if a row, or the header, spans lines and its cells hold enough commas for another row: the
-number of columns less one, or more. Give every line all its columns, or a row could still be hidden.
-
-| Spots | |
-|-|-|
-| `spot` | Its name. Listing it in a later file changes its limits and keeps its readings. |
-| `minimum`, `margin` | The minimum thickness, and the safety margin above it. |
-| `interval_months` | The longest time between visits, however slow the thinning is. |
-| `opens`, `closes` | The access season, as MM-DD. Leave both blank for all year. |
-
-`spots` ends its report with "Changed limits", if it changed any at a known spot, retired or not.
-Each row has a limit's old and new values. Keep that report, since the history has only the new ones.
-
-| Readings | |
-|-|-|
-| `spot`, `date`, `thickness` | Dates are YYYY-MM-DD, from 1950-01-01 up to today. Rows may come in any order, or late. A row whose date and thickness are both blank stores nothing, and can't be marked `replaced`. |
-| `replaced` | Optional. `yes` marks new pipe, which starts the spot afresh. Mark all of its first day's readings, since an unmarked one from that day is taken to be of the old pipe. Mark none after that day. |
-
-An unmarked reading from the day of the last replacement is listed as suspicious if it's over
-0.005 in thinner than that day's thinnest marked one, but it moves no date and raises no flag. If it
-was of the new pipe, put that right by adding the reading again, marked.
-
-A second replacement in under 180 days is believed, but is listed as suspicious, with the thinnest
-reading that it stops from counting. If the mark was a slip, void the marked reading, and add it again
-unmarked.
-
-| Trips | |
-|-|-|
-| `trip` | Its name, which no other trip has. |
-| `first`, `last` | Its first and last days, both included, and 366 days at most. Trips may overlap, be over already, or come in any order. |
-
-## How a date is set
-
-1. The wall is as thick as the pipe's thinnest reading. A later one that's thicker by 0.005 in or
-   less is **level**: it counts as a visit, but gives no metal back and slows no rate. One that's
-   thicker still is suspicious, and gains no time.
-2. The **long-term rate** runs from the pipe's first reading. The **recent rate** is the fastest from
-   the last reading that's at least 365 days older, or from any since. A rate is credible if it
-   spans 180 days, or shows a loss of over 0.005 in. A mil is 0.001 in.
-3. A **fall** is the loss, as read, between any two readings that are 180 days or more apart, and is
-   a credible rate too. The second is the thinnest reading (the last, in a tie) or a later one. The
-   first is no older than the last record low that's at least 365 days older than the thinnest, if
-   there is one. A record low is no thicker than any reading before it.
-4. The **deadline** is the earliest day on which a rate uses up the thinnest reading's spare metal,
-   which is what it has over the minimum plus the margin. A fall counts from its second reading, and
-   the other rates from the thinnest. If a fall gives an earlier day than they do, it's shown as the
-   recent rate (the fastest, in a tie).
-5. The deadline is never more than the longest interval after the **Measured** date, which is that of
-   the thinnest reading or the last level one since. Nor is it more than 12 months after, while that
-   date is under 180 days from the pipe's first reading.
-6. The **visit** is on the last day of the access season that isn't past the deadline.
-
-A spot needs attention if it's AT MINIMUM, INSIDE MARGIN, OVERDUE or NEVER MEASURED, or has NO ACCESS
-before its deadline. NOTES.md has the finer rules.
-
-## How a trip is chosen
-
-A trip's day is **usable** for a spot if it's in season, isn't before today, and is after the spot's
-last reading that isn't void. Unless the spot is flagged, it also isn't past the deadline.
-
-1. A spot whose next visit is after `--until` waits, and is only counted.
-2. A flagged spot goes on the trip with its earliest usable day, and any other on the trip with its
-   latest. Trips are ordered by first day, then name, and the first wins a tie.
-3. **From** and **By** are the ends of that trip's unbroken run of usable days that includes that
-   day.
-4. A spot with no usable day is listed under "No trip fits".
 
 ## Limits
 
@@ -244,14 +284,24 @@ The spots here have a minimum of 0.250, a margin of 0.050 and a 60-month interva
 
 ## What's proved, and what's only tested
 
-Here a reading **counts** if it isn't void and is of the present pipe. On the day of a replacement,
-only the marked readings are of that pipe.
+In short, these are proved for every possible history:
+- No visit is set for after a credible rate would use up the spare metal, or after the longest
+  interval, or out of season. If that leaves no day, the spot is flagged.
+- A wall that has measured at or inside its margin is flagged until the pipe is replaced, the reading
+  is voided or the limits change.
+- A spot only goes on a trip on days that are in season and, unless it's flagged, within its deadline.
+- Saving a history never drops or alters a reading that it had.
 
-The proofs are about what the program works out. **Getting data in and out is only tested.** That
-means reading the command line, the local date, the CSV files and the saved history, passing the
-right spot and values to each command, and all that's printed, unless a rule below says otherwise.
+**Getting data in and out is only tested.** That means reading the command line, the local date, the
+CSV files and the saved history, passing the right spot and values to each command, and all that's
+printed, unless a rule below says otherwise. Surviving a crash, sharing a history between two runs and
+speed are only tested too.
 
-Proved of each spot's dates:
+`stet prove` checks the proofs, and `stet test --scripts` runs the tests. The rest of this page gives
+each rule exactly.
+
+### Proved of each spot's dates
+
 - They depend only on today's date, the spot's limits, and each day's thinnest reading that counts.
   The order that the readings came in doesn't matter, nor whether the spot is retired.
 - The rates, the falls and the Measured date are as "How a date is set" says. Rates are exact, and
@@ -274,22 +324,25 @@ Proved of each spot's dates:
   given a later deadline. That's unless either is void.
 - Working out a spot's dates always ends, and never crashes.
 
-Proved of the trip for each spot that isn't retired:
+### Proved of the trip for each spot that isn't retired
+
 - It waits if its visit is after `--until`, and only then. Otherwise it's on the trip that "How a
   trip is chosen" gives, and has none only if no trip has a usable day.
 - Every day from From to By is a usable day of that trip, and the run can't be made longer. So none
   is out of season, and for an unflagged spot none is past its deadline or its visit.
 
-Proved of the reports:
+### Proved of the reports
+
 - "Needs attention now" has every flagged spot, with its flag, and no others. A retired spot is there
   only if it's AT MINIMUM or INSIDE MARGIN. `show` looks at its own spot alone, and gives any flag,
   even if it's retired. `--sheet` prints the sheet and no report. The table's layout is only tested.
 - Once a report or sheet is printed, the exit code is 3 if a spot needs attention, or if `trips`
   finds no trip for one that isn't retired. Otherwise it's 0.
-- The schedule in `status`, the trips and the changed dates start from all the spots that aren't
-  retired, and no others. Listing and counting them is only tested.
-- Among those spots, a change to today's visit or flag is always found, and a spot that the command
-  left alone is never found to have changed. Listing them under "Changed dates" is only tested.
+- The program's list of the spots that aren't retired has all of them, and no others. Listing and
+  counting them in the schedule, the trips and the changed dates is only tested.
+- When a spot is compared with what it was, a change to today's visit or flag is always found, and a
+  spot that the command left alone is never found to have changed. That every spot is compared, and
+  listed under "Changed dates", is only tested.
 - A known spot whose limits changed always gets a row for "Changed limits", retired or not. What the
   rows say, and laying them out, are only tested.
 - A reading that counts is found suspicious if it's over 0.005 in thicker than another that counts,
@@ -301,7 +354,8 @@ Proved of the reports:
   between. Which one it names, the other reasons for suspicion, and which suspicious readings each
   report lists, are only tested.
 
-Proved of the history:
+### Proved of the history
+
 - A history that's saved has every spot and reading of the one that was read, with no reading
   altered. Nothing but saving a history writes a file, and `trips` never saves one.
 - No reading is added to a spot twice, and a CSV file voids and restores nothing.
@@ -312,7 +366,9 @@ Proved of the history:
 - Setting limits, and adding, voiding or restoring readings, leave a retired spot retired. That they
   treat it like any other spot is only tested.
 
-Also only tested, by examples, a slow model and simulated faults:
+### Only tested
+
+Examples, a slow model and simulated faults also test these:
 - That each row of a CSV file is added, with no thickness rounded and no row lost to a stray quote
   (within the limits under "The files"), and that a saved history reads back exactly.
 - That `void` and `restore` affect the reading that you name, and no other.

@@ -9,25 +9,28 @@ import ../suspicion
 const readme: [u8] = embed "../../README.md"
 const example = embed "../../example/"
 
+const prompt = "    tmp/pipewall "
+
+// Returns the output that's shown in the indented paragraphs straight after this line, if any are.
+fn shown_after(command_line: Str) -> Text? {
+  page = readme.utf8_lossy()
+  rest = try page.cut_text("{command_line}\n\n").1
+  paragraphs = rest.split_text("\n\n").list()
+  end = try paragraphs.find_where(paragraph => not paragraph.starts_with("    "))
+  if end == 0 { return none }
+  paragraphs[..end].join("\n\n").lines().map(line => "{line.trim_prefix("    ")}\n").join("")
+}
+
 test "README.md's example runs as shown" with scenarios {
   with_machine(() => {
     for (name, contents) in example { write_file(name, contents) }
-    commands = readme.utf8_lossy()
-      .lines()
-      .filter_map(line => line.strip_prefix("    tmp/pipewall ").map(rest => "{rest}"))
-      .map(command => command.replace("tmp/", "").replace("example/", ""))
-    expect commands.size == 12
-    for command in commands {
-      outcome = run_command(command)
+    page = readme.utf8_lossy()
+    lines = page.lines().filter(line => line.starts_with(prompt))
+    expect lines.size == 12 and lines.count(line => shown_after(line) is not none) == 6
+    for line in lines {
+      outcome = run_command(line.trim_prefix(prompt).replace("tmp/", "").replace("example/", ""))
       expect outcome.stderr == ""
-      shown = outcome.stdout.lines().map(line => if line == "" { "" } else { "    {line}" })
-      if command.contains("winter.csv") {
-        expect readme.contains("prints this:\n\n{shown.join("\n")}\n\nWithout")
-      } else if command.contains("trips.csv") or command.contains("feb.csv") {
-        expect readme.contains("{command.cut_text(".csv").1 else ""}\n\n{shown.join("\n")}\n\n")
-      } else if command.starts_with("retire") or command.starts_with("resume") {
-        expect readme.contains("{command.cut_text(".json").1 else ""}\n\n{shown.join("\n")}\n\n")
-      }
+      if shown_after(line) is some(shown) { expect outcome.stdout == shown }
     }
   })
 }
