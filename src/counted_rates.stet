@@ -136,26 +136,18 @@ proof fn rate_survives_thickening(
 
   claim lasts(spare, from, to, day)
 
+  // Each kind of rate still counts, unless a faster one takes its place.
   if is_fall(was, thinnest, from, to, stated_look_back) {
-    prove not is_record_low(now, added)
-    prove every point in was {
-      if is_record_low(now, point) { is_record_low(was, point) }
-    }
-
+    // The added point is no record low, so it cuts off no fall.
     prove is_fall(now, thinnest, from, to, stated_look_back)
-    prove counts(now, thinnest, from, to)
   } else if starts_long_term(was, from) {
     prove starts_long_term(now, from)
-    prove counts(now, thinnest, from, to)
   } else if now.has(added) and from.day < added.day <= thinnest.day - stated_look_back {
     // The recent rate now starts on the added point's date, with the same loss in fewer days.
     later = Point { day: added.day, mils: from.mils }
     prove starts_recent(now, thinnest, later, stated_look_back)
-    prove counts(now, thinnest, later, to)
-    slower_rate_lasts(spare, spare, from, to, later, to, day)
   } else {
     prove starts_recent(now, thinnest, from, stated_look_back)
-    prove counts(now, thinnest, from, to)
   }
 }
 

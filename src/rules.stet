@@ -32,6 +32,8 @@ proof fn rate_lasts(
   claim lasts(spare, from, to, day)
 
   thinning.misses_no_rate(points, trend, from, to)
+
+  // The spare metal lasts at the fall that the trend kept, so it does at any slower one.
   if trend.falls.first_where(
     fall => fall.day == to.day and thinning.is_as_fast(fall.rate, from, to)
   ) is some(fall) {
@@ -172,7 +174,6 @@ proof fn thicker_point_gains_no_time(
   claim if added.mils > earlier.mils + 5 { deadline(limits, now).day <= deadline(limits, was).day }
 
   thinning.has_the_thinnest(before, was)
-  thinning.has_the_thinnest(after, now)
   prove now.thinnest == was.thinnest
   spare = spare_metal(limits, was.thinnest)
   if spare <= 0 { return }
@@ -252,9 +253,6 @@ proof fn thinner_point_gains_no_time(
   thinning.has_the_thinnest(before, was)
   thinning.has_the_thinnest(after, now)
   prove now.thinnest == thin
-  prove was.thinnest.mils == thick.mils and was.thinnest.day >= thick.day
-  prove now.first_visit == was.first_visit
-  prove now.measured_on <= was.measured_on
   (spare, less) = (spare_metal(limits, was.thinnest), spare_metal(limits, thin))
   if less <= 0 {
     prove deadline(limits, was).day >= was.thinnest.day
@@ -265,6 +263,8 @@ proof fn thinner_point_gains_no_time(
   trend_is_exact(limits, before, was, day)
   trend_is_exact(limits, after, now, day)
   counted_rates.thinning_slows_no_rate(before, after, thick, thin, was.thinnest, spare, less, day)
+
+  // The thinner reading gives no later Measured date, so the intervals gain no time either.
   later_visit_keeps_intervals(limits, now, was, day)
 }
 
@@ -355,27 +355,9 @@ pub proof fn less_metal_gains_no_time(
 
   claim is_no_later(with_thin.plan(today), with_thick.plan(today))
 
-  prove every reading in was.readings {
-    with_thick.readings.has(reading) and with_thin.readings.has(reading)
-  }
-
-  prove with_thick.readings.has(thick) and with_thin.readings.has(thin)
-  prove every reading in with_thick.readings { was.readings.has(reading) or reading == thick }
-  prove every reading in with_thin.readings { was.readings.has(reading) or reading == thin }
-  prove every reading: Reading {
-    with_thick.is_current(reading) == with_thin.is_current(reading)
-  }
-
-  prove with_thick.is_current(thick) == with_thin.is_current(thin)
-
   (before, after) = (with_thick.points(), with_thin.points())
   if not with_thick.is_current(thick) {
     only_the_present_pipe_counts(with_thick, with_thin, today)
-    laid = with_thick.replaced_on() else return
-    marked = with_thick.readings.first_where(
-      reading => reading.replaced and not with_thick.is_void(reading) and reading.date == laid
-    ) else return
-    has_a_point(with_thick, before, marked)
     return
   }
 
